@@ -1,0 +1,18 @@
+# Notes
+
+## Open questions about the spec
+- **May a member outgrow its group?** Here it may not. A slider trades only with the others in its own group. A group's total changes when the group itself is moved, or gives way.
+- **Does locking a group lock its members?** Here it fixes only the group's total, and its members can still trade with each other.
+- **Where do steps count from?** Here from the amount that the caller supplied, so 33 with a step of 5 can become 28 or 38. Steps bind the sliders that give way too.
+- **May others move both ways to make steps fit?** Here they may not. Raising a slider by 1 never takes 6 from one neighbor to give 5 to another.
+
+## Rules that must always hold
+1. Every group adds up exactly to its total after every event, and the whole never changes.
+2. A locked slider never moves.
+3. No slider leaves its limits, or lands between its steps.
+4. Returning to the starting point within one drag restores all the original amounts, including those squeezed to zero.
+5. When I raise a slider, no other in its group rises, and nothing outside that group moves. Likewise when I lower one.
+6. A slider can reach both ends of the range that I'm shown, and can go no farther.
+7. What I'm told is blocking a slider is enough to stop it there.
+
+## Other rules
