@@ -1,0 +1,101 @@
+// The sliders and their amounts. Only this module can make or change a Tree, so its claims hold
+// whatever the rest of the package works out.
+
+import ./setup { SetupError, Slider }
+
+pub type Amount = Int where it >= 0
+pub type Step = Int where it >= 1
+
+// A slider's position in a Tree's lists. The whole is first, and each group is followed by all that
+// it contains.
+pub type Id = Size
+
+pub data Node {
+  name: Text,
+  min: Amount,
+  max: Int?,
+  step: Step,
+  // The amount that the caller supplied, which steps are counted from.
+  origin: Amount,
+  is_locked: Bool,
+  group: Id?,
+  members: List<Id> = [],
+}
+
+pub type Tree { pub readonly nodes: List<Node>, pub readonly amounts: List<Amount> }
+  claim is_balanced(@nodes, @amounts)
+
+// Every slider is within its limits and on one of its steps, and every group adds up to its total.
+pub spec fn is_balanced(nodes: [Node], amounts: [Amount]) -> Bool {
+  nodes.size == amounts.size and every id, node in nodes {
+    amounts[id] >= node.min
+      and (if node.max is some(most) { amounts[id] <= most })
+      and (amounts[id] - node.origin) % node.step == 0
+      and (node.members.is_empty() or total_of(node.members, amounts) == amounts[id])
+  }
+}
+
+spec fn total_of(members: [Id], amounts: [Amount]) -> Int {
+  members.sum(member => amounts.get(member) else 0)
+}
+
+pub fn Tree.new(whole: Slider) -> Tree fails SetupError {
+  var nodes = List<Node>(), names = Set<Text>()
+  add_nodes(edit nodes, whole, none)
+  for node in nodes {
+    if names.has(node.name) { fail :duplicate_name(node.name) }
+    names.add(node.name)
+  }
+
+  amounts = nodes.map(node => node.origin)
+  if find_unbalanced(nodes, amounts) is some(id) { fail :wrong_total(nodes[id].name) }
+  Tree { nodes, amounts }
+}
+
+// Adds a slider and all that it contains.
+fn add_nodes(edit nodes: List<Node>, slider: Slider, group: Id?) fails SetupError {
+  Slider { name, amount, step, is_locked, .. } = slider
+  if slider.min < 0 { fail :negative_minimum(name) }
+  if step < 1 { fail :step_below_one(name) }
+  if amount < slider.min or (slider.max is some(most) and amount > most) {
+    fail :outside_limits(name)
+  }
+
+  id = nodes.size
+  nodes.push(Node {
+    name,
+    min: slider.min,
+    max: slider.max,
+    step,
+    origin: amount,
+    is_locked,
+    group,
+  })
+
+  if group is some(parent) { nodes[parent].members.push(id) }
+  for member in slider.members { add_nodes(edit nodes, member, id) }
+}
+
+fn find_unbalanced(nodes: [Node], amounts: [Amount]) -> Id? {
+  require nodes.size == amounts.size
+  claim (result is none) == is_balanced(nodes, amounts)
+
+  for id, node in nodes {
+    amount = amounts[id]
+    if amount < node.min or (node.max is some(most) and amount > most) { return id }
+    if (amount - node.origin) % node.step != 0 { return id }
+    if not node.members.is_empty() and add_up(node.members, amounts) != amount { return id }
+  }
+
+  none
+}
+
+fn add_up(members: [Id], amounts: [Amount]) -> i128 {
+  claim result == total_of(members, amounts)
+
+  var total: i128 = 0
+  for member in members { total += amounts[member] }
+  total
+}
+
+pub fn Tree.find(self, name: Str) -> Id? { @nodes.find_where(node => node.name == name) }
