@@ -3,6 +3,7 @@
 
 pub module
 
+import ./core/rebalance { moved }
 import ./core/setup
 import ./core/tree { Id, Tree }
 
@@ -33,6 +34,14 @@ pub fn Board.amounts(self) -> Map<Text, Int> {
   var amounts = Map<Text, Int>()
   for id, node in @tree.nodes { amounts[node.name] = @tree.amounts[id] }
   amounts
+}
+
+// A typed edit. Moves the slider to the reachable amount that's nearest the target, and returns
+// that.
+pub fn Board.set(edit self, name: Str, target: Int) -> ignorable Int fails UsageError {
+  id = @id_of(name)
+  @tree = moved(@tree, id, target)
+  @tree.amounts[id]
 }
 
 fn Board.id_of(self, name: Str) -> Id fails UsageError {

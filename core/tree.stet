@@ -10,6 +10,8 @@ pub type Step = Int where it >= 1
 // it contains.
 pub type Id = Size
 
+const whole_id = 0
+
 pub data Node {
   name: Text,
   min: Amount,
@@ -99,3 +101,33 @@ fn add_up(members: [Id], amounts: [Amount]) -> i128 {
 }
 
 pub fn Tree.find(self, name: Str) -> Id? { @nodes.find_where(node => node.name == name) }
+
+// The other members of a slider's group.
+pub fn Tree.others(self, id: Id) -> List<Id> {
+  group = @nodes[id].group else return []
+  @nodes[group].members.filter(member => member != id)
+}
+
+// This is the only way to change an amount. It panics if the new amounts break a rule, which would
+// be a bug in this package.
+pub fn Tree.with_amounts(self, take amounts: List<Amount>) -> Tree {
+  require amounts.size == @amounts.size
+  claim result.amounts == old amounts
+  claim only_unlocked_moved(self, result)
+
+  if find_unbalanced(@nodes, amounts) is not none { panic("a move keeps the sliders balanced") }
+  for id, node in @nodes {
+    is_fixed = node.is_locked or id == whole_id
+    if is_fixed and amounts[id] != @amounts[id] { panic("a move leaves fixed amounts alone") }
+  }
+
+  Tree { nodes: copy @nodes, amounts }
+}
+
+// The sliders have the same limits, steps and locks, and neither the whole nor a locked slider
+// moved.
+pub spec fn only_unlocked_moved(before: Tree, after: Tree) -> Bool {
+  identical(after.nodes, before.nodes) and every id, node in before.nodes {
+    if node.is_locked or id == whole_id { after.amounts.get(id) == before.amounts.get(id) }
+  }
+}
