@@ -16,3 +16,7 @@
 7. What I'm told is blocking a slider is enough to stop it there.
 
 ## Other rules
+- A target that's halfway between two reachable amounts takes the shorter move.
+- A proportional group rounds by the Sainte-Laguë method, and a tie moves the earlier slider. If the rounded shares don't add up, the finest steps make up the difference.
+- In a proportional group, sliders at zero receive only what the others' limits and steps leave over, and share it equally.
+- When a next-neighbor group's own total changes, its members take the change from first to last.

@@ -8,6 +8,7 @@ import ./core/setup
 import ./core/tree { Id, Tree }
 
 pub type Slider = setup.Slider
+pub type Policy = setup.Policy
 pub type SetupError = setup.SetupError
 
 // A call that fails with one of these has changed nothing.

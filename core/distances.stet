@@ -50,6 +50,22 @@ pub fn Distances.nearest(self, target: Distance) -> Distance? {
   candidates.min_by(candidate => ((candidate - target).abs(), candidate))
 }
 
+// The largest number, in a set that isn't empty.
+pub fn Distances.farthest(self) -> Distance {
+  @runs.max_by(run => run.last)?.last else panic("the set isn't empty")
+}
+
+// The largest step that every number is a multiple of, or 1 if there's no number but 0.
+pub fn Distances.grain(self) -> Stride {
+  var divisor = 0
+  for run in @runs {
+    divisor = divisor.gcd(run.first)
+    if run.last > run.first { divisor = divisor.gcd(@stride) }
+  }
+
+  max(divisor, 1)
+}
+
 // Returns every sum of a number from each set, as far as the limit.
 pub fn Distances.plus(self, other: Distances, limit: Distance) -> Distances {
   if cost_of_sum(self, other) <= cost_of_sum(other, self) {

@@ -40,6 +40,11 @@ fn expect_agreement(recipe: Recipe) {
   for target in 0..=2 * small_limit {
     expect set.nearest(target) == list.min_by(n => (n - target).abs())
   }
+
+  farthest = list.last() else return
+  expect set.farthest() == farthest
+  steps = List.filled_by(farthest, n => n + 1)
+  expect set.grain() == (steps.last_where(step => list.all(n => n % step == 0)) else 1)
 }
 
 test "a set holds the same numbers as a plain list" (recipe: Recipe) { expect_agreement(recipe) }

@@ -1,7 +1,8 @@
-// Moves one slider, and decides who gives way.
+// Moves one slider, and has the others in its group make up the difference exactly.
 
 import ./distances { Distance, Distances }
-import ./leeway { Direction, leeway, reachable }
+import ./leeway { Direction, reachable }
+import ./policy { Sharer, sharers }
 import ./tree { Amount, Id, Tree, only_unlocked_moved }
 
 // Moves a slider to the reachable amount that's nearest the target. Of two that are as near, it
@@ -12,6 +13,7 @@ pub fn moved(tree: Tree, id: Id, target: Int) -> Tree {
 
   start = tree.amounts[id]
   if target == start { return tree }
+  group = tree.nodes[id].group else return tree
 
   // No amount is negative, so the nearest to a negative target is the nearest to 0.
   wanted = (max(target, 0) - start).abs()
@@ -21,13 +23,9 @@ pub fn moved(tree: Tree, id: Id, target: Int) -> Tree {
 
   var amounts = copy tree.amounts
   shift(tree, id, direction, distance, edit amounts)
-  share(tree, neighbors(tree, id), direction.opposite(), distance, edit amounts)
+  others = sharers(tree, group, id, direction.opposite(), distance)
+  share(tree, others, direction.opposite(), distance, edit amounts)
   tree.with_amounts(amounts)
-}
-
-// The others in a slider's group: those after it and then those before it, nearest first.
-fn neighbors(tree: Tree, id: Id) -> List<Id> {
-  tree.others(id).sorted_by(other => (other < id, (other - id).abs()))
 }
 
 // Moves a slider, along with its members, by a distance that's in its leeway.
@@ -38,24 +36,26 @@ fn shift(tree: Tree, id: Id, direction: Direction, distance: Distance, edit amou
     :up => amounts[id] += distance
   }
 
-  // allow(may-not-terminate): each call goes one level down the tree.
-  share(tree, tree.nodes[id].members, direction, distance, edit amounts)
-}
+  members = sharers(tree, id, none, direction, distance)
 
-// A slider that takes part of a move. Its wish is the part that it would ideally take.
-type Sharer { id: Id, leeway: Distances, wish: Distance }
+  // allow(may-not-terminate): each call goes one level down the tree.
+  share(tree, members, direction, distance, edit amounts)
+}
 
 // Divides a distance among some sliders, whose joint leeway has to include it. Each in turn gets
 // the part nearest its wish that leaves a remainder which the later ones can make up exactly.
-fn share(tree: Tree, ids: [Id], direction: Direction, distance: Distance, edit amounts: [Amount]) {
-  sharers =
-    ids.map(id => Sharer { id, leeway: leeway(tree, id, direction, distance), wish: distance })
-
-  var later = List.filled(sharers.size, Distances.only_zero())
-  for at in reverse 1..sharers.size { later[at - 1] = later[at].plus(sharers[at].leeway, distance) }
+fn share(
+  tree: Tree,
+  among: [Sharer],
+  direction: Direction,
+  distance: Distance,
+  edit amounts: [Amount],
+) {
+  var later = List.filled(among.size, Distances.only_zero())
+  for at in reverse 1..among.size { later[at - 1] = later[at].plus(among[at].leeway, distance) }
 
   var left = distance
-  for at, sharer in sharers {
+  for at, sharer in among {
     possible = sharer.leeway.intersection(later[at].subtracted_from(left))
     part = possible.nearest(sharer.wish) else panic("the distance is in the sliders' joint leeway")
     shift(tree, sharer.id, direction, part, edit amounts)

@@ -1,7 +1,7 @@
 // The sliders and their amounts. Only this module can make or change a Tree, so its claims hold
 // whatever the rest of the package works out.
 
-import ./setup { SetupError, Slider }
+import ./setup { Policy, SetupError, Slider }
 
 pub type Amount = Int where it >= 0
 pub type Step = Int where it >= 1
@@ -21,6 +21,7 @@ pub data Node {
   origin: Amount,
   is_locked: Bool,
   group: Id?,
+  policy: Policy,
   members: List<Id> = [],
 }
 
@@ -56,7 +57,7 @@ pub fn Tree.new(whole: Slider) -> Tree fails SetupError {
 
 // Adds a slider and all that it contains.
 fn add_nodes(edit nodes: List<Node>, slider: Slider, group: Id?) fails SetupError {
-  Slider { name, amount, step, is_locked, .. } = slider
+  Slider { name, amount, step, is_locked, policy, .. } = slider
   if slider.min < 0 { fail :negative_minimum(name) }
   if step < 1 { fail :step_below_one(name) }
   if amount < slider.min or (slider.max is some(most) and amount > most) {
@@ -72,6 +73,7 @@ fn add_nodes(edit nodes: List<Node>, slider: Slider, group: Id?) fails SetupErro
     origin: amount,
     is_locked,
     group,
+    policy,
   })
 
   if group is some(parent) { nodes[parent].members.push(id) }

@@ -1,4 +1,4 @@
-import sliders { Board, Slider }
+import sliders { Board, Policy, Slider }
 
 pub fn slider(name: Str, amount: Int, min: Int = 0, max: Int? = none, step: Int = 1) -> Slider {
   Slider { name, amount, min, max, step }
@@ -6,11 +6,13 @@ pub fn slider(name: Str, amount: Int, min: Int = 0, max: Int? = none, step: Int 
 
 pub fn locked(take inner: Slider) -> Slider { Slider { ..inner, is_locked: true } }
 
-pub fn group(name: Str, take members: List<Slider>) -> Slider {
-  Slider { name, amount: members.sum(member => member.amount), members }
+pub fn group(name: Str, take members: List<Slider>, policy: Policy = :next_neighbor) -> Slider {
+  Slider { name, amount: members.sum(member => member.amount), policy, members }
 }
 
-pub fn board_of(take members: List<Slider>) -> Board { Board.new(group("all", members)) }
+pub fn board_of(take members: List<Slider>, policy: Policy = :next_neighbor) -> Board {
+  Board.new(group("all", members, policy))
+}
 
 // Every amount but the whole's, in the order that the sliders were written.
 pub fn amounts(board: Board) -> List<Int> { board.amounts().values()[1..] }

@@ -1,0 +1,54 @@
+import ./helpers { amounts, board_of, group, slider }
+
+test "the others give and receive in proportion to their amounts" {
+  var board = board_of([slider("a", 40), slider("b", 40), slider("c", 20)], :proportional)
+  board.set("a", 70)
+  expect amounts(board) == [70, 20, 10]
+  board.set("a", 10)
+  expect amounts(board) == [10, 60, 30]
+}
+
+test "when one reaches its limit, the rest keep their proportions" {
+  members = [slider("a", 10), slider("b", 30, min: 27), slider("c", 40), slider("d", 20)]
+  var board = board_of(members, :proportional)
+  board.set("a", 43)
+  expect amounts(board) == [43, 27, 20, 10]
+}
+
+test "sliders at zero share equally in what the others can't take" {
+  members = [slider("a", 90), slider("b", 0), slider("c", 10, max: 20), slider("d", 0)]
+  var board = board_of(members, :proportional)
+  board.set("a", 85)
+  expect amounts(board) == [85, 0, 15, 0]
+  board.set("a", 71)
+  expect amounts(board) == [71, 5, 20, 4]
+}
+
+test "a coarse slider rounds its share, and the fine ones spread the difference" {
+  members = [slider("a", 0), slider("b", 25), slider("c", 50, step: 10), slider("d", 25)]
+  var board = board_of(members, :proportional)
+  board.set("a", 24)
+  expect amounts(board) == [24, 18, 40, 18]
+}
+
+test "proportions yield to the only steps that add up" {
+  members = [slider("a", 0), slider("b", 30, step: 3), slider("c", 30, step: 5)]
+  var board = board_of(members, :proportional)
+  board.set("a", 9)
+  expect amounts(board) == [9, 21, 30]
+}
+
+test "each group divides its change by its own policy" {
+  even = group("even", [slider("a", 20), slider("b", 20)], :proportional)
+  ordered = group("ordered", [slider("c", 20), slider("d", 20)], :next_neighbor)
+  var board = board_of([even, ordered, slider("e", 0)], :proportional)
+  board.set("e", 20)
+  expect amounts(board) == [30, 15, 15, 30, 10, 20, 20]
+}
+
+test "what a group's steps can't give is spread over all the others" {
+  gappy = group("g", [slider("fine", 1), slider("coarse", 99, step: 50)])
+  var board = board_of([slider("a", 0), slider("b", 100), slider("c", 100), gappy], :proportional)
+  board.set("a", 61)
+  expect amounts(board) == [61, 70, 70, 99, 0, 99]
+}
