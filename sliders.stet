@@ -3,27 +3,48 @@
 
 pub module
 
+part laws
+
 import ./core/rebalance { moved }
 import ./core/setup
-import ./core/tree { Id, Tree }
+import ./core/tree { Id, Tree, only_unlocked_moved, whole_id }
 
 pub type Slider = setup.Slider
 pub type Policy = setup.Policy
 pub type SetupError = setup.SetupError
 
 // A call that fails with one of these has changed nothing.
-pub type UsageError = | unknown_slider(Text)
+pub type UsageError =
+  | unknown_slider(Text)
+  | no_drag
+  // Edits and locks are refused during a drag. Otherwise a return to the drag's start would have to
+  // undo an edit, or move a locked slider.
+  | drag_in_progress
 
 pub UsageError is Shown {
   fn text(self) -> Text {
     match self {
       :unknown_slider(name) => "no slider is named {name}"
+      :no_drag => "no slider is being dragged"
+      :drag_in_progress => "a slider is still being dragged"
     }
   }
 }
 
+// Each position of a drag is worked out from its start and not from the last position, so rounding
+// never builds up, and a slider that was squeezed to zero gets its share back.
+type Drag { held: Id, start: Tree }
+
 // A set of sliders and their present amounts.
-pub type Board { tree: Tree }
+pub type Board { tree: Tree, drag: Drag? = none }
+  claim if @drag is some(drag) { only_unlocked_moved(drag.start, @tree) }
+
+  // No event moves a locked slider, or changes the whole.
+  claim every pub method {
+    every id, node in old @tree.nodes {
+      if node.is_locked or id == whole_id { @tree.amounts.get(id) == (old @tree.amounts).get(id) }
+    }
+  }
 
 // The outermost slider is the whole. Its amount is the fixed total that its members share.
 pub fn Board.new(whole: Slider) -> Board fails SetupError { Board { tree: Tree.new(whole) } }
@@ -40,9 +61,52 @@ pub fn Board.amounts(self) -> Map<Text, Int> {
 // A typed edit. Moves the slider to the reachable amount that's nearest the target, and returns
 // that.
 pub fn Board.set(edit self, name: Str, target: Int) -> ignorable Int fails UsageError {
-  id = @id_of(name)
+  claim if fails { identical(self, old self) }
+
+  id = @id_between_drags(name)
   @tree = moved(@tree, id, target)
   @tree.amounts[id]
+}
+
+// Takes hold of a slider. A locked one can be held too, but won't move.
+pub fn Board.begin_drag(edit self, name: Str) fails UsageError {
+  claim succeeds == (old @drag is none and (old @tree.nodes).any(node => node.name == name))
+  claim if fails { identical(self, old self) }
+
+  @drag = Drag { held: @id_between_drags(name), start: @tree }
+}
+
+// Moves the held slider to the reachable amount that's nearest the target, and returns that.
+pub fn Board.drag_to(edit self, target: Int) -> ignorable Int fails UsageError {
+  claim fails == (old @drag is none)
+  claim if fails { identical(self, old self) }
+
+  drag = @drag else fail :no_drag
+  @tree = moved(drag.start, drag.held, target)
+  @tree.amounts[drag.held]
+}
+
+// Lets go, and keeps the amounts. It does nothing if no slider is held.
+pub fn Board.end_drag(edit self) { @drag = none }
+
+// Lets go, and puts every amount back. It does nothing if no slider is held.
+pub fn Board.cancel_drag(edit self) {
+  if @drag.take() is some(drag) { @tree = drag.start }
+}
+
+// The name of the slider that's being dragged.
+pub fn Board.dragged(self) -> Str? { @tree.nodes[(try @drag).held].name }
+
+// Locking a group fixes its total. Its members can still trade with each other.
+pub fn Board.set_locked(edit self, name: Str, is_locked: Bool) fails UsageError {
+  claim if fails { identical(self, old self) }
+
+  @tree.set_locked(@id_between_drags(name), is_locked)
+}
+
+fn Board.id_between_drags(self, name: Str) -> Id fails UsageError {
+  if @drag is not none { fail :drag_in_progress }
+  @id_of(name)
 }
 
 fn Board.id_of(self, name: Str) -> Id fails UsageError {

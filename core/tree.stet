@@ -10,7 +10,7 @@ pub type Step = Int where it >= 1
 // it contains.
 pub type Id = Size
 
-const whole_id = 0
+pub const whole_id = 0
 
 pub data Node {
   name: Text,
@@ -124,6 +124,13 @@ pub fn Tree.with_amounts(self, take amounts: List<Amount>) -> Tree {
   }
 
   Tree { nodes: copy @nodes, amounts }
+}
+
+pub fn Tree.set_locked(edit self, id: Id, is_locked: Bool) {
+  claim @amounts == old @amounts
+  claim identical(@nodes, (old @nodes).with_item_at(id, Node { ..old @nodes[id], is_locked }))
+
+  @nodes[id].is_locked = is_locked
 }
 
 // The sliders have the same limits, steps and locks, and neither the whole nor a locked slider
