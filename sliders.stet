@@ -65,6 +65,7 @@ pub fn Board.set(edit self, name: Str, target: Int) -> ignorable Int fails Usage
 
   id = @id_between_drags(name)
   @tree = moved(@tree, id, target)
+  @tree.touch(id)
   @tree.amounts[id]
 }
 
@@ -87,7 +88,9 @@ pub fn Board.drag_to(edit self, target: Int) -> ignorable Int fails UsageError {
 }
 
 // Lets go, and keeps the amounts. It does nothing if no slider is held.
-pub fn Board.end_drag(edit self) { @drag = none }
+pub fn Board.end_drag(edit self) {
+  if @drag.take() is some(drag) { @tree.touch(drag.held) }
+}
 
 // Lets go, and puts every amount back. It does nothing if no slider is held.
 pub fn Board.cancel_drag(edit self) {

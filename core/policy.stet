@@ -26,6 +26,7 @@ pub fn sharers(
     :next_neighbor => if held is some(id) {
       members.sort_by(member => (member.id < id, (member.id - id).abs()))
     }
+    :least_recent => members.sort_by_int(member => tree.touches[member.id])
   }
 
   members

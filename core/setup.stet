@@ -6,6 +6,8 @@ pub type Policy =
   | proportional
   // Those after the slider that's moved, and then those before it, nearest first.
   | next_neighbor
+  // The one that was touched longest ago, and then the next longest.
+  | least_recent
 
 // One slider. If it has members it's a group, and its amount is the total that they share.
 pub data Slider {

@@ -25,7 +25,12 @@ pub data Node {
   members: List<Id> = [],
 }
 
-pub type Tree { pub readonly nodes: List<Node>, pub readonly amounts: List<Amount> }
+pub type Tree {
+  pub readonly nodes: List<Node>,
+  pub readonly amounts: List<Amount>,
+  // The number of each slider's last touch, counting from 1, or 0 if it has had none.
+  pub readonly touches: List<Int>,
+}
   claim is_balanced(@nodes, @amounts)
 
 // Every slider is within its limits and on one of its steps, and every group adds up to its total.
@@ -52,7 +57,7 @@ pub fn Tree.new(whole: Slider) -> Tree fails SetupError {
 
   amounts = nodes.map(node => node.origin)
   if find_unbalanced(nodes, amounts) is some(id) { fail :wrong_total(nodes[id].name) }
-  Tree { nodes, amounts }
+  Tree { nodes, amounts, touches: List.filled(nodes.size, 0) }
 }
 
 // Adds a slider and all that it contains.
@@ -123,7 +128,7 @@ pub fn Tree.with_amounts(self, take amounts: List<Amount>) -> Tree {
     if is_fixed and amounts[id] != @amounts[id] { panic("a move leaves fixed amounts alone") }
   }
 
-  Tree { nodes: copy @nodes, amounts }
+  Tree { nodes: copy @nodes, amounts, touches: copy @touches }
 }
 
 pub fn Tree.set_locked(edit self, id: Id, is_locked: Bool) {
@@ -131,6 +136,19 @@ pub fn Tree.set_locked(edit self, id: Id, is_locked: Bool) {
   claim identical(@nodes, (old @nodes).with_item_at(id, Node { ..old @nodes[id], is_locked }))
 
   @nodes[id].is_locked = is_locked
+}
+
+// Touching a slider touches the groups around it too, so that work just done inside a group isn't
+// the first to be disturbed. That makes the whole's last touch the latest of all.
+pub fn Tree.touch(edit self, id: Id) {
+  now = @touches[whole_id] + 1
+  var next: Id? = id
+
+  // allow(may-not-terminate): each pass goes one level up the tree.
+  while next is some(touched) {
+    @touches[touched] = now
+    next = @nodes[touched].group
+  }
 }
 
 // The sliders have the same limits, steps and locks, and neither the whole nor a locked slider
