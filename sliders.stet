@@ -5,6 +5,7 @@ pub module
 
 part laws
 
+import ./core/reach { all_stops, stop_of }
 import ./core/rebalance { moved }
 import ./core/setup
 import ./core/tree { Id, Tree, only_unlocked_moved, whole_id }
@@ -12,6 +13,19 @@ import ./core/tree { Id, Tree, only_unlocked_moved, whole_id }
 pub type Slider = setup.Slider
 pub type Policy = setup.Policy
 pub type SetupError = setup.SetupError
+pub type Stop = reach.Stop
+
+// What there is to show of one slider. Both ends of its range can be reached, though steps may rule
+// out some of the amounts between them.
+pub data Reading {
+  name: Text,
+  // The group that it's a member of. The whole has none.
+  group: Text?,
+  amount: Int,
+  is_locked: Bool,
+  lowest: Stop,
+  highest: Stop,
+}
 
 // A call that fails with one of these has changed nothing.
 pub type UsageError =
@@ -56,6 +70,18 @@ pub fn Board.amounts(self) -> Map<Text, Int> {
   var amounts = Map<Text, Int>()
   for id, node in @tree.nodes { amounts[node.name] = @tree.amounts[id] }
   amounts
+}
+
+// The held slider's range is that of its drag, and stays the same throughout. Any other's is where
+// it could go if the drag ended now.
+pub fn Board.reading(self, name: Str) -> Reading fails UsageError { @reading_of(@id_of(name)) }
+
+// Returns every slider's reading, in the order that they were written, so the whole is first.
+pub fn Board.readings(self) -> List<Reading> {
+  (lowest, highest) = (all_stops(@tree, :down), all_stops(@tree, :up))
+  var readings = List.filled_by(@tree.nodes.size, id => @reading_with(id, lowest[id], highest[id]))
+  if @drag is some(drag) { readings[drag.held] = @reading_of(drag.held) }
+  readings
 }
 
 // A typed edit. Moves the slider to the reachable amount that's nearest the target, and returns
@@ -105,6 +131,24 @@ pub fn Board.set_locked(edit self, name: Str, is_locked: Bool) fails UsageError 
   claim if fails { identical(self, old self) }
 
   @tree.set_locked(@id_between_drags(name), is_locked)
+}
+
+fn Board.reading_of(self, id: Id) -> Reading {
+  start = if @drag is some(drag) and drag.held == id { drag.start } else { @tree }
+  @reading_with(id, stop_of(start, id, :down), stop_of(start, id, :up))
+}
+
+fn Board.reading_with(self, id: Id, take lowest: Stop, take highest: Stop) -> Reading {
+  node = @tree.nodes[id]
+  group = node.group.map(parent => @tree.nodes[parent].name)
+  Reading {
+    name: node.name,
+    group,
+    amount: @tree.amounts[id],
+    is_locked: node.is_locked,
+    lowest,
+    highest,
+  }
 }
 
 fn Board.id_between_drags(self, name: Str) -> Id fails UsageError {

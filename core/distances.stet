@@ -75,6 +75,12 @@ pub fn Distances.plus(self, other: Distances, limit: Distance) -> Distances {
   }
 }
 
+pub fn Distances.plus_all(self, others: [Distances], limit: Distance) -> Distances {
+  var sums = copy self
+  for other in others { sums = sums.plus(other, limit) }
+  sums
+}
+
 // The result has the stride of the base.
 fn sum_of(base: Distances, other: Distances, limit: Distance) -> Distances {
   runs = other.runs.flat_map(run => {

@@ -3,7 +3,10 @@
 import ./distances { Distance, Distances }
 import ./tree { Id, Tree }
 
-pub type Direction = down | up
+pub table Direction | sign: Int {
+  down              | -1
+  up                | 1
+}
 
 pub table Direction.opposite(self) -> Direction {
   :down => :up
@@ -33,10 +36,8 @@ pub fn leeway(tree: Tree, id: Id, direction: Direction, limit: Distance) -> Dist
 }
 
 // The distances, up to the limit, that some sliders can move between them, all in one direction.
-pub fn joint_leeway(tree: Tree, ids: [Id], direction: Direction, limit: Distance) -> Distances {
-  var sums = Distances.only_zero()
-  for id in ids { sums = sums.plus(leeway(tree, id, direction, limit), limit) }
-  sums
+fn joint_leeway(tree: Tree, ids: [Id], direction: Direction, limit: Distance) -> Distances {
+  Distances.only_zero().plus_all(ids.map(id => leeway(tree, id, direction, limit)), limit)
 }
 
 // The distances that a slider can move, and that the others in its group can make up exactly. They

@@ -31,11 +31,7 @@ pub fn moved(tree: Tree, id: Id, target: Int) -> Tree {
 // Moves a slider, along with its members, by a distance that's in its leeway.
 fn shift(tree: Tree, id: Id, direction: Direction, distance: Distance, edit amounts: [Amount]) {
   if distance == 0 { return }
-  match direction {
-    :down => amounts[id] -= distance
-    :up => amounts[id] += distance
-  }
-
+  amounts[id] += direction.sign * distance
   members = sharers(tree, id, none, direction, distance)
 
   // allow(may-not-terminate): each call goes one level down the tree.
