@@ -22,3 +22,5 @@
 - When a next-neighbor group's own total changes, its members take the change from first to last.
 - A typed edit or a finished drag is a touch, even if nothing moved, and touches the groups around the slider too. Canceling, locking and giving way aren't touches.
 - Sliders that were never touched count as touched longest ago, in the order they were written.
+- If two things stop a slider at the same place, both are named. Another slider's minimum of zero is never named, since the group's total says as much.
+- If there's room but no steps add up to it, every step, lock and limit that bears on that room is named.

@@ -5,6 +5,7 @@ pub module
 
 part laws
 
+import ./core/blockers
 import ./core/reach { all_stops, stop_of }
 import ./core/rebalance { moved }
 import ./core/setup
@@ -14,6 +15,7 @@ pub type Slider = setup.Slider
 pub type Policy = setup.Policy
 pub type SetupError = setup.SetupError
 pub type Stop = reach.Stop
+pub type Blocker = blockers.Blocker
 
 // What there is to show of one slider. Both ends of its range can be reached, though steps may rule
 // out some of the amounts between them.

@@ -1,0 +1,149 @@
+// Explains why a slider can't go any farther.
+
+import ./distances { Distance }
+import ./leeway { Direction, distance_to_limit }
+import ./tree { Id, Node, Tree }
+
+// Each case holds a slider's name, and then the number that's in the way.
+pub type Blocker =
+  | locked(Text)
+  | minimum(Text, Int)
+  | maximum(Text, Int)
+  | step(Text, Int)
+  | total(Text, Int)
+
+pub Blocker is Shown {
+  fn text(self) -> Text {
+    match self {
+      :locked(name) => "{name} is locked"
+      :minimum(name, least) => "{name} can't go below {least}"
+      :maximum(name, most) => "{name} can't go above {most}"
+      :step(name, step) => "{name} moves in steps of {step}"
+      :total(name, total) => "{name} has to add up to {total}"
+    }
+  }
+}
+
+// A distance that can't be passed, or none if there's no end to it, and the reasons why. Unlike a
+// leeway, it doesn't ask whether different steps add up.
+pub type Room { size: i128?, blockers: List<Blocker> = [] }
+
+// The room of each member of a group, for moving one way.
+pub fn member_rooms(tree: Tree, group: Id, direction: Direction) -> Map<Id, Room> {
+  Map.of(tree.nodes[group].members, id => (id, room_of(tree, id, direction)))
+}
+
+fn room_of(tree: Tree, id: Id, direction: Direction) -> Room {
+  node = tree.nodes[id]
+  var room = own_room(tree, id, direction)
+  if not node.is_locked and not node.members.is_empty() {
+    // allow(may-not-terminate): each call goes one level down the tree.
+    room = tighter(room, joint_room(member_rooms(tree, id, direction), except: none))
+  }
+
+  room.in_steps_of(node)
+}
+
+// The room that a slider's own lock or limit leaves it. A minimum of zero isn't given as a reason,
+// since it goes without saying that an empty slider has nothing to give.
+fn own_room(tree: Tree, id: Id, direction: Direction) -> Room {
+  node = tree.nodes[id]
+  if node.is_locked { return Room { size: 0, blockers: [:locked(node.name)] } }
+
+  size = distance_to_limit(tree, id, direction) else return Room { size: none }
+  limit = tree.amounts[id] + direction.sign * size
+  match direction {
+    :down if limit == 0 => Room { size }
+    :down => Room { size, blockers: [:minimum(node.name, limit)] }
+    :up => Room { size, blockers: [:maximum(node.name, limit)] }
+  }
+}
+
+fn joint_room(rooms: Map<Id, Room>, except: Id?) -> Room {
+  var size: i128 = 0, blockers = List<Blocker>()
+  for id, room in rooms {
+    if id == except { continue }
+    size += room.size else return Room { size: none }
+    blockers.extend(room.blockers)
+  }
+
+  Room { size, blockers }
+}
+
+// If two are as tight, both are to blame.
+fn tighter(take a: Room, take b: Room) -> Room {
+  a_size = a.size else return b
+  b_size = b.size else return a
+  if a_size == b_size {
+    return Room { size: a_size, blockers: a.blockers + b.blockers }
+  }
+
+  if a_size < b_size { a } else { b }
+}
+
+// A slider's step is to blame if it leaves some of the room unused.
+fn Room.in_steps_of(take self, node: Node) -> Room {
+  if @size is some(size) and size % node.step != 0 {
+    @size = size - size % node.step
+    @blockers.push(:step(node.name, node.step))
+  }
+
+  self
+}
+
+// Says why a member of a group can move only so far. The rooms are those of the group's members,
+// for moving the opposite way.
+pub fn explain(
+  tree: Tree,
+  id: Id,
+  direction: Direction,
+  farthest: Distance,
+  rooms: Map<Id, Room>,
+) -> List<Blocker> {
+  node = tree.nodes[id]
+  group = node.group else panic("the slider is a member")
+  var own = room_of(tree, id, direction)
+  if direction is :down
+      and node.min == 0
+      and own.size is some(size)
+      and tree.amounts[id] - size < node.step {
+    own.blockers.insert(0, :minimum(node.name, 0))
+  }
+
+  var others = joint_room(rooms, except: id)
+  others.blockers.push(:total(tree.nodes[group].name, tree.amounts[group]))
+  room = tighter(own, others.in_steps_of(node))
+  size = room.size else panic("one side moves down, and nothing goes below zero")
+  if size == farthest { return Set.of(room.blockers).keys() }
+
+  // There's room to go farther, but no steps add up to a distance that's in it.
+  var blockers = Set<Blocker>()
+  add_constraints(tree, id, direction, size, edit blockers)
+  for other in tree.others(id) {
+    add_constraints(tree, other, direction.opposite(), size, edit blockers)
+  }
+
+  blockers.extend(room.blockers)
+  blockers.keys()
+}
+
+// Adds every step, lock and limit in a slider that could rule out a move of at most the distance.
+fn add_constraints(
+  tree: Tree,
+  id: Id,
+  direction: Direction,
+  distance: i128,
+  edit blockers: Set<Blocker>,
+) {
+  node = tree.nodes[id]
+  room = own_room(tree, id, direction)
+  if room.size is some(size) and size < distance { blockers.extend(room.blockers) }
+  if room.size == 0 { return }
+
+  if node.step > 1 { blockers.add(:step(node.name, node.step)) }
+
+  // allow(may-not-terminate): each call goes one level down the tree.
+  for member in node.members {
+    add_constraints(tree, member, direction, distance, edit blockers)
+  }
+}
