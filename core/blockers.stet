@@ -75,7 +75,7 @@ fn tighter(take a: Room, take b: Room) -> Room {
   a_size = a.size else return b
   b_size = b.size else return a
   if a_size == b_size {
-    return Room { size: a_size, blockers: a.blockers + b.blockers }
+    return Room { size: a_size, blockers: Set.of(a.blockers + b.blockers).keys() }
   }
 
   if a_size < b_size { a } else { b }
@@ -114,7 +114,7 @@ pub fn explain(
   others.blockers.push(:total(tree.nodes[group].name, tree.amounts[group]))
   room = tighter(own, others.in_steps_of(node))
   size = room.size else panic("one side moves down, and nothing goes below zero")
-  if size == farthest { return Set.of(room.blockers).keys() }
+  if size == farthest { return room.blockers }
 
   // There's room to go farther, but no steps add up to a distance that's in it.
   var blockers = Set<Blocker>()

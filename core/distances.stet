@@ -83,9 +83,18 @@ pub fn Distances.plus_all(self, others: [Distances], limit: Distance) -> Distanc
 
 // The result has the stride of the base.
 fn sum_of(base: Distances, other: Distances, limit: Distance) -> Distances {
-  runs = other.runs.flat_map(run => {
-    base.shifted(run.first, limit).swept(other.stride, run.last - run.first, limit).runs
-  })
+  var runs = List<Run>(), merged_size = base.runs.size
+  for run in other.runs {
+    // Most new runs overlap old ones, so merging on the way keeps memory near the answer's size.
+    if runs.size > 4 * merged_size {
+      runs = Distances.merged(base.stride, runs).runs
+      merged_size = runs.size
+    }
+
+    runs.extend(
+      base.shifted(run.first, limit).swept(other.stride, run.last - run.first, limit).runs
+    )
+  }
 
   Distances.merged(base.stride, runs)
 }

@@ -37,14 +37,42 @@ pub fn leeway(tree: Tree, id: Id, direction: Direction, limit: Distance) -> Dist
 
 // The distances, up to the limit, that some sliders can move between them, all in one direction.
 fn joint_leeway(tree: Tree, ids: [Id], direction: Direction, limit: Distance) -> Distances {
-  Distances.only_zero().plus_all(ids.map(id => leeway(tree, id, direction, limit)), limit)
+  Distances.only_zero().plus_all(leeway_terms(tree, ids, direction, limit), limit)
+}
+
+// Sets whose sum is the sliders' joint leeway. A group with no constraint of its own is replaced by
+// its members' sets, since adding those one by one is far cheaper than adding two sets that are
+// both full of gaps.
+pub fn leeway_terms(
+  tree: Tree,
+  ids: [Id],
+  direction: Direction,
+  limit: Distance,
+) -> List<Distances> {
+  var terms = List<Distances>(), pending = copy ids
+
+  // allow(may-not-terminate): each slider is visited once.
+  while pending.pop() is some(id) {
+    node = tree.nodes[id]
+    has_limit = match direction {
+      :down => node.min > 0
+      :up => node.max is not none
+    }
+
+    if node.members.is_empty() or node.is_locked or node.step > 1 or has_limit {
+      terms.push(leeway(tree, id, direction, limit))
+    } else {
+      pending.extend(node.members)
+    }
+  }
+
+  terms
 }
 
 // The distances that a slider can move, and that the others in its group can make up exactly. They
 // always include 0.
 pub fn reachable(tree: Tree, id: Id, direction: Direction) -> Distances {
   group = tree.nodes[id].group else return Distances.only_zero()
-  total = tree.amounts[group]
-  others = joint_leeway(tree, tree.others(id), direction.opposite(), total)
-  leeway(tree, id, direction, total).intersection(others)
+  own = leeway(tree, id, direction, tree.amounts[group])
+  own.intersection(joint_leeway(tree, tree.others(id), direction.opposite(), own.farthest()))
 }

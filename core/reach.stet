@@ -2,7 +2,7 @@
 
 import ./blockers { Blocker, Room, explain, member_rooms }
 import ./distances { Distance, Distances }
-import ./leeway { Direction, leeway, reachable }
+import ./leeway { Direction, leeway, leeway_terms, reachable }
 import ./tree { Id, Tree, whole_id }
 
 // The farthest that a slider can go one way, and what keeps it from going farther. There's always
@@ -23,12 +23,13 @@ pub fn stop_of(tree: Tree, id: Id, direction: Direction) -> Stop {
 pub fn all_stops(tree: Tree, direction: Direction) -> List<Stop> {
   var stops = List.filled(tree.nodes.size, stop_of(tree, whole_id, direction))
   for group, node in tree.nodes {
-    total = tree.amounts[group]
+    own = node.members.map(id => leeway(tree, id, direction, tree.amounts[group]))
+    limit = own.map(distances => distances.farthest()).max() else continue
     rooms = member_rooms(tree, group, direction.opposite())
-    giving = node.members.map(id => leeway(tree, id, direction.opposite(), total))
-    for at, others in sums_without_each(giving, Distances.only_zero(), total) {
+    giving = node.members.map(id => leeway_terms(tree, [id], direction.opposite(), limit))
+    for at, others in sums_without_each(giving, Distances.only_zero(), limit) {
       id = node.members[at]
-      distance = leeway(tree, id, direction, total).intersection(others).farthest()
+      distance = own[at].intersection(others).farthest()
       stops[id] = stop_at(tree, id, direction, distance, rooms)
     }
   }
@@ -47,14 +48,18 @@ fn stop_at(
   Stop { amount, blockers: explain(tree, id, direction, distance, rooms) }
 }
 
-// For each set, returns the sum of the base and all the other sets. Halving the list takes about
-// n log n additions, where starting afresh for each set would take n².
-fn sums_without_each(sets: [Distances], base: Distances, limit: Distance) -> List<Distances> {
-  decreases sets.size
+// For each member, returns the sum of the base and all the other members' terms. Halving the list
+// takes about n log n additions, where starting afresh for each member would take n².
+fn sums_without_each(
+  terms: [List<Distances>],
+  base: Distances,
+  limit: Distance,
+) -> List<Distances> {
+  decreases terms.size
 
-  if sets.size <= 1 { return List.filled(sets.size, base) }
+  if terms.size <= 1 { return List.filled(terms.size, base) }
 
-  (left, right) = (sets[..sets.size / 2], sets[sets.size / 2..])
-  sums_without_each(left, base.plus_all(right, limit), limit)
-    + sums_without_each(right, base.plus_all(left, limit), limit)
+  (left, right) = (terms[..terms.size / 2], terms[terms.size / 2..])
+  sums_without_each(left, base.plus_all(right.flatten(), limit), limit)
+    + sums_without_each(right, base.plus_all(left.flatten(), limit), limit)
 }

@@ -1,7 +1,7 @@
 // Moves one slider, and has the others in its group make up the difference exactly.
 
 import ./distances { Distance, Distances }
-import ./leeway { Direction, reachable }
+import ./leeway { Direction, leeway_terms, reachable }
 import ./policy { Sharer, sharers }
 import ./tree { Amount, Id, Tree, only_unlocked_moved }
 
@@ -47,8 +47,12 @@ fn share(
   distance: Distance,
   edit amounts: [Amount],
 ) {
+  // For each sharer, the joint leeway of those after it.
   var later = List.filled(among.size, Distances.only_zero())
-  for at in reverse 1..among.size { later[at - 1] = later[at].plus(among[at].leeway, distance) }
+  for at in reverse 1..among.size {
+    terms = leeway_terms(tree, [among[at].id], direction, distance)
+    later[at - 1] = later[at].plus_all(terms, distance)
+  }
 
   var left = distance
   for at, sharer in among {
