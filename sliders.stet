@@ -9,7 +9,7 @@ import ./core/blockers
 import ./core/reach { all_stops, stop_of }
 import ./core/rebalance { moved }
 import ./core/setup
-import ./core/tree { Id, Tree, only_unlocked_moved, whole_id }
+import ./core/tree { Id, Node, Tree, only_unlocked_moved, whole_id }
 
 pub type Slider = setup.Slider
 pub type Policy = setup.Policy
@@ -59,6 +59,13 @@ pub type Board { tree: Tree, drag: Drag? = none }
   claim every pub method {
     every id, node in old @tree.nodes {
       if node.is_locked or id == whole_id { @tree.amounts.get(id) == (old @tree.amounts).get(id) }
+    }
+  }
+
+  // No event changes a limit, a step or a group's members.
+  claim every pub method {
+    @tree.nodes.size == (old @tree.nodes).size and every id, node in old @tree.nodes {
+      identical(node, Node { ..@tree.nodes[id], is_locked: node.is_locked })
     }
   }
 
@@ -131,6 +138,9 @@ pub fn Board.dragged(self) -> Str? { @tree.nodes[(try @drag).held].name }
 // Locking a group fixes its total. Its members can still trade with each other.
 pub fn Board.set_locked(edit self, name: Str, is_locked: Bool) fails UsageError {
   claim if fails { identical(self, old self) }
+  claim if succeeds {
+    @tree.find(name) is some(id) and @tree.nodes[id].is_locked == is_locked
+  }
 
   @tree.set_locked(@id_between_drags(name), is_locked)
 }
