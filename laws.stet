@@ -5,7 +5,7 @@ part of sliders
 // Wherever a drag goes, returning to its starting point restores every amount.
 internal fn drag_and_return(edit board: Board, name: Str, path: [Int]) {
   claim board.tree.amounts == old board.tree.amounts
-  claim succeeds == (old board.drag is none and (old board.tree).find(name) is not none)
+  claim succeeds == (old board).accepts(name)
 
   start = board.amount(name)
   drag_along(edit board, name, path)

@@ -96,6 +96,7 @@ pub fn Board.readings(self) -> List<Reading> {
 // A typed edit. Moves the slider to the reachable amount that's nearest the target, and returns
 // that.
 pub fn Board.set(edit self, name: Str, target: Int) -> ignorable Int fails UsageError {
+  claim succeeds == (old self).accepts(name)
   claim if fails { identical(self, old self) }
 
   id = @id_between_drags(name)
@@ -106,7 +107,7 @@ pub fn Board.set(edit self, name: Str, target: Int) -> ignorable Int fails Usage
 
 // Takes hold of a slider. A locked one can be held too, but won't move.
 pub fn Board.begin_drag(edit self, name: Str) fails UsageError {
-  claim succeeds == (old @drag is none and (old @tree.nodes).any(node => node.name == name))
+  claim succeeds == (old self).accepts(name)
   claim if fails { identical(self, old self) }
 
   @drag = Drag { held: @id_between_drags(name), start: @tree }
@@ -137,6 +138,7 @@ pub fn Board.dragged(self) -> Str? { @tree.nodes[(try @drag).held].name }
 
 // Locking a group fixes its total. Its members can still trade with each other.
 pub fn Board.set_locked(edit self, name: Str, is_locked: Bool) fails UsageError {
+  claim succeeds == (old self).accepts(name)
   claim if fails { identical(self, old self) }
   claim if succeeds {
     @tree.find(name) is some(id) and @tree.nodes[id].is_locked == is_locked
@@ -161,6 +163,11 @@ fn Board.reading_with(self, id: Id, take lowest: Stop, take highest: Stop) -> Re
     lowest,
     highest,
   }
+}
+
+// Whether a slider of this name can be edited, locked or taken hold of now.
+spec fn Board.accepts(self, name: Str) -> Bool {
+  @drag is none and @tree.nodes.any(node => node.name == name)
 }
 
 fn Board.id_between_drags(self, name: Str) -> Id fails UsageError {

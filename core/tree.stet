@@ -107,7 +107,11 @@ fn add_up(members: [Id], amounts: [Amount]) -> i128 {
   total
 }
 
-pub fn Tree.find(self, name: Str) -> Id? { @nodes.find_where(node => node.name == name) }
+pub fn Tree.find(self, name: Str) -> Id? {
+  claim if result is some(id) { id < @nodes.size and @nodes[id].name == name }
+
+  @nodes.find_where(node => node.name == name)
+}
 
 // The other members of a slider's group.
 pub fn Tree.others(self, id: Id) -> List<Id> {
