@@ -25,6 +25,7 @@ fn drag_along(edit board: Board, name: Str, path: [Int]) {
   board.begin_drag(name)
   spec begun = board
   for target in path {
+    // No move changes what the drag remembers of its start.
     invariant identical(board.drag, begun.drag)
 
     board.drag_to(target)
