@@ -28,3 +28,12 @@ test "touching a member touches its group" {
   board.set("d", 14)
   expect amounts(board) == [10, 7, 3, 6, 14]
 }
+
+test "touches also decide who takes a change in the group's own total" {
+  recent = group("g", ["a", "b", "c"].map(name => slider(name, 10)), :least_recent)
+  var board = board_of([recent, slider("d", 10)])
+  board.set("b", 10)
+  board.set("a", 10)
+  if each(true, false) { board.set("g", 15) } else { board.set("d", 25) }
+  expect amounts(board) == [15, 10, 5, 0, 25]
+}

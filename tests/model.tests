@@ -1,7 +1,9 @@
-// Plays random events on random boards, and checks every rule in NOTES.md after each. The model
-// lists each possible distance one by one, and calls none of the package's code.
+// Plays random events on random boards, and checks every rule in NOTES.md after each.
 
+import random
 import sliders { Blocker, Board, Policy, Slider }
+import ./plain_board { allows, change_all, flattened, named, others_of, reachable }
+import ./plain_policy { Touches, amounts_after }
 
 type Small = Int where 0 <= it <= 12
 
@@ -41,63 +43,6 @@ fn sketched(sketches: [Sketch], at: Int, scale: Int) -> Slider {
   }
 }
 
-fn flattened(slider: Slider) -> List<Slider> { [slider] + slider.members.flat_map(flattened) }
-
-fn change_all(edit slider: Slider, change: fn(edit Slider)) {
-  change(edit slider)
-  for edit member in slider.members { change_all(edit member, change) }
-}
-
-fn named(whole: Slider, name: Str) -> Slider {
-  flattened(whole).first_where(slider => slider.name == name) else panic("the name exists")
-}
-
-fn others_of(whole: Slider, name: Str) -> List<Slider> {
-  for group in flattened(whole) {
-    others = group.members.filter(member => member.name != name)
-    if others.size < group.members.size { return others }
-  }
-
-  []
-}
-
-fn allows(slider: Slider, amount: Int) -> Bool {
-  if slider.is_locked { return amount == slider.amount }
-  slider.min <= amount <= (slider.max else amount) and (amount - slider.amount) % slider.step == 0
-}
-
-// Every distance, up to the most, that some sliders can move between them. The sign says which way.
-fn distances(sliders: [Slider], sign: Int, most: Int) -> Set<Int> {
-  var sums = Set.of([0])
-  for slider in sliders {
-    inner = distances(slider.members, sign, most)
-    var next = Set<Int>()
-    for distance in 0..=most {
-      if not allows(slider, slider.amount + sign * distance) { continue }
-      if not slider.members.is_empty() and not inner.has(distance) { continue }
-      for sum in sums {
-        if sum + distance <= most { next.add(sum + distance) }
-      }
-    }
-
-    sums = next
-  }
-
-  sums
-}
-
-// Every amount that a slider can be moved to, in rising order.
-fn reachable(whole: Slider, name: Str) -> List<Int> {
-  slider = named(whole, name)
-  [-1, 1]
-    .flat_map(sign => {
-      others = distances(others_of(whole, name), -sign, whole.amount)
-      both = distances([slider], sign, whole.amount).intersection(others)
-      both.map(distance => slider.amount + sign * distance)
-    })
-    .sorted()
-}
-
 fn expect_fair_move(start: Slider, name: Str, target: Int, board: Board) {
   held = named(start, name)
   sign = (board.amount(name) - held.amount).sign()
@@ -115,11 +60,12 @@ fn expect_fair_move(start: Slider, name: Str, target: Int, board: Board) {
   }
 }
 
-fn expect_nearest_move(start: Slider, name: Str, target: Int, board: Board) {
+fn expect_exact_move(start: Slider, touches: Touches, name: Str, target: Int, board: Board) {
   expect_fair_move(start, name, target, board)
   from = named(start, name).amount
   expect board.amount(name)
     == reachable(start, name).min_by(to => ((to - target).abs(), (to - from).abs()))
+  expect board.amounts() == amounts_after(start, touches, name, board.amount(name))
 }
 
 // Takes away every lock, limit and step that isn't among the blockers.
@@ -183,12 +129,12 @@ fn with_amounts_of(take whole: Slider, board: Board) -> Slider {
   whole
 }
 
-fn play_drag(edit board: Board, held: Held, offsets: [Offset], ending: Ending) {
+fn play_drag(edit board: Board, held: Held, touches: Touches, offsets: [Offset], ending: Ending) {
   (before, from) = (board.amounts(), board.amount(held.name))
   board.begin_drag(held.name)
   for offset in offsets {
     board.drag_to(from + offset)
-    expect_nearest_move(held.start, held.name, from + offset, board)
+    expect_exact_move(held.start, touches, held.name, from + offset, board)
     expect_true_readings(with_amounts_of(held.start, board), held, board)
   }
 
@@ -199,13 +145,14 @@ fn play_drag(edit board: Board, held: Held, offsets: [Offset], ending: Ending) {
 
 test "every rule holds after every event" (sketches: [Sketch; slider_count], events: [Event; 5]) {
   set_time_limit(120s)
-  var model = sketched(sketches, 0, 1), board = Board.new(model)
+  var model = sketched(sketches, 0, 1), board = Board.new(model), touches = Touches {}
   for event in events {
     match event {
       :set(pick, offset) => {
         target = board.amount("{pick}") + offset
         board.set("{pick}", target)
-        expect_nearest_move(model, "{pick}", target, board)
+        expect_exact_move(model, touches, "{pick}", target, board)
+        touches.add(model, "{pick}")
       }
       :lock(pick, is_locked) => {
         before = board.amounts()
@@ -216,8 +163,10 @@ test "every rule holds after every event" (sketches: [Sketch; slider_count], eve
 
         expect board.amounts() == before
       }
-      :drag(pick, offsets, ending) =>
-        play_drag(edit board, Held { name: "{pick}", start: model }, offsets, ending)
+      :drag(pick, offsets, ending) => {
+        play_drag(edit board, Held { name: "{pick}", start: model }, touches, offsets, ending)
+        if ending is not :cancel { touches.add(model, "{pick}") }
+      }
     }
 
     model = with_amounts_of(model, board)
@@ -244,5 +193,50 @@ test "with huge amounts, moves are fair and end where the ranges say" (
     }
 
     board.cancel_drag()
+  }
+}
+
+// The boards above are often stuck fast, and few have been touched much. These have room to move,
+// and long runs of events, so that the order of touches keeps deciding who gives way.
+fn roomy_sketches(edit rng: random.Rng, count: Int) -> List<Sketch> {
+  List.filled_by(count, _ => Sketch {
+    group: rng.below(13),
+    amount: rng.below(13),
+    below: if rng.below(5) == 0 { rng.below(13) } else { none },
+    above: if rng.below(5) == 0 { rng.below(13) } else { none },
+    step: if rng.below(3) == 0 { rng.below(13) } else { 0 },
+    lock: rng.below(13),
+    policy: Policy.all[rng.below(3)],
+  })
+}
+
+test "each group's policy decides who gives way, through a long run of events" (seed: u64) {
+  set_time_limit(120s)
+  var rng = random.new(seed)
+  var model = sketched(roomy_sketches(edit rng, 14), 0, 1), board = Board.new(model)
+  var touches = Touches {}
+  for _ in 0..30 {
+    name = "{rng.below(14)}"
+    target = board.amount(name) + rng.below(31) - 15
+    is_typed = rng.below(2) == 0
+    if is_typed {
+      board.set(name, target)
+    } else {
+      board.begin_drag(name)
+      board.drag_to(target)
+    }
+
+    expect board.amounts() == amounts_after(model, touches, name, board.amount(name))
+    if is_typed or rng.below(3) > 0 {
+      board.end_drag()
+      touches.add(model, name)
+    } else {
+      board.cancel_drag()
+    }
+
+    // Locking isn't a touch.
+    other = named(model, "{rng.below(14)}")
+    board.set_locked(other.name, other.is_locked)
+    model = with_amounts_of(model, board)
   }
 }

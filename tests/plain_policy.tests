@@ -1,0 +1,119 @@
+// A plain model of who gives way, written from the rules in README.md and NOTES.md. It calls none
+// of the package's code.
+
+import sliders { Slider }
+import ./plain_board { distances, flattened, group_of, named }
+
+// The names of the sliders that have been touched, with the latest last.
+pub data Touches { names: List<Text> = [] }
+
+pub fn Touches.add(edit self, whole: Slider, name: Str) {
+  @names.retain(each => each != name)
+  @names.push(name)
+  if group_of(whole, name) is some(group) { @add(whole, group.name) }
+}
+
+// Every amount, once a slider has moved to an amount that it can reach.
+pub fn amounts_after(start: Slider, touches: Touches, name: Str, to: Int) -> Map<Text, Int> {
+  var amounts = Map.of(flattened(start), slider => (slider.name, slider.amount))
+  group = group_of(start, name) else return amounts
+  held = named(start, name)
+  change = to - held.amount
+  amounts[name] = to
+  pass_on(held, none, change, touches, edit amounts)
+  pass_on(group, group.members.find(held), -change, touches, edit amounts)
+  amounts
+}
+
+// Divides a change among a group's members, apart from the one at the held position. Each in turn
+// gets as near its wish as it can, if the rest are still to add up.
+fn pass_on(group: Slider, held: Int?, change: Int, touches: Touches, edit amounts: Map<Text, Int>) {
+  if change == 0 { return }
+  sign = change.sign()
+  var left = change.abs()
+  queue = in_turn(group, held, sign, left, touches)
+  for at, (member, wish) in queue {
+    rest = distances(queue[at + 1..].map(later => later.0), sign, left)
+    possible = distances([member], sign, left).keys().filter(part => rest.has(left - part))
+    part = nearest(possible, wish)
+    amounts[member.name] = member.amount + sign * part
+    pass_on(member, none, sign * part, touches, edit amounts)
+    left -= part
+  }
+}
+
+fn nearest(parts: [Int], wish: Int) -> Int {
+  parts.min_by(part => ((part - wish).abs(), part)) else panic("some part is possible")
+}
+
+// The members in the order that they're served, each with the part that it wishes for.
+fn in_turn(
+  group: Slider,
+  held: Int?,
+  sign: Int,
+  distance: Int,
+  touches: Touches,
+) -> List<(Slider, Int)> {
+  (before, after) = if held is some(at) {
+    (group.members[..at], group.members[at + 1..])
+  } else {
+    (group.members[..0], group.members[..])
+  }
+
+  match group.policy {
+    :next_neighbor => (after + before.reversed()).map(member => (member, distance))
+    :least_recent => {
+      members = before + after
+      untouched = members.filter(member => not touches.names.has(member.name))
+      touched = touches.names.flat_map(name => members.filter(member => member.name == name))
+      (untouched + touched).map(member => (member, distance))
+    }
+    :proportional => in_proportion(before + after, sign, distance)
+  }
+}
+
+// A member of a proportional group, with the parts that it could take and the step between them.
+data Share { member: Slider, parts: List<Int>, step: Int, wish: Int = 0, is_settled: Bool = false }
+
+fn in_proportion(members: [Slider], sign: Int, distance: Int) -> List<(Slider, Int)> {
+  var shares = members.map(member => {
+    parts = distances([member], sign, distance).keys().sorted()
+    steps = List.filled_by(parts.max() else 0, n => n + 1)
+    Share { member, parts, step: steps.last_where(step => parts.all(n => n % step == 0)) else 1 }
+  })
+
+  loop {
+    hand_out_steps(edit shares, distance)
+    if shares.all(share => share.parts.has(share.wish)) { break }
+    for edit share in shares {
+      if not share.parts.has(share.wish) {
+        share.wish = nearest(share.parts, share.wish)
+        share.is_settled = true
+      }
+    }
+  }
+
+  shares.sorted_by(share => -share.step).map(share => (share.member, share.wish))
+}
+
+// The Sainte-Laguë method, a step at a time. Members at zero come last, and count as equals.
+fn hand_out_steps(edit shares: [Share], distance: Int) {
+  for edit share in shares {
+    if not share.is_settled { share.wish = 0 }
+  }
+
+  loop {
+    left = distance - shares.sum(share => share.wish)
+    able = List.filled_by(shares.size, at => at).filter(at => {
+      share = shares[at]
+      not share.is_settled and share.step <= left and share.parts.any(part => part > share.wish)
+    })
+
+    next = able.min_by(at => {
+      Share { member, wish, step, .. } = shares[at]
+      (member.amount == 0, (F64(wish) + F64(step) / 2.0) / F64(max(member.amount, 1)))
+    }) else return
+
+    shares[next].wish += shares[next].step
+  }
+}
