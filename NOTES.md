@@ -5,6 +5,7 @@
 - **Does locking a group lock its members?** Here it fixes only the group's total, and its members can still trade with each other.
 - **Where do steps count from?** Here from the amount that the caller supplied, so 33 with a step of 5 can become 28 or 38. Steps bind the sliders that give way too.
 - **May others move both ways to make steps fit?** Here they may not. Raising a slider by 1 never takes 6 from one neighbor to give 5 to another.
+- **Are steps to blame beyond a limit?** Here they aren't. If a slider reaches its limit, that's named, and nobody asks whether the others' steps could have added up to more.
 
 ## Rules that must always hold
 1. Every group adds up exactly to its total after every event, and the whole never changes.
@@ -25,3 +26,4 @@
 - Sliders that were never touched count as touched longest ago, in the order they were written.
 - If two things stop a slider at the same place, both are named. Another slider's minimum of zero is never named, since the group's total says as much.
 - If there's room but no steps add up to it, every step, lock and limit that bears on that room is named.
+- Otherwise, a limit with room to spare isn't named, and a step is named only if it leaves some room unused.

@@ -35,21 +35,22 @@ pub fn member_rooms(tree: Tree, group: Id, direction: Direction) -> Map<Id, Room
 
 fn room_of(tree: Tree, id: Id, direction: Direction) -> Room {
   node = tree.nodes[id]
-  var room = own_room(tree, id, direction)
-  if not node.is_locked and not node.members.is_empty() {
+
+  // Each room is rounded before they're compared, since different sizes may end on the same step.
+  var room = room_to_limit(tree, id, direction).in_steps_of(node)
+  if not node.members.is_empty() {
     // allow(may-not-terminate): each call goes one level down the tree.
-    room = tighter(room, joint_room(member_rooms(tree, id, direction), except: none))
+    inside = joint_room(member_rooms(tree, id, direction), except: none)
+    room = tighter(room, inside.in_steps_of(node))
   }
 
-  room.in_steps_of(node)
+  room.with_lock_of(node)
 }
 
-// The room that a slider's own lock or limit leaves it. A minimum of zero isn't given as a reason,
+// The room that a slider's own limit leaves it. A minimum of zero isn't given as a reason,
 // since it goes without saying that an empty slider has nothing to give.
-fn own_room(tree: Tree, id: Id, direction: Direction) -> Room {
+fn room_to_limit(tree: Tree, id: Id, direction: Direction) -> Room {
   node = tree.nodes[id]
-  if node.is_locked { return Room { size: 0, blockers: [:locked(node.name)] } }
-
   size = distance_to_limit(tree, id, direction) else return Room { size: none }
   limit = tree.amounts[id] + direction.sign * size
   match direction {
@@ -79,6 +80,11 @@ fn tighter(take a: Room, take b: Room) -> Room {
   }
 
   if a_size < b_size { a } else { b }
+}
+
+fn Room.with_lock_of(take self, node: Node) -> Room {
+  if not node.is_locked { return self }
+  tighter(Room { size: 0, blockers: [:locked(node.name)] }, self)
 }
 
 // A slider's step is to blame if it leaves some of the room unused.
@@ -136,7 +142,7 @@ fn add_constraints(
   edit blockers: Set<Blocker>,
 ) {
   node = tree.nodes[id]
-  room = own_room(tree, id, direction)
+  room = room_to_limit(tree, id, direction).with_lock_of(node)
   if room.size is some(size) and size < distance { blockers.extend(room.blockers) }
   if room.size == 0 { return }
 

@@ -32,6 +32,19 @@ test "both sides are named when they stop it at the same place" {
     == "7: a can't go above 7, b can't go below 3, all has to add up to 10"
 }
 
+test "a lock doesn't hide what would stop the slider there anyway" {
+  expect highest([locked(slider("a", 5, max: 5)), slider("b", 5)])
+    == "5: a is locked, a can't go above 5"
+  expect highest([slider("a", 5), locked(group("g", [slider("b", 5, min: 5)]))])
+    == "5: g is locked, b can't go below 5, all has to add up to 10"
+}
+
+test "a group's limit and its members' are both named if they end on the same step" {
+  stepped = Slider { ..group("a", [slider("b", 0, max: 13)]), max: 12, step: 5 }
+  expect highest([stepped, slider("c", 20)])
+    == "10: a can't go above 12, a moves in steps of 5, b can't go above 13"
+}
+
 test "the cause may be deep inside another group, unless that group's own limit is tighter" {
   other = group("g", [group("h", [locked(slider("b", 3)), slider("c", 4, min: 1)])])
   expect highest([slider("a", 3), other])

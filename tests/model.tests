@@ -2,6 +2,7 @@
 
 import random
 import sliders { Blocker, Board, Policy, Slider }
+import ./plain_blockers { blockers_at_end }
 import ./plain_board { allows, change_all, flattened, named, others_of, reachable }
 import ./plain_policy { Touches, amounts_after }
 
@@ -107,7 +108,9 @@ fn expect_true_readings(now: Slider, held: Held?, board: Board) {
     expect amounts.first() == lowest.amount and amounts.last() == highest.amount
     expect reachable(with_only(start, lowest.blockers), name).first() == lowest.amount
     expect reachable(with_only(start, highest.blockers), name).last() == highest.amount
-    for stop in [lowest, highest] {
+    for (stop, sign) in [(lowest, -1), (highest, 1)] {
+      expect Set.of(stop.blockers) == blockers_at_end(start, name, sign)
+      expect Set.of(stop.blockers).size == stop.blockers.size
       expect not stop.blockers.is_empty() and stop.blockers.all(blocker => is_true(blocker, start))
     }
   }
@@ -238,5 +241,32 @@ test "each group's policy decides who gives way, through a long run of events" (
     other = named(model, "{rng.below(14)}")
     board.set_locked(other.name, other.is_locked)
     model = with_amounts_of(model, board)
+  }
+}
+
+test "exactly the right blockers are named on roomier boards too" (seed: u64) {
+  set_time_limit(120s)
+  var rng = random.new(seed)
+  whole = sketched(roomy_sketches(edit rng, 12), 0, 1)
+  expect_true_readings(whole, none, Board.new(whole))
+}
+
+// This one doesn't use the model of the blockers, so it shares none of that model's beliefs.
+test "without steps, a limit is only blamed if it's reached" (sketches: [Sketch; slider_count]) {
+  var whole = sketched(sketches, 0, 1)
+  change_all(edit whole, (edit slider) => slider.step = 1)
+  var board = Board.new(whole)
+  for reading in board.readings() {
+    board.begin_drag(reading.name)
+    for stop in [reading.lowest, reading.highest] {
+      board.drag_to(stop.amount)
+      for blocker in stop.blockers {
+        if blocker is :minimum(name, limit) | :maximum(name, limit) {
+          expect board.amount(name) == limit
+        }
+      }
+    }
+
+    board.cancel_drag()
   }
 }
