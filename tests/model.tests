@@ -22,11 +22,11 @@ data Sketch {
 const steps = [1, 2, 3, 1, 5, 1, 4, 2, 1, 3, 7, 6, 1]
 const groups = [0, 0, 0, 1, 2, 0, 1, 2, 3, 4, 0, 1, 0]
 
-fn sketched(sketches: [Sketch], at: Int, scale: Int) -> Slider {
+fn sketched(sketches: [Sketch], at: Int, scale: Int, step_sizes: [Int] = steps) -> Slider {
   var members = List<Slider>()
   for later in at + 1..sketches.size {
     if groups[sketches[later].group] % later == at {
-      members.push(sketched(sketches, later, scale))
+      members.push(sketched(sketches, later, scale, step_sizes))
     }
   }
 
@@ -37,7 +37,7 @@ fn sketched(sketches: [Sketch], at: Int, scale: Int) -> Slider {
     amount,
     min: sketch.below.map(below => max(amount - below * scale, 0)) else 0,
     max: sketch.above.map(above => amount.saturating_add(above * scale)),
-    step: steps[sketch.step],
+    step: step_sizes[sketch.step],
     is_locked: sketch.lock == 3,
     policy: sketch.policy,
     members,
@@ -184,7 +184,10 @@ test "with huge amounts, moves are fair and end where the ranges say" (
   sketches: [Sketch; slider_count],
   scale: Scale,
 ) {
-  whole = sketched(sketches, 0, scale)
+  expect_ends_are_reached(sketched(sketches, 0, scale))
+}
+
+fn expect_ends_are_reached(whole: Slider) {
   var board = Board.new(whole)
   for reading in board.readings() {
     (low, high) = (reading.lowest.amount, reading.highest.amount)
@@ -269,4 +272,43 @@ test "without steps, a limit is only blamed if it's reached" (sketches: [Sketch;
 
     board.cancel_drag()
   }
+}
+
+// Every step size but the first, which stays 1, is drawn afresh for each board.
+fn random_steps(edit rng: random.Rng, most: Int) -> List<Int> {
+  List.filled_by(steps.size, at => if at == 0 { 1 } else { 1 + rng.below(most) })
+}
+
+test "with steps of up to 40, moves and readings match the model" (seed: u64) {
+  set_time_limit(120s)
+  var rng = random.new(seed)
+  sketches = roomy_sketches(edit rng, 7).map(sketch => Sketch { ..sketch, step: rng.below(13) })
+  whole = sketched(sketches, 0, 7, random_steps(edit rng, 40))
+  var board = Board.new(whole)
+  expect_true_readings(whole, none, board)
+  for slider in flattened(whole) {
+    target = slider.amount + rng.below(201) - 100
+    board.begin_drag(slider.name)
+    board.drag_to(target)
+    expect_exact_move(whole, Touches {}, slider.name, target, board)
+    board.cancel_drag()
+  }
+}
+
+test "with forty sliders and steps of up to 1,000, moves are fair and reach the ends" (seed: u64) {
+  set_time_limit(120s)
+  var rng = random.new(seed)
+  scale = 1 + rng.below(1000)
+  expect_ends_are_reached(
+    sketched(roomy_sketches(edit rng, 40), 0, scale, random_steps(edit rng, 1000))
+  )
+}
+
+test "with steps of any size, moves are fair and reach the ends" (seed: u64, scale: Scale) {
+  set_time_limit(120s)
+  var rng = random.new(seed)
+
+  // No slider holds more than a few hundred of its steps, which keeps the search short.
+  step_sizes = steps.map(_ => scale / 8 + 1 + rng.below(scale))
+  expect_ends_are_reached(sketched(roomy_sketches(edit rng, 4), 0, scale, step_sizes))
 }
