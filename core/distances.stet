@@ -4,6 +4,13 @@
 // range can't describe them. A set is kept as runs of evenly spaced numbers, which makes a total in
 // the billions about as cheap as one in the hundreds.
 
+part proofs/distances
+
+import ./divisors {
+  divides, are_coprime, divides_exactly, divides_multiple, divides_product, divides_sum,
+  divides_through, rounds_down, same_remainder,
+}
+
 pub type Distance = Int where it >= 0
 pub type Stride = Int where it >= 1
 
@@ -11,26 +18,69 @@ pub type Stride = Int where it >= 1
 type Run { first: Distance, last: Distance } where first <= last
 
 pub type Distances { stride: Stride, runs: List<Run> }
+  claim are_whole(@runs, @stride)
+
+pub spec fn Distances.has(self, n: Int) -> Bool { runs_have(@runs, @stride, n) }
+
+spec fn Run.has(self, stride: Int, n: Int) -> Bool {
+  @first <= n <= @last and divides(stride, n - @first)
+}
+
+spec fn runs_have(runs: [Run], stride: Int, n: Int) -> Bool {
+  any run in runs { run.has(stride, n) }
+}
+
+// Each run is a whole number of strides long.
+spec fn are_whole(runs: [Run], stride: Int) -> Bool {
+  every run in runs { divides(stride, run.last - run.first) }
+}
 
 // Returns 0, step, 2 * step and so on, as far as the limit.
 pub fn Distances.multiples(step: Stride, limit: Distance) -> Distances {
+  claim every n: Int { result.has(n) == (0 <= n <= limit and divides(step, n)) }
+
+  proof rounds_down(step, limit)
   Distances { stride: step, runs: [Run { first: 0, last: limit - limit % step }] }
 }
 
-pub fn Distances.only_zero() -> Distances { Distances.multiples(1, 0) }
+pub fn Distances.only_zero() -> Distances {
+  claim every n: Int { result.has(n) == (n == 0) }
+
+  Distances.multiples(1, 0)
+}
 
 // Joins the runs that overlap or continue each other.
 fn Distances.merged(stride: Stride, take runs: List<Run>) -> Distances {
+  proved require are_whole(runs, stride)
+  claim result.stride == stride
+  claim every n: Int { result.has(n) == runs_have(old runs, stride, n) }
+
   runs.sort_by(run => (run.first % stride, run.first))
+  prove every n: Int { runs_have(runs, stride, n) == runs_have(old runs, stride, n) }
   var joined = List<Run>()
-  for run in runs {
+  for at, run in runs {
+    invariant are_whole(joined, stride)
+    invariant every n: Int {
+      runs_have(joined, stride, n) == runs_have(runs[..at], stride, n)
+    }
+
+    invariant if joined.last() is some(previous) {
+      any earlier in 0..at { runs[earlier].first == previous.first }
+    }
+
+    spec before = joined
     if edit joined.last() is some(previous)
         and previous.first % stride == run.first % stride
         and run.first - previous.last <= stride {
+      proof joins(before, stride, run)
       previous.last = max(previous.last, run.last)
     } else {
       joined.push(run)
+      proof one_more_run(before, stride, run)
     }
+
+    proof one_more_run(runs[..at], stride, run)
+    prove runs[..at + 1] == runs[..at] + [run]
   }
 
   Distances { stride, runs: joined }
@@ -39,19 +89,54 @@ fn Distances.merged(stride: Stride, take runs: List<Run>) -> Distances {
 // Returns the number that's closest to the target, or the smaller if two are as close. Returns none
 // if the set is empty.
 pub fn Distances.nearest(self, target: Distance) -> Distance? {
+  claim if result is some(found) { @has(found) }
+  claim every n: Int {
+    if @has(n) { result is some(found) and is_as_near(found, n, target) }
+  }
+
   var candidates = List<Distance>()
-  for run in @runs {
+  for at, run in @runs {
+    invariant every candidate in candidates { @has(candidate) }
+    invariant every n: Int {
+      if runs_have(@runs[..at], @stride, n) {
+        any candidate in candidates { is_as_near(candidate, n, target) }
+      }
+    }
+
     inside = target.clamp(run.first, run.last)
     below = inside - (inside - run.first) % @stride
+    proof rounds_down(@stride, inside - run.first)
+    prove run.has(@stride, below) and if below < run.last { run.has(@stride, below + @stride) }
+    prove every n: Int {
+      if run.has(@stride, n) {
+        is_as_near(below, n, target)
+          or (below < run.last and is_as_near(below + @stride, n, target))
+      }
+    }
+
+    spec before = candidates
     candidates.push(below)
     if below < run.last { candidates.push(below + @stride) }
+    prove every i in 0..before.size { candidates[i] == before[i] }
+    prove candidates[before.size] == below
+    prove if below < run.last { candidates[before.size + 1] == below + @stride }
   }
 
   candidates.min_by(candidate => ((candidate - target).abs(), candidate))
 }
 
+// The first number is closer to the target than the second, or is as close and no larger.
+pub spec fn is_as_near(a: Int, b: Int, target: Int) -> Bool {
+  (a_gap, b_gap) = (max(a - target, target - a), max(b - target, target - b))
+  a_gap < b_gap or (a_gap == b_gap and a <= b)
+}
+
 // The largest number, in a set that isn't empty.
 pub fn Distances.farthest(self) -> Distance {
+  claim @has(result) and every n: Int {
+    if @has(n) { n <= result }
+  }
+
   @runs.max_by(run => run.last)?.last else panic("the set isn't empty")
 }
 
@@ -117,6 +202,9 @@ fn cost_of_sum(base: Distances, other: Distances) -> i128 {
 
 // Adds the offset to every number, and drops those that pass the limit.
 fn Distances.shifted(self, offset: Distance, limit: Distance) -> Distances {
+  claim result.stride == @stride
+  claim every n: Int { result.has(n) == (n <= limit and @has(n - offset)) }
+
   runs =
     @up_to(limit - offset).map(run => Run { first: run.first + offset, last: run.last + offset })
   Distances { stride: @stride, runs }
@@ -146,14 +234,20 @@ fn Distances.swept(take self, step: Stride, span: Distance, limit: Distance) -> 
 
 // Returns what's left of the total after each number that fits in it.
 pub fn Distances.subtracted_from(self, total: Distance) -> Distances {
+  claim every n: Int { result.has(n) == (0 <= n <= total and @has(total - n)) }
+
   runs = @up_to(total).map(run => Run { first: total - run.last, last: total - run.first })
   Distances { stride: @stride, runs }
 }
 
 fn Distances.up_to(self, limit: Int) -> List<Run> {
+  claim are_whole(result, @stride) and every run in result { run.last <= limit }
+  claim every n: Int { runs_have(result, @stride, n) == (n <= limit and @has(n)) }
+
   @runs.filter_map(run => {
     if run.first > limit { return none }
     end = min(run.last, limit)
+    proof rounds_down(@stride, end - run.first)
     Run { first: run.first, last: end - (end - run.first) % @stride }
   })
 }
@@ -161,39 +255,81 @@ fn Distances.up_to(self, limit: Int) -> List<Run> {
 // Two runs meet at most once in each common multiple of their strides. The Chinese remainder
 // theorem says where.
 pub fn Distances.intersection(self, other: Distances) -> Distances {
+  claim every n: Int { result.has(n) == (@has(n) and other.has(n)) }
+
   divisor = @stride.gcd(other.stride)
   cycle = other.stride / divisor
   period = i128(@stride) * cycle
   inverse = modular_inverse(@stride / divisor, cycle)
+  spec strides = Strides { ours: @stride, theirs: other.stride, divisor, cycle, period, inverse }
+  proof strides_agree(strides)
   var runs = List<Run>()
-  for ours in @runs {
-    for theirs in other.runs {
+  for at, ours in @runs {
+    invariant are_whole(runs, period)
+    invariant every n: Int {
+      runs_have(runs, period, n) == (runs_have(@runs[..at], @stride, n) and other.has(n))
+    }
+
+    spec earlier = runs
+    for place, theirs in other.runs {
+      invariant are_whole(runs, period)
+      invariant every n: Int {
+        runs_have(runs, period, n)
+          == (runs_have(earlier, period, n)
+            or (ours.has(@stride, n) and runs_have(other.runs[..place], other.stride, n)))
+      }
+
+      proof one_more_run(other.runs[..place], other.stride, theirs)
+      prove other.runs[..place + 1] == other.runs[..place] + [theirs]
       low = max(ours.first, theirs.first)
       high = min(ours.last, theirs.last)
       gap = theirs.first - ours.first
+      proof runs_miss(strides, ours, theirs)
       if low > high or gap % divisor != 0 { continue }
 
       meeting = ours.first + (inverse * (gap / divisor)).floor_mod(cycle) * @stride
       first = low + (meeting - low).floor_mod(period)
       last = high - (high - meeting).floor_mod(period)
-      if first <= last { runs.push(Run { first: Int(first), last: Int(last) }) }
+      proof runs_meet(strides, ours, theirs, meeting, first, last)
+      if first <= last {
+        proof one_more_run(runs, period, Run { first, last })
+        runs.push(Run { first: Int(first), last: Int(last) })
+      }
     }
+
+    proof one_more_run(@runs[..at], @stride, ours)
+    prove @runs[..at + 1] == @runs[..at] + [ours]
   }
 
   // If the period is too long for an Int, every run is a single number, and any stride will do.
+  proof if period > Int.max_value() { single_numbers(runs, period) }
   Distances.merged(Int.of(period) else 1, runs)
 }
 
 // Euclid's extended algorithm, for two numbers with no common factor.
 fn modular_inverse(number: Distance, modulus: Distance) -> i128 {
+  claim if modulus > 0 and are_coprime(number, modulus) { divides(modulus, result * number - 1) }
+
   var remainder = number, next_remainder = modulus
   var factor: i128 = 1, next_factor: i128 = 0
   while next_remainder > 0 {
+    invariant if modulus > 0 {
+      divides(modulus, factor * number - remainder)
+        and divides(modulus, next_factor * number - next_remainder)
+    }
+
+    invariant if are_coprime(number, modulus) { are_coprime(remainder, next_remainder) }
     decreases next_remainder
 
     quotient = remainder / next_remainder
+    proof euclid_step(number, modulus, remainder, next_remainder, factor, next_factor)
     (remainder, next_remainder) = (next_remainder, remainder % next_remainder)
     (factor, next_factor) = (next_factor, factor - quotient * next_factor)
+  }
+
+  prove if are_coprime(number, modulus) { remainder == 1 } by {
+    prove divides(remainder, remainder) == divides(remainder, 0)
+    prove divides(2, 0)
   }
 
   factor

@@ -1,0 +1,234 @@
+// Lemmas about sets of distances.
+
+part of distances
+
+proof fn one_more_run(runs: [Run], stride: Int, run: Run) {
+  claim every n: Int {
+    runs_have(runs + [run], stride, n) == (runs_have(runs, stride, n) or run.has(stride, n))
+  }
+
+  prove (runs + [run])[runs.size] == run
+  prove every i in 0..runs.size { (runs + [run])[i] == runs[i] }
+}
+
+// A run that overlaps or continues the last one can be joined to it.
+proof fn joins(runs: [Run], stride: Int, run: Run) {
+  require stride > 0, runs.size > 0
+
+  spec previous = runs[runs.size - 1]
+  spec longer = Run { first: previous.first, last: max(previous.last, run.last) }
+
+  require are_whole(runs, stride), divides(stride, run.last - run.first)
+  require previous.first % stride == run.first % stride
+  require previous.first <= run.first <= previous.last + stride
+
+  claim divides(stride, longer.last - longer.first)
+  claim every n: Int {
+    runs_have(runs.with_item_at(runs.size - 1, longer), stride, n)
+      == (runs_have(runs, stride, n) or run.has(stride, n))
+  }
+
+  same_remainder(stride, run.first, previous.first)
+  prove divides(stride, previous.last - previous.first)
+  prove every n: Int {
+    longer.has(stride, n) == (previous.has(stride, n) or run.has(stride, n))
+  }
+
+  one_more_run(runs[..runs.size - 1], stride, longer)
+  one_more_run(runs[..runs.size - 1], stride, previous)
+  prove runs == runs[..runs.size - 1] + [previous]
+  prove runs.with_item_at(runs.size - 1, longer) == runs[..runs.size - 1] + [longer]
+}
+
+proof fn euclid_step(number: Int, modulus: Int, a: Int, b: Int, a_factor: Int, b_factor: Int) {
+  require a >= 0, b > 0
+  claim if are_coprime(a, b) { are_coprime(b, a % b) }
+  claim if divides(modulus, a_factor * number - a) and divides(modulus, b_factor * number - b) {
+    divides(modulus, (a_factor - a / b * b_factor) * number - a % b)
+  }
+
+  prove every divisor: Int {
+    if divides(divisor, b) and divides(divisor, a % b) { divides(divisor, a) }
+  } by {
+    divides_multiple(divisor, b, a / b)
+    divides_sum(divisor, b * (a / b), a % b)
+  }
+
+  if divides(modulus, a_factor * number - a) and divides(modulus, b_factor * number - b) {
+    divides_multiple(modulus, b_factor * number - b, a / b)
+    divides_sum(modulus, a_factor * number - a, (b_factor * number - b) * (a / b))
+    prove (a_factor - a / b * b_factor) * number - a % b
+      == a_factor * number - a - (b_factor * number - b) * (a / b)
+  }
+}
+
+// The numbers that `intersection` works out from two strides.
+spec data Strides { ours: Int, theirs: Int, divisor: Int, cycle: Int, period: Int, inverse: Int }
+
+spec fn Strides.agree(self) -> Bool {
+  @ours > 0
+    and @theirs > 0
+    and @divisor > 0
+    and @cycle > 0
+    and @period > 0
+    and @ours == @ours / @divisor * @divisor
+    and @theirs == @cycle * @divisor
+    and @period == @ours * @cycle
+    and divides(@cycle, @inverse * (@ours / @divisor) - 1)
+}
+
+proof fn strides_agree(strides: Strides) {
+  spec ours = strides.ours
+  spec theirs = strides.theirs
+  spec divisor = strides.divisor
+  spec cycle = strides.cycle
+
+  require 0 < ours <= Int.max_value(), 0 < theirs <= Int.max_value(), divisor == ours.gcd(theirs)
+  require cycle == theirs / divisor, strides.period == ours * cycle
+  require if cycle > 0 and are_coprime(ours / divisor, cycle) {
+    divides(cycle, strides.inverse * (ours / divisor) - 1)
+  }
+
+  claim strides.agree()
+
+  divides_exactly(divisor, ours)
+  divides_exactly(divisor, theirs)
+  prove cycle > 0
+  prove every common: Int {
+    if divides(common, ours / divisor) and divides(common, cycle) { common == 1 }
+  } by {
+    scales(common, ours / divisor, divisor)
+    scales(common, cycle, divisor)
+    divides_exactly(common * divisor, ours)
+    divides_exactly(common * divisor, theirs)
+    prove 0 < common * divisor <= ours
+    prove divisor % (common * divisor) == 0
+  }
+}
+
+proof fn scales(divisor: Int, n: Int, factor: Int) {
+  require divisor > 0, factor > 0
+  claim divides(divisor * factor, n * factor) == divides(divisor, n)
+
+  divides_exactly(divisor, n)
+  divides_exactly(divisor * factor, n * factor)
+  if divides(divisor, n) {
+    prove n * factor == n / divisor * (divisor * factor)
+    divides_product(divisor * factor, n / divisor)
+  }
+
+  if divides(divisor * factor, n * factor) {
+    spec times = n * factor / (divisor * factor)
+    prove n == times * divisor
+    divides_product(divisor, times)
+  }
+}
+
+// The period is the least common multiple of the strides.
+proof fn common_multiple(strides: Strides, n: Int) {
+  require strides.agree()
+  claim divides(strides.period, n) == (divides(strides.ours, n) and divides(strides.theirs, n))
+
+  Strides { ours, theirs, divisor, cycle, period, inverse } = strides
+  share = ours / divisor
+  divides_product(ours, cycle)
+  divides_product(theirs, share)
+  prove period == share * theirs
+  divides_through(ours, period, n)
+  divides_through(theirs, period, n)
+  if divides(ours, n) and divides(theirs, n) {
+    times = n / ours
+    divides_exactly(ours, n)
+    prove n == times * share * divisor
+    scales(cycle, times * share, divisor)
+    divides_multiple(cycle, times * share, inverse)
+    divides_multiple(cycle, inverse * share - 1, times)
+    divides_sum(cycle, times * share * inverse, (inverse * share - 1) * times)
+    prove divides(cycle, times)
+    scales(cycle, times, ours)
+  }
+}
+
+proof fn runs_miss(strides: Strides, ours: Run, theirs: Run) {
+  require strides.agree()
+  claim every n: Int {
+    if ours.has(strides.ours, n) and theirs.has(strides.theirs, n) {
+      (theirs.first - ours.first) % strides.divisor == 0
+    }
+  } by {
+    divides_product(strides.divisor, strides.ours / strides.divisor)
+    divides_product(strides.divisor, strides.cycle)
+    divides_through(strides.divisor, strides.ours, n - ours.first)
+    divides_through(strides.divisor, strides.theirs, n - theirs.first)
+    divides_exactly(strides.divisor, theirs.first - ours.first)
+  }
+}
+
+spec fn floor_remainder(n: Int, divisor: Int) -> Int {
+  require divisor > 0
+  claim 0 <= result < divisor
+  claim divides(divisor, n - result) by {
+    divides_product(divisor, n / divisor)
+    divides_product(divisor, n / divisor - 1)
+  }
+
+  if n % divisor < 0 { n % divisor + divisor } else { n % divisor }
+}
+
+proof fn is_a_meeting(strides: Strides, gap: Int, steps: Int) {
+  require strides.agree(), gap % strides.divisor == 0
+  require divides(strides.cycle, strides.inverse * (gap / strides.divisor) - steps)
+  claim divides(strides.ours, steps * strides.ours)
+  claim divides(strides.theirs, steps * strides.ours - gap)
+
+  Strides { ours, divisor, cycle, inverse, .. } = strides
+  (share, apart) = (ours / divisor, gap / divisor)
+  divides_product(ours, steps)
+  divides_multiple(cycle, inverse * share - 1, apart)
+  divides_multiple(cycle, inverse * apart - steps, share)
+  divides_sum(cycle, (inverse * share - 1) * apart, (inverse * apart - steps) * share)
+  prove divides(cycle, steps * share - apart)
+  scales(cycle, steps * share - apart, divisor)
+  prove (steps * share - apart) * divisor == steps * ours - gap
+}
+
+proof fn runs_meet(strides: Strides, ours: Run, theirs: Run, meeting: Int, first: Int, last: Int) {
+  spec gap = theirs.first - ours.first
+  spec low = max(ours.first, theirs.first)
+  spec high = min(ours.last, theirs.last)
+
+  require strides.agree(), gap % strides.divisor == 0
+  require meeting
+    == ours.first
+      + floor_remainder(strides.inverse * (gap / strides.divisor), strides.cycle) * strides.ours
+  require first == low + floor_remainder(meeting - low, strides.period)
+  require last == high - floor_remainder(high - meeting, strides.period)
+
+  claim divides(strides.period, last - first) and low <= first and last <= high
+  claim every n: Int {
+    (ours.has(strides.ours, n) and theirs.has(strides.theirs, n))
+      == (first <= n <= last and divides(strides.period, n - first))
+  }
+
+  is_a_meeting(
+    strides,
+    gap,
+    floor_remainder(strides.inverse * (gap / strides.divisor), strides.cycle),
+  )
+  prove divides(strides.ours, meeting - ours.first)
+    and divides(strides.theirs, meeting - theirs.first)
+  prove divides(strides.period, meeting - first) and divides(strides.period, last - meeting)
+  prove every n: Int {
+    (ours.has(strides.ours, n) and theirs.has(strides.theirs, n))
+      == (low <= n <= high and divides(strides.period, n - meeting))
+  } by {
+    common_multiple(strides, n - meeting)
+  }
+}
+
+proof fn single_numbers(runs: [Run], period: Int) {
+  require period > Int.max_value(), are_whole(runs, period)
+  claim every n: Int { runs_have(runs, 1, n) == runs_have(runs, period, n) }
+
+  prove every run in runs { run.first == run.last }
+}
