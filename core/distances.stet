@@ -151,8 +151,30 @@ pub fn Distances.grain(self) -> Stride {
   max(divisor, 1)
 }
 
+// The number is the sum of one from each set.
+pub spec fn is_sum(a: Distances, b: Distances, n: Int) -> Bool {
+  any part: Int { a.has(part) and b.has(n - part) }
+}
+
+// The same, for any number of sets.
+pub spec fn is_sum_of_all(sets: [Distances], n: Int) -> Bool {
+  claim if result { n >= 0 }
+
+  last = sets.last() else return n == 0
+  any part: Int {
+    last.has(part) and is_sum_of_all(sets[..sets.size - 1], n - part)
+  }
+}
+
+pub spec fn is_sum_with_all(base: Distances, others: [Distances], n: Int) -> Bool {
+  any part: Int { base.has(part) and is_sum_of_all(others, n - part) }
+}
+
 // Returns every sum of a number from each set, as far as the limit.
 pub fn Distances.plus(self, other: Distances, limit: Distance) -> Distances {
+  claim every n: Int { result.has(n) == (n <= limit and is_sum(self, other, n)) }
+
+  proof sums_commute(self, other)
   if cost_of_sum(self, other) <= cost_of_sum(other, self) {
     sum_of(self, other, limit)
   } else {
@@ -161,24 +183,50 @@ pub fn Distances.plus(self, other: Distances, limit: Distance) -> Distances {
 }
 
 pub fn Distances.plus_all(self, others: [Distances], limit: Distance) -> Distances {
+  claim every n in 0..=limit { result.has(n) == is_sum_with_all(self, others, n) }
+  claim every n: Int {
+    if result.has(n) { n <= limit or @has(n) }
+  }
+
   var sums = copy self
-  for other in others { sums = sums.plus(other, limit) }
+  for at, other in others {
+    invariant every n in 0..=limit { sums.has(n) == is_sum_with_all(self, others[..at], n) }
+    invariant every n: Int {
+      if sums.has(n) { n <= limit or @has(n) }
+    }
+
+    proof one_more_term(self, others[..at + 1], sums, limit)
+    prove others[..at + 1][..at] == others[..at]
+    sums = sums.plus(other, limit)
+  }
+
   sums
 }
 
 // The result has the stride of the base.
 fn sum_of(base: Distances, other: Distances, limit: Distance) -> Distances {
+  claim every n: Int { result.has(n) == (n <= limit and is_sum(base, other, n)) }
+
   var runs = List<Run>(), merged_size = base.runs.size
-  for run in other.runs {
+  for at, run in other.runs {
+    invariant are_whole(runs, base.stride)
+    invariant every n: Int {
+      runs_have(runs, base.stride, n)
+        == (n <= limit and is_sum_with_runs(base, other.runs[..at], other.stride, n))
+    }
+
     // Most new runs overlap old ones, so merging on the way keeps memory near the answer's size.
     if runs.size > 4 * merged_size {
       runs = Distances.merged(base.stride, runs).runs
       merged_size = runs.size
     }
 
-    runs.extend(
-      base.shifted(run.first, limit).swept(other.stride, run.last - run.first, limit).runs
-    )
+    shifted = base.shifted(run.first, limit)
+    proof shift_and_sweep(base, shifted, other.runs[..at], run, other.stride, limit)
+    prove other.runs[..at + 1] == other.runs[..at] + [run]
+    sums = shifted.swept(other.stride, run.last - run.first, limit)
+    proof more_runs(runs, sums.runs, base.stride)
+    runs.extend(sums.runs)
   }
 
   Distances.merged(base.stride, runs)
@@ -212,20 +260,53 @@ fn Distances.shifted(self, offset: Distance, limit: Distance) -> Distances {
 
 // Adds each of 0, step, 2 * step … span to every number, in a set that's already within the limit.
 fn Distances.swept(take self, step: Stride, span: Distance, limit: Distance) -> Distances {
+  proved require divides(step, span) and every n: Int {
+    if @has(n) { n <= limit }
+  }
+
+  claim result.stride == old @stride
+  claim every n: Int {
+    result.has(n) == (n <= limit and is_swept(old self, step, span, n))
+  }
+
+  spec start = self
   stride = @stride
   if step % stride == 0 and @runs.all(run => run.last - run.first >= step - stride) {
     // The usual case: each copy of a run continues the one before, so the run just grows.
-    for edit run in @runs { run.last += min(span, limit - run.last) / stride * stride }
+    proof runs_grow(start, step, span, limit)
+    for at, edit run in @runs {
+      invariant @stride == stride and @runs.size == start.runs.size
+      invariant every i in 0..@runs.size {
+        @runs[i].first == start.runs[i].first
+          and @runs[i].last
+            == if i < at {
+              grown_last(start.runs[i], stride, span, limit)
+            } else {
+              start.runs[i].last
+            }
+      }
+
+      run.last += min(span, limit - run.last) / stride * stride
+    }
+
     return self
   }
 
   // Each pass doubles the number of offsets that have been added.
   var sums = self, covered = 0
   while covered < span {
+    invariant sums.stride == stride and 0 <= covered <= span and divides(step, covered)
+    invariant every n: Int {
+      sums.has(n) == (n <= limit and is_swept(start, step, covered, n))
+    }
+
     decreases span - covered
 
     jump = min(covered + step, span - covered)
-    sums = Distances.merged(stride, sums.shifted(jump, limit).runs + sums.runs)
+    copies = sums.shifted(jump, limit)
+    proof sweep_doubles(start, step, covered, jump)
+    proof more_runs(copies.runs, sums.runs, stride)
+    sums = Distances.merged(stride, copies.runs + sums.runs)
     covered += jump
   }
 

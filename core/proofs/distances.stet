@@ -232,3 +232,169 @@ proof fn single_numbers(runs: [Run], period: Int) {
 
   prove every run in runs { run.first == run.last }
 }
+
+proof fn more_runs(a: [Run], b: [Run], stride: Int) {
+  claim every n: Int {
+    runs_have(a + b, stride, n) == (runs_have(a, stride, n) or runs_have(b, stride, n))
+  }
+
+  prove every i in 0..a.size { (a + b)[i] == a[i] }
+  prove every i in 0..b.size { (a + b)[a.size + i] == b[i] }
+}
+
+proof fn sums_commute(a: Distances, b: Distances) {
+  claim every n: Int { is_sum(a, b, n) == is_sum(b, a, n) }
+}
+
+proof fn one_more_term(base: Distances, terms: [Distances], sums: Distances, limit: Distance) {
+  require terms.size > 0
+  require every n in 0..=limit {
+    sums.has(n) == is_sum_with_all(base, terms[..terms.size - 1], n)
+  }
+
+  claim every n in 0..=limit {
+    is_sum(sums, terms[terms.size - 1], n) == is_sum_with_all(base, terms, n)
+  }
+
+  sums_commute(sums, terms[terms.size - 1])
+}
+
+spec fn is_sum_with_runs(base: Distances, runs: [Run], stride: Int, n: Int) -> Bool {
+  any part: Int { base.has(part) and runs_have(runs, stride, n - part) }
+}
+
+// The number is one in the set, plus a multiple of the step that's no more than the span.
+spec fn is_swept(set: Distances, step: Int, span: Int, n: Int) -> Bool {
+  any part: Int {
+    set.has(part) and 0 <= n - part <= span and divides(step, n - part)
+  }
+}
+
+proof fn sweeps_from(set: Distances, step: Int, span: Int, part: Int, n: Int) {
+  claim if set.has(part) and 0 <= n - part <= span and divides(step, n - part) {
+    is_swept(set, step, span, n)
+  }
+}
+
+proof fn shift_and_sweep(
+  base: Distances,
+  shifted: Distances,
+  runs: [Run],
+  run: Run,
+  stride: Int,
+  limit: Distance,
+) {
+  require every n: Int { shifted.has(n) == (n <= limit and base.has(n - run.first)) }
+  claim every n: Int {
+    if n <= limit {
+      is_sum_with_runs(base, runs + [run], stride, n)
+        == (is_sum_with_runs(base, runs, stride, n)
+          or is_swept(shifted, stride, run.last - run.first, n))
+    }
+  }
+
+  one_more_run(runs, stride, run)
+  prove every part: Int, n: Int {
+    if n <= limit and base.has(part) and run.has(stride, n - part) {
+      is_swept(shifted, stride, run.last - run.first, n)
+    }
+  } by {
+    sweeps_from(shifted, stride, run.last - run.first, part + run.first, n)
+  }
+}
+
+proof fn sweep_doubles(set: Distances, step: Int, covered: Int, jump: Int) {
+  require 0 <= covered, 0 <= jump <= covered + step, divides(step, covered), divides(step, jump)
+  claim every n: Int {
+    is_swept(set, step, covered + jump, n)
+      == (is_swept(set, step, covered, n) or is_swept(set, step, covered, n - jump))
+  }
+}
+
+spec fn grown_last(run: Run, stride: Stride, span: Int, limit: Int) -> Int {
+  run.last + min(span, limit - run.last) / stride * stride
+}
+
+spec fn grown_has(run: Run, stride: Stride, span: Int, limit: Int, n: Int) -> Bool {
+  run.first <= n <= grown_last(run, stride, span, limit) and divides(stride, n - run.first)
+}
+
+proof fn run_grows(set: Distances, run: Run, step: Stride, span: Distance, limit: Distance) {
+  spec stride = set.stride
+
+  require set.runs.has(run), run.last <= limit, run.last - run.first >= step - stride
+  require divides(stride, step), divides(step, span)
+
+  claim divides(stride, grown_last(run, stride, span, limit) - run.first)
+  claim run.last <= grown_last(run, stride, span, limit) <= limit
+  claim every n: Int {
+    if grown_has(run, stride, span, limit, n) { is_swept(set, step, span, n) }
+  } by {
+    rounds_down(stride, min(span, limit - run.last))
+    rounds_down(step, n - run.first)
+    offset = min(span, n - run.first - (n - run.first) % step)
+    divides_through(stride, step, offset)
+    prove run.has(stride, n - offset)
+    sweeps_from(set, step, span, n - offset, n)
+  }
+
+  claim every part: Int, n: Int {
+    if run.has(stride, part) and n <= limit and 0 <= n - part <= span and divides(step, n - part) {
+      grown_has(run, stride, span, limit, n)
+    }
+  } by {
+    divides_through(stride, step, n - part)
+    rounds_down(stride, min(span, limit - run.last))
+    prove divides(stride, n - run.first) and divides(stride, n - run.last)
+  }
+
+  rounds_down(stride, min(span, limit - run.last))
+}
+
+// Where each copy of a run continues the one before, sweeping only makes the runs longer.
+proof fn runs_grow(set: Distances, step: Stride, span: Distance, limit: Distance) {
+  spec stride = set.stride
+
+  require every n: Int {
+    if set.has(n) { n <= limit }
+  }
+
+  require step % stride == 0, divides(step, span)
+  require every run in set.runs { run.last - run.first >= step - stride }
+
+  claim every run in set.runs {
+    divides(stride, grown_last(run, stride, span, limit) - run.first)
+      and run.last <= grown_last(run, stride, span, limit) <= limit
+  } by {
+    run_grows(set, run, step, span, limit)
+  }
+
+  claim every run in set.runs {
+    every n: Int {
+      if grown_has(run, stride, span, limit, n) { is_swept(set, step, span, n) }
+    }
+  } by {
+    run_grows(set, run, step, span, limit)
+  }
+
+  claim every n: Int {
+    if n <= limit and is_swept(set, step, span, n) {
+      any run in set.runs { grown_has(run, stride, span, limit, n) }
+    }
+  }
+
+  divides_exactly(stride, step)
+  prove every run in set.runs { set.has(run.last) }
+  prove every run in set.runs {
+    every part: Int, n: Int {
+      if run.has(stride, part)
+          and n <= limit
+          and 0 <= n - part <= span
+          and divides(step, n - part) {
+        grown_has(run, stride, span, limit, n)
+      }
+    }
+  } by {
+    run_grows(set, run, step, span, limit)
+  }
+}
