@@ -32,6 +32,23 @@ pub type Tree {
   pub readonly touches: List<Int>,
 }
   claim is_balanced(@nodes, @amounts)
+  claim is_tree(@nodes) and @touches.size == @nodes.size
+
+// Every slider but the whole is listed once, by the group that it names, and comes after that
+// group.
+pub spec fn is_tree(nodes: [Node]) -> Bool {
+  nodes.size > 0 and nodes[whole_id].group is none and every id, node in nodes {
+    (id == whole_id or (node.group is some(group) and group < id and nodes[group].members.has(id)))
+      and (every member in node.members { id < member < nodes.size and nodes[member].group == id })
+      and are_distinct(node.members)
+  }
+}
+
+pub spec fn are_distinct(ids: [Id]) -> Bool {
+  every j in 0..ids.size {
+    every i in 0..j { ids[i] != ids[j] }
+  }
+}
 
 // Every slider is within its limits and on one of its steps, and every group adds up to its total.
 pub spec fn is_balanced(nodes: [Node], amounts: [Amount]) -> Bool {
@@ -62,6 +79,14 @@ pub fn Tree.new(whole: Slider) -> Tree fails SetupError {
 
 // Adds a slider and all that it contains.
 fn add_nodes(edit nodes: List<Node>, slider: Slider, group: Id?) fails SetupError {
+  proved require if group is some(parent) {
+    is_tree(nodes) and parent < nodes.size
+  } else {
+    nodes.is_empty()
+  }
+
+  claim if succeeds { is_tree(nodes) and nodes.size > (old nodes).size }
+
   Slider { name, amount, step, is_locked, policy, .. } = slider
   if slider.min < 0 { fail :negative_minimum(name) }
   if step < 1 { fail :step_below_one(name) }
@@ -82,7 +107,16 @@ fn add_nodes(edit nodes: List<Node>, slider: Slider, group: Id?) fails SetupErro
   })
 
   if group is some(parent) { nodes[parent].members.push(id) }
-  for member in slider.members { add_nodes(edit nodes, member, id) }
+  prove every other in 0..id {
+    if group != other { identical(nodes[other], (old nodes)[other]) }
+  }
+
+  prove if group is some(parent) { nodes[parent].members == (old nodes)[parent].members + [id] }
+  for member in slider.members {
+    invariant is_tree(nodes) and nodes.size > id
+
+    add_nodes(edit nodes, member, id)
+  }
 }
 
 fn find_unbalanced(nodes: [Node], amounts: [Amount]) -> Id? {
