@@ -1,7 +1,10 @@
 // How far a slider can move, first by itself and then given the others in its group.
 
-import ./distances { Distance, Distances }
-import ./tree { Id, Tree }
+part proofs/leeway
+
+import ./distances { Distance, Distances, is_sum_of_all, is_sum_with_all }
+import ./divisors { divides }
+import ./tree { Id, Tree, total_of, total_without }
 
 pub table Direction | sign: Int {
   down              | -1
@@ -11,6 +14,41 @@ pub table Direction | sign: Int {
 pub table Direction.opposite(self) -> Direction {
   :down => :up
   :up   => :down
+}
+
+// The slider could move this far, if the others made way for it.
+pub spec fn can_move(tree: Tree, id: Int, direction: Direction, distance: Int) -> Bool {
+  claim if result { distance >= 0 }
+  decreases (max(tree.nodes.size - id, 0), 0)
+
+  node = tree.nodes.get(id) else return distance == 0
+  if node.is_locked { return distance == 0 }
+  to = if direction is :up { tree.amounts[id] + distance } else { tree.amounts[id] - distance }
+  distance >= 0
+    and to >= node.min
+    and (if node.max is some(most) { to <= most })
+    and divides(node.step, distance)
+    and (node.members.is_empty() or can_share(tree, node.members, direction, distance))
+}
+
+// The sliders could move this far between them, all in one direction.
+pub spec fn can_share(tree: Tree, ids: [Id], direction: Direction, distance: Int) -> Bool {
+  claim if result { distance >= 0 }
+  decreases (max(tree.nodes.size - lowest_id(ids), 0), ids.size + 1)
+
+  last = ids.last() else return distance == 0
+  any part in 0..=distance {
+    can_move(tree, last, direction, part)
+      and can_share(tree, ids[..ids.size - 1], direction, distance - part)
+  }
+}
+
+// The slider can move this far, and the others in its group can make that up exactly.
+pub spec fn can_reach(tree: Tree, id: Id, direction: Direction, distance: Int) -> Bool {
+  require id < tree.nodes.size
+
+  can_move(tree, id, direction, distance)
+    and can_share(tree, tree.other_ids(id), direction.opposite(), distance)
 }
 
 // Returns none if the slider has no limit that way.
@@ -24,6 +62,8 @@ pub fn distance_to_limit(tree: Tree, id: Id, direction: Direction) -> Distance? 
 // The distances, up to the limit, that a slider could move if the others made way for it. They
 // always include 0. A group can only move by what its members can between them.
 pub fn leeway(tree: Tree, id: Id, direction: Direction, limit: Distance) -> Distances {
+  claim is_leeway(result, tree, id, direction, limit)
+
   node = tree.nodes[id]
   if node.is_locked { return Distances.only_zero() }
 
@@ -35,8 +75,24 @@ pub fn leeway(tree: Tree, id: Id, direction: Direction, limit: Distance) -> Dist
   own.intersection(joint_leeway(tree, node.members, direction, room))
 }
 
+pub spec fn is_leeway(
+  set: Distances,
+  tree: Tree,
+  id: Id,
+  direction: Direction,
+  limit: Int,
+) -> Bool {
+  every n: Int {
+    set.has(n) == (n <= limit and can_move(tree, id, direction, n))
+  }
+}
+
 // The distances, up to the limit, that some sliders can move between them, all in one direction.
 fn joint_leeway(tree: Tree, ids: [Id], direction: Direction, limit: Distance) -> Distances {
+  claim every n: Int {
+    result.has(n) == (n <= limit and can_share(tree, ids, direction, n))
+  }
+
   Distances.only_zero().plus_all(leeway_terms(tree, ids, direction, limit), limit)
 }
 
@@ -49,10 +105,18 @@ pub fn leeway_terms(
   direction: Direction,
   limit: Distance,
 ) -> List<Distances> {
+  claim every n in 0..=limit {
+    is_sum_of_all(result, n) == can_share(tree, ids, direction, n)
+  }
+
   var terms = List<Distances>(), pending = copy ids
 
   // allow(may-not-terminate): each slider is visited once.
   while pending.pop() is some(id) {
+    invariant every n in 0..=limit {
+      is_split(terms, tree, pending, direction, n) == can_share(tree, ids, direction, n)
+    }
+
     node = tree.nodes[id]
     has_limit = match direction {
       :down => node.min > 0
@@ -60,8 +124,11 @@ pub fn leeway_terms(
     }
 
     if node.members.is_empty() or node.is_locked or node.step > 1 or has_limit {
-      terms.push(leeway(tree, id, direction, limit))
+      term = leeway(tree, id, direction, limit)
+      proof becomes_a_term(terms, term, tree, pending, id, direction, limit)
+      terms.push(term)
     } else {
+      proof opens_up(terms, tree, pending, id, direction)
       pending.extend(node.members)
     }
   }
@@ -72,7 +139,12 @@ pub fn leeway_terms(
 // The distances that a slider can move, and that the others in its group can make up exactly. They
 // always include 0.
 pub fn reachable(tree: Tree, id: Id, direction: Direction) -> Distances {
+  require id < tree.nodes.size
+  claim every n: Int { result.has(n) == can_reach(tree, id, direction, n) }
+
+  proof can_stay(tree, id, direction)
   group = tree.nodes[id].group else return Distances.only_zero()
+  proof stays_in_group(tree, id, direction)
   own = leeway(tree, id, direction, tree.amounts[group])
   own.intersection(joint_leeway(tree, tree.others(id), direction.opposite(), own.farthest()))
 }

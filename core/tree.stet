@@ -1,6 +1,8 @@
 // The sliders and their amounts. Only this module can make or change a Tree, so its claims hold
 // whatever the rest of the package works out.
 
+part proofs/tree
+
 import ./setup { Policy, SetupError, Slider }
 
 pub type Amount = Int where it >= 0
@@ -60,7 +62,7 @@ pub spec fn is_balanced(nodes: [Node], amounts: [Amount]) -> Bool {
   }
 }
 
-spec fn total_of(members: [Id], amounts: [Amount]) -> Int {
+pub spec fn total_of(members: [Id], amounts: [Amount]) -> Int {
   members.sum(member => amounts.get(member) else 0)
 }
 
@@ -149,6 +151,16 @@ pub fn Tree.find(self, name: Str) -> Id? {
 
 // The other members of a slider's group.
 pub fn Tree.others(self, id: Id) -> List<Id> {
+  require id < @nodes.size
+  claim result == @other_ids(id)
+
+  group = @nodes[id].group else return []
+  @nodes[group].members.filter(member => member != id)
+}
+
+pub spec fn Tree.other_ids(self, id: Id) -> [Id] {
+  require id < @nodes.size
+
   group = @nodes[id].group else return []
   @nodes[group].members.filter(member => member != id)
 }

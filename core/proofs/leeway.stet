@@ -1,0 +1,219 @@
+// Lemmas about how far sliders can move.
+
+part of leeway
+
+// This is only here to show that the recursion of can_share ends.
+spec fn lowest_id(ids: [Id]) -> Int {
+  claim every id in ids { result <= id }
+  claim if ids.is_empty() {
+    result == Int.max_value()
+  } else {
+    any id in ids { id == result }
+  }
+
+  last = ids.last() else return Int.max_value()
+  min(last, lowest_id(ids[..ids.size - 1]))
+}
+
+pub proof fn can_stay(tree: Tree, id: Id, direction: Direction) {
+  claim can_move(tree, id, direction, 0)
+  decreases (max(tree.nodes.size - id, 0), 0)
+
+  if id < tree.nodes.size and not tree.nodes[id].members.is_empty() {
+    all_can_stay(tree, tree.nodes[id].members, direction)
+  }
+}
+
+pub proof fn all_can_stay(tree: Tree, ids: [Id], direction: Direction) {
+  claim can_share(tree, ids, direction, 0)
+  decreases (max(tree.nodes.size - lowest_id(ids), 0), ids.size + 1)
+
+  if ids.last() is some(last) {
+    can_stay(tree, last, direction)
+    all_can_stay(tree, ids[..ids.size - 1], direction)
+  }
+}
+
+pub proof fn gives_at_most_all(tree: Tree, ids: [Id], distance: Int) {
+  claim if can_share(tree, ids, :down, distance) { distance <= total_of(ids, tree.amounts) }
+
+  if ids.last() is some(last) {
+    prove every part in 0..=distance {
+      if can_move(tree, last, :down, part)
+          and can_share(tree, ids[..ids.size - 1], :down, distance - part) {
+        distance <= total_of(ids, tree.amounts)
+      }
+    } by {
+      gives_at_most_all(tree, ids[..ids.size - 1], distance - part)
+    }
+  }
+}
+
+pub proof fn others_make_up_the_group(tree: Tree, id: Id) {
+  require id < tree.nodes.size
+  claim if tree.nodes[id].group is some(group) {
+    total_of(tree.other_ids(id), tree.amounts) + tree.amounts[id] == tree.amounts[group]
+  }
+
+  if tree.nodes[id].group is some(group) {
+    total_without(tree.nodes[group].members, id, tree.amounts)
+  }
+}
+
+proof fn stays_in_group(tree: Tree, id: Id, direction: Direction) {
+  require id < tree.nodes.size
+  claim if tree.nodes[id].group is some(group) {
+    every n: Int {
+      if can_reach(tree, id, direction, n) { n <= tree.amounts[group] }
+    }
+  }
+
+  others_make_up_the_group(tree, id)
+  prove total_of(tree.other_ids(id), tree.amounts) >= 0
+  prove every n: Int {
+    if can_share(tree, tree.other_ids(id), :down, n) {
+      n <= total_of(tree.other_ids(id), tree.amounts)
+    }
+  } by {
+    gives_at_most_all(tree, tree.other_ids(id), n)
+  }
+}
+
+// Two lists of sliders can move this far between them.
+pub spec fn can_both_share(
+  tree: Tree,
+  a: [Id],
+  b: [Id],
+  direction: Direction,
+  distance: Int,
+) -> Bool {
+  any part in 0..=distance {
+    can_share(tree, b, direction, part) and can_share(tree, a, direction, distance - part)
+  }
+}
+
+proof fn shares_add(tree: Tree, a: [Id], b: [Id], direction: Direction, x: Int, y: Int) {
+  require can_share(tree, a, direction, x), can_share(tree, b, direction, y)
+  claim can_share(tree, a + b, direction, x + y)
+  decreases b.size
+
+  if b.last() is some(last) {
+    prove (a + b)[..(a + b).size - 1] == a + b[..b.size - 1]
+    prove every part in 0..=y {
+      if can_move(tree, last, direction, part)
+          and can_share(tree, b[..b.size - 1], direction, y - part) {
+        can_share(tree, a + b, direction, x + y)
+      }
+    } by {
+      shares_add(tree, a, b[..b.size - 1], direction, x, y - part)
+    }
+  } else {
+    prove a + b == a
+  }
+}
+
+proof fn shares_split(tree: Tree, a: [Id], b: [Id], direction: Direction, distance: Int) {
+  require can_share(tree, a + b, direction, distance)
+  claim can_both_share(tree, a, b, direction, distance)
+  decreases b.size
+
+  if b.last() is some(last) {
+    rest = b[..b.size - 1]
+    prove (a + b)[..(a + b).size - 1] == a + rest
+    prove every part in 0..=distance {
+      if can_move(tree, last, direction, part)
+          and can_share(tree, a + rest, direction, distance - part) {
+        can_both_share(tree, a, b, direction, distance)
+      }
+    } by {
+      shares_split(tree, a, rest, direction, distance - part)
+      prove every more in 0..=distance - part {
+        if can_share(tree, rest, direction, more) { can_share(tree, b, direction, part + more) }
+      }
+    }
+  } else {
+    prove a + b == a and can_share(tree, b, direction, 0)
+  }
+}
+
+pub proof fn shares_join(tree: Tree, a: [Id], b: [Id], direction: Direction, distance: Int) {
+  claim can_share(tree, a + b, direction, distance)
+    == can_both_share(tree, a, b, direction, distance)
+
+  if can_share(tree, a + b, direction, distance) { shares_split(tree, a, b, direction, distance) }
+  prove every part in 0..=distance {
+    if can_share(tree, b, direction, part) and can_share(tree, a, direction, distance - part) {
+      can_share(tree, a + b, direction, distance)
+    }
+  } by {
+    shares_add(tree, a, b, direction, distance - part, part)
+  }
+}
+
+// The distance can be split between some sets, and some sliders that are still to be looked at.
+spec fn is_split(
+  terms: [Distances],
+  tree: Tree,
+  ids: [Id],
+  direction: Direction,
+  distance: Int,
+) -> Bool {
+  any part in 0..=distance {
+    is_sum_of_all(terms, part) and can_share(tree, ids, direction, distance - part)
+  }
+}
+
+proof fn becomes_a_term(
+  terms: [Distances],
+  term: Distances,
+  tree: Tree,
+  ids: [Id],
+  id: Id,
+  direction: Direction,
+  limit: Distance,
+) {
+  require is_leeway(term, tree, id, direction, limit)
+  claim every n in 0..=limit {
+    is_split(terms + [term], tree, ids, direction, n)
+      == is_split(terms, tree, ids + [id], direction, n)
+  }
+
+  prove (terms + [term])[..terms.size] == terms and (ids + [id])[..ids.size] == ids
+  prove every a in 0..=limit, b in 0..=limit {
+    if is_sum_of_all(terms, a) and term.has(b) { is_sum_of_all(terms + [term], a + b) }
+  }
+
+  prove every a in 0..=limit, b in 0..=limit {
+    if can_share(tree, ids, direction, a) and can_move(tree, id, direction, b) {
+      can_share(tree, ids + [id], direction, a + b)
+    }
+  }
+}
+
+// A group with no constraint of its own can move just as its members can.
+proof fn opens_up(terms: [Distances], tree: Tree, ids: [Id], id: Id, direction: Direction) {
+  require id < tree.nodes.size
+
+  spec node = tree.nodes[id]
+
+  require not node.members.is_empty(), not node.is_locked, node.step == 1
+  require if direction is :down { node.min == 0 } else { node.max is none }
+
+  claim every n: Int {
+    is_split(terms, tree, ids + node.members, direction, n)
+      == is_split(terms, tree, ids + [id], direction, n)
+  }
+
+  prove every n: Int {
+    can_move(tree, id, direction, n) == can_share(tree, node.members, direction, n)
+  } by {
+    gives_at_most_all(tree, node.members, n)
+  }
+
+  prove (ids + [id])[..ids.size] == ids
+  prove every n: Int {
+    can_share(tree, ids + node.members, direction, n) == can_share(tree, ids + [id], direction, n)
+  } by {
+    shares_join(tree, ids, node.members, direction, n)
+  }
+}
