@@ -1,12 +1,14 @@
 // Who gives way in a group, and by how much they ideally would.
 
 import ./distances { Distance, Distances }
-import ./leeway { Direction, leeway }
+import ./leeway { Direction, is_leeway, leeway }
 import ./proportion { Party, apportion }
 import ./tree { Id, Tree }
 
 // A slider that takes part of a move. It gets the part that it wishes for, if the steps allow.
 pub data Sharer { id: Id, leeway: Distances, wish: Distance }
+
+pub spec fn ids_of(among: [Sharer]) -> [Id] { among.map(sharer => sharer.id) }
 
 // Lists the members that share a distance, in the order that their wishes are served. The member
 // that's being held, if any, is left out.
@@ -17,9 +19,21 @@ pub fn sharers(
   direction: Direction,
   distance: Distance,
 ) -> List<Sharer> {
+  require group < tree.nodes.size
+  claim is_permutation(ids_of(result), tree.nodes[group].members.filter(id => id != held))
+  claim every sharer in result {
+    is_leeway(sharer.leeway, tree, sharer.id, direction, distance)
+  }
+
   var members = tree.nodes[group].members.filter(id => id != held).map(id => {
     Sharer { id, leeway: leeway(tree, id, direction, distance), wish: distance }
   })
+
+  spec listed = members
+  prove ids_of(listed) == tree.nodes[group].members.filter(id => id != held)
+  prove every sharer in listed {
+    is_leeway(sharer.leeway, tree, sharer.id, direction, distance)
+  }
 
   match tree.nodes[group].policy {
     :proportional => wish_in_proportion(tree, distance, edit members)
@@ -29,10 +43,18 @@ pub fn sharers(
     :least_recent => members.sort_by_int(member => tree.touches[member.id])
   }
 
+  proof permutation_map(members, listed, sharer => sharer.id)
   members
 }
 
 fn wish_in_proportion(tree: Tree, distance: Distance, edit members: [Sharer]) {
+  claim is_permutation(ids_of(members), ids_of(old members))
+  claim every member in members {
+    any listed in old members {
+      listed.id == member.id and identical(listed.leeway, member.leeway)
+    }
+  }
+
   parties = members.map(member => Party {
     weight: tree.amounts[member.id],
     step: member.leeway.grain(),
@@ -44,11 +66,14 @@ fn wish_in_proportion(tree: Tree, distance: Distance, edit members: [Sharer]) {
   // difference.
   var unsettled = List.filled_by(members.size, at => at), left = distance
   loop {
+    invariant only_wishes_differ(members, old members)
     decreases unsettled.size
 
     parts = apportion(unsettled.map(at => parties[at]), left)
     var content = List<Size>()
     for place, at in unsettled {
+      invariant only_wishes_differ(members, old members)
+
       edit member = members[at]
       member.wish = member.leeway.nearest(parts[place]) else panic("a slider can always stay put")
       if member.wish == parts[place] { content.push(at) } else { left -= min(member.wish, left) }
@@ -59,5 +84,14 @@ fn wish_in_proportion(tree: Tree, distance: Distance, edit members: [Sharer]) {
   }
 
   // The finest steps go last, since they can best absorb what rounding leaves over.
+  spec unsorted = members
+  prove ids_of(unsorted) == ids_of(old members)
   members.sort_by_int(member => -member.leeway.grain())
+  proof permutation_map(members, unsorted, sharer => sharer.id)
+}
+
+spec fn only_wishes_differ(a: [Sharer], b: [Sharer]) -> Bool {
+  a.size == b.size and every at in 0..a.size {
+    a[at].id == b[at].id and identical(a[at].leeway, b[at].leeway)
+  }
 }

@@ -1,13 +1,26 @@
 // Moves one slider, and has the others in its group make up the difference exactly.
 
-import ./distances { Distance, Distances }
-import ./leeway { Direction, leeway_terms, reachable }
-import ./policy { Sharer, sharers }
-import ./tree { Amount, Id, Tree, only_unlocked_moved }
+part proofs/rebalance
+
+import ./distances { Distance, Distances, is_sum_of_all, is_sum_with_all }
+import ./divisors { divides, divides_exactly }
+import ./leeway {
+  Direction, can_move, can_reach, can_share, can_stay, first_and_rest, is_leeway, leeway_terms,
+  order_is_ignored, reachable,
+}
+import ./policy { Sharer, ids_of, sharers }
+import ./rules { goes_with, is_fair_move, is_in_play }
+import ./tree {
+  Amount, Id, Tree, allows, are_siblings, inside_is_under_members, is_inside, is_under,
+  only_unlocked_moved, same_total, siblings_are_apart, sorted_members, total_of, total_without,
+  whole_id,
+}
 
 // Moves a slider to the reachable amount that's nearest the target. Of two that are as near, it
 // takes the shorter move.
 pub fn moved(tree: Tree, id: Id, target: Int) -> Tree {
+  require id < tree.nodes.size
+  claim is_fair_move(tree, id, result.amounts)
   claim only_unlocked_moved(tree, result)
   claim if target == tree.amounts[id] { identical(result, tree) }
 
@@ -23,19 +36,34 @@ pub fn moved(tree: Tree, id: Id, target: Int) -> Tree {
 
   var amounts = copy tree.amounts
   shift(tree, id, direction, distance, edit amounts)
+  spec shifted = amounts
   others = sharers(tree, group, id, direction.opposite(), distance)
+  proof others_are_ready(tree, group, id, ids_of(others), direction, distance, shifted)
   share(tree, others, direction.opposite(), distance, edit amounts)
+  proof trade_is_fair(tree, group, id, ids_of(others), direction.sign * distance, shifted, amounts)
   tree.with_amounts(amounts)
 }
 
 // Moves a slider, along with its members, by a distance that's in its leeway.
 fn shift(tree: Tree, id: Id, direction: Direction, distance: Distance, edit amounts: [Amount]) {
+  proved require id < tree.nodes.size and is_unmoved(tree, amounts, [id])
+  proved require can_move(tree, id, direction, distance)
+  claim is_shared(tree, old amounts, amounts, [id], direction.sign * distance)
+
+  proof nothing_is_shared(tree, amounts, [id])
   if distance == 0 { return }
   amounts[id] += direction.sign * distance
+  spec begun = amounts
   members = sharers(tree, id, none, direction, distance)
+  proof members_are_ready(tree, id, ids_of(members), direction, distance, old amounts, begun)
+  if members.is_empty() {
+    proof leaf_has_moved(tree, id, direction, distance, old amounts, amounts)
+    return
+  }
 
   // allow(may-not-terminate): each call goes one level down the tree.
   share(tree, members, direction, distance, edit amounts)
+  proof group_has_moved(tree, id, ids_of(members), direction, distance, old amounts, begun, amounts)
 }
 
 // Divides a distance among some sliders, whose joint leeway has to include it. Each in turn gets
@@ -47,18 +75,52 @@ fn share(
   distance: Distance,
   edit amounts: [Amount],
 ) {
+  spec ids = ids_of(among)
+  proved require are_siblings(tree.nodes, ids) and is_unmoved(tree, amounts, ids)
+  proved require every sharer in among {
+    is_leeway(sharer.leeway, tree, sharer.id, direction, distance)
+  }
+
+  proved require can_share(tree, ids, direction, distance)
+  claim is_shared(tree, old amounts, amounts, ids, direction.sign * distance)
+
   // For each sharer, the joint leeway of those after it.
   var later = List.filled(among.size, Distances.only_zero())
   for at in reverse 1..among.size {
+    invariant later.size == among.size
+    invariant every done in max(at - 1, 0)..among.size {
+      is_joint_leeway(later[done], tree, ids[done + 1..], direction, distance)
+    }
+
     terms = leeway_terms(tree, [among[at].id], direction, distance)
-    later[at - 1] = later[at].plus_all(terms, distance)
+    sums = later[at].plus_all(terms, distance)
+    prove ids[at..][1..] == ids[at + 1..]
+    proof one_more_sharer(tree, ids[at..], direction, distance, later[at], terms, sums)
+    later[at - 1] = sums
   }
 
   var left = distance
   for at, sharer in among {
+    invariant left <= distance and can_share(tree, ids[at..], direction, left)
+    invariant is_shared(tree, old amounts, amounts, ids[..at], direction.sign * (distance - left))
+
+    prove ids[at..][1..] == ids[at + 1..]
+    proof first_and_rest(tree, ids[at..], direction)
     possible = sharer.leeway.intersection(later[at].subtracted_from(left))
     part = possible.nearest(sharer.wish) else panic("the distance is in the sliders' joint leeway")
+    spec before = amounts
+    proof next_is_unmoved(tree, ids, at, old amounts, before, direction.sign * (distance - left))
     shift(tree, sharer.id, direction, part, edit amounts)
+    proof next_has_moved(
+      tree,
+      ids,
+      at,
+      old amounts,
+      before,
+      amounts,
+      direction.sign * (distance - left),
+      direction.sign * part,
+    )
     left -= part
   }
 }

@@ -46,6 +46,15 @@ pub spec fn is_tree(nodes: [Node]) -> Bool {
   }
 }
 
+// The slider is the outer one itself, or is in it at any depth.
+pub spec fn is_inside(nodes: [Node], id: Int, outer: Int) -> Bool {
+  claim if result { outer <= id }
+  decreases max(id, 0)
+
+  id == outer
+    or (nodes.get(id)?.group is some(group) and group < id and is_inside(nodes, group, outer))
+}
+
 pub spec fn are_distinct(ids: [Id]) -> Bool {
   every j in 0..ids.size {
     every i in 0..j { ids[i] != ids[j] }
@@ -54,12 +63,14 @@ pub spec fn are_distinct(ids: [Id]) -> Bool {
 
 // Every slider is within its limits and on one of its steps, and every group adds up to its total.
 pub spec fn is_balanced(nodes: [Node], amounts: [Amount]) -> Bool {
-  nodes.size == amounts.size and every id, node in nodes {
-    amounts[id] >= node.min
-      and (if node.max is some(most) { amounts[id] <= most })
-      and (amounts[id] - node.origin) % node.step == 0
-      and (node.members.is_empty() or total_of(node.members, amounts) == amounts[id])
-  }
+  nodes.size == amounts.size and every id, node in nodes { allows(node, amounts[id], amounts) }
+}
+
+pub spec fn allows(node: Node, amount: Int, amounts: [Amount]) -> Bool {
+  amount >= node.min
+    and (if node.max is some(most) { amount <= most })
+    and (amount - node.origin) % node.step == 0
+    and (node.members.is_empty() or total_of(node.members, amounts) == amount)
 }
 
 pub spec fn total_of(members: [Id], amounts: [Amount]) -> Int {
@@ -165,10 +176,15 @@ pub spec fn Tree.other_ids(self, id: Id) -> [Id] {
   @nodes[group].members.filter(member => member != id)
 }
 
-// This is the only way to change an amount. It panics if the new amounts break a rule, which would
-// be a bug in this package.
+// This is the only way to change an amount. Callers prove that the new amounts keep the rules.
+// They're checked here as well, so that a build that skips the proofs panics sooner than break one.
 pub fn Tree.with_amounts(self, take amounts: List<Amount>) -> Tree {
   require amounts.size == @amounts.size
+  proved require is_balanced(@nodes, amounts)
+  proved require every id, node in @nodes {
+    if node.is_locked or id == whole_id { amounts[id] == @amounts[id] }
+  }
+
   claim result.amounts == old amounts
   claim only_unlocked_moved(self, result)
 

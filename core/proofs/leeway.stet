@@ -217,3 +217,65 @@ proof fn opens_up(terms: [Distances], tree: Tree, ids: [Id], id: Id, direction: 
     shares_join(tree, ids, node.members, direction, n)
   }
 }
+
+proof fn one_joins_in(tree: Tree, ids: [Id], at: Size, direction: Direction, part: Int, rest: Int) {
+  require at < ids.size
+  require can_move(tree, ids[at], direction, part),
+    can_share(tree, ids.without(at), direction, rest)
+  claim can_share(tree, ids, direction, part + rest)
+
+  prove ids.without(at) == ids[..at] + ids[at + 1..] and ids == ids[..at + 1] + ids[at + 1..]
+  prove ids[..at + 1][..at] == ids[..at]
+
+  shares_split(tree, ids[..at], ids[at + 1..], direction, rest)
+  prove every after in 0..=rest {
+    if can_share(tree, ids[at + 1..], direction, after)
+        and can_share(tree, ids[..at], direction, rest - after) {
+      can_share(tree, ids, direction, part + rest)
+    }
+  } by {
+    shares_add(tree, ids[..at + 1], ids[at + 1..], direction, rest - after + part, after)
+  }
+}
+
+pub proof fn order_is_ignored(tree: Tree, a: [Id], b: [Id], direction: Direction, distance: Int) {
+  require is_permutation(a, b), can_share(tree, a, direction, distance)
+  claim can_share(tree, b, direction, distance)
+  decreases a.size
+
+  permutation_size(a, b)
+  permutation_has_same_items(a, b)
+  if a.last() is some(last) and b.find(last) is some(at) {
+    prove is_permutation(a[..a.size - 1], b.without(at))
+    prove every part in 0..=distance {
+      if can_move(tree, last, direction, part)
+          and can_share(tree, a[..a.size - 1], direction, distance - part) {
+        can_share(tree, b, direction, distance)
+      }
+    } by {
+      order_is_ignored(tree, a[..a.size - 1], b.without(at), direction, distance - part)
+      one_joins_in(tree, b, at, direction, part, distance - part)
+    }
+  }
+}
+
+// can_share takes off the last slider, and this takes off the first.
+pub proof fn first_and_rest(tree: Tree, ids: [Id], direction: Direction) {
+  require ids.size > 0
+  claim every n: Int {
+    can_share(tree, [ids[0]], direction, n) == can_move(tree, ids[0], direction, n)
+  }
+
+  claim every n: Int {
+    can_share(tree, ids, direction, n) == any rest in 0..=n {
+      can_share(tree, ids[1..], direction, rest) and can_move(tree, ids[0], direction, n - rest)
+    }
+  } by {
+    shares_join(tree, [ids[0]], ids[1..], direction, n)
+  }
+
+  prove ids == [ids[0]] + ids[1..]
+  prove every n: Int {
+    can_share(tree, [ids[0]], direction, n) == can_move(tree, ids[0], direction, n)
+  }
+}

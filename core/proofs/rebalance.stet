@@ -1,0 +1,325 @@
+// Lemmas that follow a move down through the groups that share it.
+
+part of rebalance
+
+// These sliders, and all that they contain, still have their amounts from before the move.
+spec fn is_unmoved(tree: Tree, amounts: [Amount], ids: [Id]) -> Bool {
+  amounts.size == tree.nodes.size and every id in 0..amounts.size {
+    if is_under(tree.nodes, id, ids) { amounts[id] == tree.amounts[id] }
+  }
+}
+
+// A slider keeps every rule, and has only moved in the direction of the change.
+spec fn has_moved_well(tree: Tree, amounts: [Amount], id: Int, change: Int) -> Bool {
+  0 <= id < tree.nodes.size
+    and amounts.size == tree.nodes.size
+    and allows(tree.nodes[id], amounts[id], amounts)
+    and goes_with(amounts[id] - tree.amounts[id], change)
+    and (if tree.nodes[id].is_locked { amounts[id] == tree.amounts[id] })
+}
+
+// These sliders have made the change between them, and no other amount differs from before.
+spec fn is_shared(tree: Tree, before: [Amount], after: [Amount], ids: [Id], change: Int) -> Bool {
+  before.size == tree.nodes.size
+    and after.size == tree.nodes.size
+    and total_of(ids, after) == total_of(ids, tree.amounts) + change
+    and every id in 0..after.size {
+      if is_under(tree.nodes, id, ids) {
+        has_moved_well(tree, after, id, change)
+      } else {
+        after[id] == before[id]
+      }
+    }
+}
+
+spec fn is_joint_leeway(
+  set: Distances,
+  tree: Tree,
+  ids: [Id],
+  direction: Direction,
+  limit: Distance,
+) -> Bool {
+  every n in 0..=limit { set.has(n) == can_share(tree, ids, direction, n) }
+}
+
+proof fn one_more_sharer(
+  tree: Tree,
+  ids: [Id],
+  direction: Direction,
+  limit: Distance,
+  rest: Distances,
+  terms: [Distances],
+  sums: Distances,
+) {
+  require ids.size > 0, is_joint_leeway(rest, tree, ids[1..], direction, limit)
+  require every n in 0..=limit {
+    is_sum_of_all(terms, n) == can_share(tree, [ids[0]], direction, n)
+  }
+
+  require every n in 0..=limit { sums.has(n) == is_sum_with_all(rest, terms, n) }
+  claim is_joint_leeway(sums, tree, ids, direction, limit)
+
+  first_and_rest(tree, ids, direction)
+}
+
+// Whether a slider has moved well depends only on its own amount and its members'.
+proof fn stays_well(tree: Tree, ids: [Id], a: [Amount], b: [Amount], id: Int, change: Int) {
+  require is_under(tree.nodes, id, ids), has_moved_well(tree, a, id, change), b.size == a.size
+  require every other in 0..a.size {
+    if is_under(tree.nodes, other, ids) { b[other] == a[other] }
+  }
+
+  claim has_moved_well(tree, b, id, change)
+
+  prove every member in tree.nodes[id].members { is_under(tree.nodes, member, ids) }
+
+  same_total(tree.nodes[id].members, a, b)
+}
+
+proof fn nothing_is_shared(tree: Tree, amounts: [Amount], ids: [Id]) {
+  require is_unmoved(tree, amounts, ids)
+  claim is_shared(tree, amounts, amounts, ids, 0)
+
+  prove every id in ids { is_under(tree.nodes, id, ids) }
+
+  same_total(ids, amounts, tree.amounts)
+  prove every id in 0..amounts.size {
+    if is_under(tree.nodes, id, ids) { has_moved_well(tree, amounts, id, 0) }
+  } by {
+    stays_well(tree, ids, tree.amounts, amounts, id, 0)
+  }
+}
+
+proof fn stays_on_a_step(tree: Tree, id: Id, direction: Direction, distance: Distance) {
+  require id < tree.nodes.size, can_move(tree, id, direction, distance)
+
+  spec node = tree.nodes[id]
+  claim (tree.amounts[id] + direction.sign * distance - node.origin) % node.step == 0
+
+  divides_exactly(node.step, tree.amounts[id] - node.origin)
+  divides_exactly(node.step, tree.amounts[id] + direction.sign * distance - node.origin)
+  prove divides(node.step, distance)
+}
+
+proof fn members_are_ready(
+  tree: Tree,
+  id: Id,
+  members: [Id],
+  direction: Direction,
+  distance: Distance,
+  before: [Amount],
+  begun: [Amount],
+) {
+  require id < tree.nodes.size, can_move(tree, id, direction, distance), distance > 0
+  require is_permutation(members, tree.nodes[id].members)
+  require is_unmoved(tree, before, [id]), begun.size == before.size
+  require every other in 0..before.size { other == id or begun[other] == before[other] }
+  claim are_siblings(tree.nodes, members) and is_unmoved(tree, begun, members)
+  claim members.is_empty() == tree.nodes[id].members.is_empty()
+  claim members.is_empty() or can_share(tree, members, direction, distance)
+
+  prove tree.nodes[id].members.filter(_ => true) == tree.nodes[id].members
+
+  sorted_members(tree, id, none, members)
+  permutation_size(members, tree.nodes[id].members)
+  if not members.is_empty() {
+    order_is_ignored(tree, tree.nodes[id].members, members, direction, distance)
+  }
+
+  prove every other in 0..before.size {
+    is_under(tree.nodes, other, members) == (other != id and is_inside(tree.nodes, other, id))
+  } by {
+    inside_is_under_members(tree, other, id)
+  }
+}
+
+proof fn leaf_has_moved(
+  tree: Tree,
+  id: Id,
+  direction: Direction,
+  distance: Distance,
+  before: [Amount],
+  after: [Amount],
+) {
+  require id < tree.nodes.size,
+    can_move(tree, id, direction, distance),
+    tree.nodes[id].members.is_empty()
+  require before.size == tree.nodes.size, after.size == before.size
+  require after[id] == tree.amounts[id] + direction.sign * distance
+  require every other in 0..before.size { other == id or after[other] == before[other] }
+  claim is_shared(tree, before, after, [id], direction.sign * distance)
+
+  stays_on_a_step(tree, id, direction, distance)
+  prove every other in 0..before.size { is_under(tree.nodes, other, [id]) == (other == id) } by {
+    inside_is_under_members(tree, other, id)
+  }
+}
+
+proof fn group_has_moved(
+  tree: Tree,
+  id: Id,
+  members: [Id],
+  direction: Direction,
+  distance: Distance,
+  before: [Amount],
+  begun: [Amount],
+  after: [Amount],
+) {
+  require id < tree.nodes.size, can_move(tree, id, direction, distance), not members.is_empty()
+  require is_permutation(members, tree.nodes[id].members)
+  require is_shared(tree, begun, after, members, direction.sign * distance)
+  require before.size == begun.size, begun[id] == tree.amounts[id] + direction.sign * distance
+  require every other in 0..before.size { other == id or begun[other] == before[other] }
+  claim is_shared(tree, before, after, [id], direction.sign * distance)
+
+  prove tree.nodes[id].members.filter(_ => true) == tree.nodes[id].members
+
+  sorted_members(tree, id, none, members)
+  stays_on_a_step(tree, id, direction, distance)
+  prove every other in 0..before.size {
+    is_under(tree.nodes, other, members) == (other != id and is_under(tree.nodes, other, [id]))
+  } by {
+    inside_is_under_members(tree, other, id)
+  }
+
+  prove total_of(members, after) == total_of(tree.nodes[id].members, after)
+  prove total_of(members, tree.amounts) == total_of(tree.nodes[id].members, tree.amounts)
+  prove has_moved_well(tree, after, id, direction.sign * distance)
+}
+
+proof fn next_is_apart(tree: Tree, ids: [Id], at: Size) {
+  require are_siblings(tree.nodes, ids), at < ids.size
+  claim every id in 0..tree.nodes.size {
+    not (is_under(tree.nodes, id, ids[..at]) and is_under(tree.nodes, id, [ids[at]]))
+  } by {
+    prove every i in 0..at {
+      not (is_inside(tree.nodes, id, ids[i]) and is_inside(tree.nodes, id, ids[at]))
+    } by {
+      siblings_are_apart(tree, id, ids[i], ids[at])
+    }
+  }
+}
+
+proof fn next_is_unmoved(
+  tree: Tree,
+  ids: [Id],
+  at: Size,
+  start: [Amount],
+  now: [Amount],
+  change: Int,
+) {
+  require are_siblings(tree.nodes, ids), at < ids.size, is_unmoved(tree, start, ids)
+  require is_shared(tree, start, now, ids[..at], change)
+  claim is_unmoved(tree, now, [ids[at]])
+
+  next_is_apart(tree, ids, at)
+}
+
+proof fn next_has_moved(
+  tree: Tree,
+  ids: [Id],
+  at: Size,
+  start: [Amount],
+  before: [Amount],
+  after: [Amount],
+  done: Int,
+  part: Int,
+) {
+  require are_siblings(tree.nodes, ids), at < ids.size
+  require (done >= 0 and part >= 0) or (done <= 0 and part <= 0)
+  require is_shared(tree, start, before, ids[..at], done),
+    is_shared(tree, before, after, [ids[at]], part)
+  claim is_shared(tree, start, after, ids[..at + 1], done + part)
+
+  next_is_apart(tree, ids, at)
+  prove ids[..at + 1] == ids[..at] + [ids[at]]
+  prove every id in ids[..at] { is_under(tree.nodes, id, ids[..at]) }
+  same_total(ids[..at], before, after)
+  prove every id in 0..after.size {
+    is_under(tree.nodes, id, ids[..at + 1])
+      == (is_under(tree.nodes, id, ids[..at]) or is_under(tree.nodes, id, [ids[at]]))
+  }
+
+  prove every id in 0..after.size {
+    if is_under(tree.nodes, id, ids[..at]) { has_moved_well(tree, after, id, done) }
+  } by {
+    stays_well(tree, ids[..at], before, after, id, done)
+  }
+}
+
+// Whatever is in play is inside either the held slider or one of the others, and never both.
+proof fn two_sides(tree: Tree, group: Id, held: Id, others: [Id]) {
+  require held < tree.nodes.size, tree.nodes[held].group == group
+  require is_permutation(others, tree.other_ids(held))
+  claim are_siblings(tree.nodes, others)
+  claim every id in 0..tree.nodes.size {
+    is_under(tree.nodes, id, others)
+        == (is_in_play(tree, held, id) and not is_inside(tree.nodes, id, held))
+      and if is_inside(tree.nodes, id, held) { is_in_play(tree, held, id) }
+  } by {
+    inside_is_under_members(tree, id, group)
+    prove every other in others {
+      not (is_inside(tree.nodes, id, other) and is_inside(tree.nodes, id, held))
+    } by {
+      siblings_are_apart(tree, id, other, held)
+    }
+  }
+
+  sorted_members(tree, group, held, others)
+}
+
+proof fn others_are_ready(
+  tree: Tree,
+  group: Id,
+  held: Id,
+  others: [Id],
+  direction: Direction,
+  distance: Distance,
+  shifted: [Amount],
+) {
+  require held < tree.nodes.size, tree.nodes[held].group == group
+  require is_permutation(others, tree.other_ids(held)), can_reach(tree, held, direction, distance)
+  require is_shared(tree, tree.amounts, shifted, [held], direction.sign * distance)
+  claim are_siblings(tree.nodes, others) and is_unmoved(tree, shifted, others)
+  claim can_share(tree, others, direction.opposite(), distance)
+
+  two_sides(tree, group, held, others)
+  order_is_ignored(tree, tree.other_ids(held), others, direction.opposite(), distance)
+}
+
+proof fn trade_is_fair(
+  tree: Tree,
+  group: Id,
+  held: Id,
+  others: [Id],
+  change: Int,
+  shifted: [Amount],
+  after: [Amount],
+) {
+  require held < tree.nodes.size, tree.nodes[held].group == group
+  require is_permutation(others, tree.other_ids(held))
+  require is_shared(tree, tree.amounts, shifted, [held], change),
+    is_shared(tree, shifted, after, others, -change)
+  claim is_fair_move(tree, held, after) and after[held] == tree.amounts[held] + change
+  claim after[whole_id] == tree.amounts[whole_id]
+
+  two_sides(tree, group, held, others)
+  prove every id in 0..after.size {
+    if is_inside(tree.nodes, id, held) { has_moved_well(tree, after, id, change) }
+  } by {
+    stays_well(tree, [held], shifted, after, id, change)
+  }
+
+  prove after[held] == tree.amounts[held] + change
+  prove total_of(others, after) == total_of(tree.other_ids(held), after)
+  prove total_of(others, tree.amounts) == total_of(tree.other_ids(held), tree.amounts)
+  total_without(tree.nodes[group].members, held, after)
+  total_without(tree.nodes[group].members, held, tree.amounts)
+  prove allows(tree.nodes[group], after[group], after)
+  prove every id in 0..after.size {
+    if not is_inside(tree.nodes, id, group) { allows(tree.nodes[id], after[id], after) }
+  } by {
+    prove every member in tree.nodes[id].members { not is_in_play(tree, held, member) }
+    same_total(tree.nodes[id].members, tree.amounts, after)
+  }
+}
