@@ -8,6 +8,7 @@ part laws
 import ./core/blockers
 import ./core/reach { all_stops, stop_of }
 import ./core/rebalance { moved }
+import ./core/rules { is_nearest_move }
 import ./core/setup
 import ./core/tree { Id, Node, Tree, only_unlocked_moved, whole_id }
 
@@ -53,7 +54,9 @@ type Drag { held: Id, start: Tree }
 
 // A set of sliders and their present amounts.
 pub type Board { tree: Tree, drag: Drag? = none }
-  claim if @drag is some(drag) { only_unlocked_moved(drag.start, @tree) }
+  claim if @drag is some(drag) {
+    drag.held < @tree.nodes.size and only_unlocked_moved(drag.start, @tree)
+  }
 
   // No event moves a locked slider, or changes the whole.
   claim every pub method {
@@ -61,6 +64,9 @@ pub type Board { tree: Tree, drag: Drag? = none }
       if node.is_locked or id == whole_id { @tree.amounts.get(id) == (old @tree.amounts).get(id) }
     }
   }
+
+  // Nothing else locks or unlocks a slider.
+  claim every pub method except [set_locked] { identical(@tree.nodes, old @tree.nodes) }
 
   // No event changes a limit, a step or a group's members.
   claim every pub method {
@@ -98,6 +104,11 @@ pub fn Board.readings(self) -> List<Reading> {
 pub fn Board.set(edit self, name: Str, target: Int) -> ignorable Int fails UsageError {
   claim succeeds == (old self).accepts(name)
   claim if fails { identical(self, old self) }
+  claim if succeeds {
+    (old @tree).find(name) is some(id)
+      and is_nearest_move(old @tree, id, target, @tree.amounts)
+      and result == @tree.amounts[id]
+  }
 
   id = @id_between_drags(name)
   @tree = moved(@tree, id, target)
@@ -109,6 +120,10 @@ pub fn Board.set(edit self, name: Str, target: Int) -> ignorable Int fails Usage
 pub fn Board.begin_drag(edit self, name: Str) fails UsageError {
   claim succeeds == (old self).accepts(name)
   claim if fails { identical(self, old self) }
+  claim identical(@tree, old @tree)
+  claim if succeeds {
+    @drag is some(drag) and @tree.find(name) == drag.held and identical(drag.start, @tree)
+  }
 
   @drag = Drag { held: @id_between_drags(name), start: @tree }
 }
@@ -117,6 +132,12 @@ pub fn Board.begin_drag(edit self, name: Str) fails UsageError {
 pub fn Board.drag_to(edit self, target: Int) -> ignorable Int fails UsageError {
   claim fails == (old @drag is none)
   claim if fails { identical(self, old self) }
+  claim identical(@drag, old @drag)
+  claim if succeeds {
+    @drag is some(drag)
+      and is_nearest_move(drag.start, drag.held, target, @tree.amounts)
+      and result == @tree.amounts[drag.held]
+  }
 
   drag = @drag else fail :no_drag
   @tree = moved(drag.start, drag.held, target)
@@ -125,6 +146,8 @@ pub fn Board.drag_to(edit self, target: Int) -> ignorable Int fails UsageError {
 
 // Lets go, and keeps the amounts. It does nothing if no slider is held.
 pub fn Board.end_drag(edit self) {
+  claim @drag is none and @tree.amounts == old @tree.amounts
+
   if @drag.take() is some(drag) { @tree.touch(drag.held) }
 }
 
@@ -140,8 +163,13 @@ pub fn Board.dragged(self) -> Str? { @tree.nodes[(try @drag).held].name }
 pub fn Board.set_locked(edit self, name: Str, is_locked: Bool) fails UsageError {
   claim succeeds == (old self).accepts(name)
   claim if fails { identical(self, old self) }
+  claim @tree.amounts == old @tree.amounts
   claim if succeeds {
     @tree.find(name) is some(id) and @tree.nodes[id].is_locked == is_locked
+  }
+
+  claim every id, node in old @tree.nodes {
+    node.name == name or @tree.nodes[id].is_locked == node.is_locked
   }
 
   @tree.set_locked(@id_between_drags(name), is_locked)

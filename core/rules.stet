@@ -3,6 +3,25 @@
 
 import ./tree { Amount, Id, Tree, is_balanced, is_inside }
 
+// The amounts are a fair move, and no other takes the held slider nearer the target. Of two that
+// are as near, it's the shorter.
+pub spec fn is_nearest_move(tree: Tree, held: Id, target: Int, amounts: [Amount]) -> Bool {
+  require held < tree.nodes.size
+
+  is_fair_move(tree, held, amounts) and every other: List<Amount> {
+    if is_fair_move(tree, held, other) {
+      is_no_worse(amounts[held], other[held], tree.amounts[held], target)
+    }
+  }
+}
+
+pub spec fn is_no_worse(ours: Int, other: Int, start: Int, target: Int) -> Bool {
+  gap(ours, target) < gap(other, target)
+    or (gap(ours, target) == gap(other, target) and gap(ours, start) <= gap(other, start))
+}
+
+pub spec fn gap(a: Int, b: Int) -> Int { max(a - b, b - a) }
+
 // Moving the held slider may leave the board with these amounts.
 pub spec fn is_fair_move(tree: Tree, held: Id, amounts: [Amount]) -> Bool {
   require held < tree.nodes.size

@@ -279,3 +279,116 @@ pub proof fn first_and_rest(tree: Tree, ids: [Id], direction: Direction) {
     can_share(tree, [ids[0]], direction, n) == can_move(tree, ids[0], direction, n)
   }
 }
+
+spec fn moved_by(direction: Direction, from: Int, to: Int) -> Int {
+  if direction is :up { to - from } else { from - to }
+}
+
+proof fn parts_add_up(tree: Tree, ids: [Id], direction: Direction, after: [Amount]) {
+  require after.size == tree.nodes.size
+  require every id in ids {
+    id < after.size
+      and can_move(tree, id, direction, moved_by(direction, tree.amounts[id], after[id]))
+  }
+
+  claim can_share(
+    tree,
+    ids,
+    direction,
+    moved_by(direction, total_of(ids, tree.amounts), total_of(ids, after)),
+  )
+
+  if not ids.is_empty() { parts_add_up(tree, ids[..ids.size - 1], direction, after) }
+}
+
+// If a slider and all that it contains went one way and kept the rules, it could move that far.
+proof fn moved_so_can_move(tree: Tree, outer: Id, direction: Direction, after: [Amount]) {
+  require outer < tree.nodes.size, is_balanced(tree.nodes, after)
+  require every id, node in tree.nodes {
+    if is_inside(tree.nodes, id, outer) {
+      moved_by(direction, tree.amounts[id], after[id]) >= 0
+        and (not node.is_locked or after[id] == tree.amounts[id])
+    }
+  }
+
+  claim can_move(tree, outer, direction, moved_by(direction, tree.amounts[outer], after[outer]))
+  decreases tree.nodes.size - outer
+
+  node = tree.nodes[outer]
+  prove every id in 0..after.size {
+    every member in node.members {
+      if is_inside(tree.nodes, id, member) { is_inside(tree.nodes, id, outer) }
+    }
+  } by {
+    inside_is_under_members(tree, id, outer)
+  }
+
+  prove every member in node.members {
+    can_move(tree, member, direction, moved_by(direction, tree.amounts[member], after[member]))
+  } by {
+    moved_so_can_move(tree, member, direction, after)
+  }
+
+  parts_add_up(tree, node.members, direction, after)
+  divides_exactly(node.step, tree.amounts[outer] - node.origin)
+  divides_exactly(node.step, after[outer] - node.origin)
+}
+
+proof fn fair_move_is_reachable(tree: Tree, held: Id, direction: Direction, after: [Amount]) {
+  require held < tree.nodes.size, is_fair_move(tree, held, after)
+  require moved_by(direction, tree.amounts[held], after[held]) > 0
+  claim can_reach(tree, held, direction, moved_by(direction, tree.amounts[held], after[held]))
+
+  prove is_in_play(tree, held, held)
+
+  moved_so_can_move(tree, held, direction, after)
+  if tree.nodes[held].group is some(group) {
+    prove every other in tree.other_ids(held) {
+      can_move(
+        tree,
+        other,
+        direction.opposite(),
+        moved_by(direction.opposite(), tree.amounts[other], after[other]),
+      )
+    } by {
+      prove every id in 0..after.size {
+        not (is_inside(tree.nodes, id, other) and is_inside(tree.nodes, id, held))
+      } by {
+        siblings_are_apart(tree, id, other, held)
+      }
+
+      moved_so_can_move(tree, other, direction.opposite(), after)
+    }
+
+    parts_add_up(tree, tree.other_ids(held), direction.opposite(), after)
+    prove after[group] == tree.amounts[group]
+    total_without(tree.nodes[group].members, held, after)
+    others_make_up_the_group(tree, held)
+  }
+}
+
+// So can_reach leaves out no move that the rules allow.
+pub proof fn fair_moves_are_reachable(tree: Tree, held: Id) {
+  require held < tree.nodes.size
+  claim can_reach(tree, held, :up, 0) and can_reach(tree, held, :down, 0)
+  claim every after: List<Amount> {
+    if is_fair_move(tree, held, after) and after[held] > tree.amounts[held] {
+      can_reach(tree, held, :up, after[held] - tree.amounts[held])
+    }
+  } by {
+    fair_move_is_reachable(tree, held, :up, after)
+  }
+
+  claim every after: List<Amount> {
+    if is_fair_move(tree, held, after) and after[held] < tree.amounts[held] {
+      can_reach(tree, held, :down, tree.amounts[held] - after[held])
+    }
+  } by {
+    fair_move_is_reachable(tree, held, :down, after)
+  }
+
+  can_stay(tree, held, :up)
+  can_stay(tree, held, :down)
+  all_can_stay(tree, tree.other_ids(held), :up)
+  all_can_stay(tree, tree.other_ids(held), :down)
+}
