@@ -60,7 +60,7 @@ pub proof fn others_make_up_the_group(tree: Tree, id: Id) {
   }
 }
 
-proof fn stays_in_group(tree: Tree, id: Id, direction: Direction) {
+pub proof fn stays_in_group(tree: Tree, id: Id, direction: Direction) {
   require id < tree.nodes.size
   claim if tree.nodes[id].group is some(group) {
     every n: Int {
@@ -280,7 +280,7 @@ pub proof fn first_and_rest(tree: Tree, ids: [Id], direction: Direction) {
   }
 }
 
-spec fn moved_by(direction: Direction, from: Int, to: Int) -> Int {
+pub spec fn moved_by(direction: Direction, from: Int, to: Int) -> Int {
   if direction is :up { to - from } else { from - to }
 }
 
