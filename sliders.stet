@@ -6,7 +6,8 @@ pub module
 part laws
 
 import ./core/blockers
-import ./core/reach { all_stops, stop_of }
+import ./core/leeway { fair_moves_are_reachable }
+import ./core/reach { all_stops, is_end, stop_of }
 import ./core/rebalance { moved }
 import ./core/rules { is_nearest_move }
 import ./core/setup
@@ -78,21 +79,43 @@ pub type Board { tree: Tree, drag: Drag? = none }
 // The outermost slider is the whole. Its amount is the fixed total that its members share.
 pub fn Board.new(whole: Slider) -> Board fails SetupError { Board { tree: Tree.new(whole) } }
 
-pub fn Board.amount(self, name: Str) -> Int fails UsageError { @tree.amounts[@id_of(name)] }
+pub fn Board.amount(self, name: Str) -> Int fails UsageError {
+  claim succeeds == (@tree.find(name) is not none)
+  claim if @tree.find(name) is some(id) { succeeds and result == @tree.amounts[id] }
+
+  @tree.amounts[@id_of(name)]
+}
 
 // Returns every amount by its slider's name, in the order that the sliders were written.
 pub fn Board.amounts(self) -> Map<Text, Int> {
+  claim result.size == @tree.nodes.size
+  claim every id, node in @tree.nodes { result.get(node.name) == @tree.amounts[id] }
+
   var amounts = Map<Text, Int>()
-  for id, node in @tree.nodes { amounts[node.name] = @tree.amounts[id] }
+  for id, node in @tree.nodes {
+    invariant amounts.size == id
+      and every later in id..@tree.nodes.size { not amounts.has(@tree.nodes[later].name) }
+
+    amounts[node.name] = @tree.amounts[id]
+  }
+
   amounts
 }
 
 // The held slider's range is that of its drag, and stays the same throughout. Any other's is where
 // it could go if the drag ended now.
-pub fn Board.reading(self, name: Str) -> Reading fails UsageError { @reading_of(@id_of(name)) }
+pub fn Board.reading(self, name: Str) -> Reading fails UsageError {
+  claim succeeds == (@tree.find(name) is not none)
+  claim if @tree.find(name) is some(id) { succeeds and @is_shown_by(result, id) }
+
+  @reading_of(@id_of(name))
+}
 
 // Returns every slider's reading, in the order that they were written, so the whole is first.
 pub fn Board.readings(self) -> List<Reading> {
+  claim result.size == @tree.nodes.size
+    and every id, reading in result { @is_shown_by(reading, id) }
+
   (lowest, highest) = (all_stops(@tree, :down), all_stops(@tree, :up))
   var readings = List.filled_by(@tree.nodes.size, id => @reading_with(id, lowest[id], highest[id]))
   if @drag is some(drag) { readings[drag.held] = @reading_of(drag.held) }
@@ -191,6 +214,18 @@ fn Board.reading_with(self, id: Id, take lowest: Stop, take highest: Stop) -> Re
     lowest,
     highest,
   }
+}
+
+// The reading is true of the slider.
+spec fn Board.is_shown_by(self, reading: Reading, id: Id) -> Bool {
+  require id < @tree.nodes.size
+
+  start = if @drag is some(drag) and drag.held == id { drag.start } else { @tree }
+  reading.name == @tree.nodes[id].name
+    and reading.amount == @tree.amounts[id]
+    and reading.is_locked == @tree.nodes[id].is_locked
+    and is_end(start, id, :down, reading.lowest.amount)
+    and is_end(start, id, :up, reading.highest.amount)
 }
 
 // Whether a slider of this name can be edited, locked or taken hold of now.

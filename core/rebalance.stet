@@ -5,11 +5,11 @@ part proofs/rebalance
 import ./distances { Distance, Distances, is_sum_of_all, is_sum_with_all }
 import ./divisors { divides, divides_exactly }
 import ./leeway {
-  fair_moves_are_reachable, Direction, can_move, can_reach, can_share, can_stay, first_and_rest,
-  is_leeway, leeway_terms, order_is_ignored, reachable,
+  moved_by, fair_moves_are_reachable, Direction, can_move, can_reach, can_share, can_stay,
+  first_and_rest, is_leeway, leeway_terms, order_is_ignored, reachable,
 }
 import ./policy { Sharer, ids_of, sharers }
-import ./rules { goes_with, is_fair_move, is_in_play, is_nearest_move }
+import ./rules { gap, goes_with, is_fair_move, is_in_play, is_nearest_move }
 import ./tree {
   Amount, Id, Tree, allows, are_siblings, inside_is_under_members, is_inside, is_under,
   only_unlocked_moved, same_total, siblings_are_apart, sorted_members, total_of, total_without,
@@ -21,6 +21,12 @@ import ./tree {
 pub fn moved(tree: Tree, id: Id, target: Int) -> Tree {
   require id < tree.nodes.size
   claim is_nearest_move(tree, id, target, result.amounts)
+  claim every direction: Direction, to: Int {
+    if can_reach(tree, id, direction, moved_by(direction, tree.amounts[id], to)) {
+      gap(result.amounts[id], target) <= gap(to, target)
+    }
+  }
+
   claim only_unlocked_moved(tree, result)
   claim if target == tree.amounts[id] { identical(result, tree) }
 

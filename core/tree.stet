@@ -35,6 +35,9 @@ pub type Tree {
 }
   claim is_balanced(@nodes, @amounts)
   claim is_tree(@nodes) and @touches.size == @nodes.size
+  claim every id, node in @nodes {
+    every earlier in 0..id { @nodes[earlier].name != node.name }
+  }
 
 // Every slider but the whole is listed once, by the group that it names, and comes after that
 // group.
@@ -80,7 +83,12 @@ pub spec fn total_of(members: [Id], amounts: [Amount]) -> Int {
 pub fn Tree.new(whole: Slider) -> Tree fails SetupError {
   var nodes = List<Node>(), names = Set<Text>()
   add_nodes(edit nodes, whole, none)
-  for node in nodes {
+  for id, node in nodes {
+    invariant every done in 0..id {
+      names.has(nodes[done].name)
+        and every earlier in 0..done { nodes[earlier].name != nodes[done].name }
+    }
+
     if names.has(node.name) { fail :duplicate_name(node.name) }
     names.add(node.name)
   }
