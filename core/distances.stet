@@ -54,6 +54,7 @@ fn Distances.merged(stride: Stride, take runs: List<Run>) -> Distances {
   proved require are_whole(runs, stride)
   claim result.stride == stride
   claim every n: Int { result.has(n) == runs_have(old runs, stride, n) }
+  claim never panics
 
   runs.sort_by(run => (run.first % stride, run.first))
   prove every n: Int { runs_have(runs, stride, n) == runs_have(old runs, stride, n) }
@@ -94,6 +95,8 @@ pub fn Distances.nearest(self, target: Distance) -> Distance? {
     if @has(n) { result is some(found) and is_as_near(found, n, target) }
   }
 
+  claim never panics
+
   var candidates = List<Distance>()
   for at, run in @runs {
     invariant every candidate in candidates { @has(candidate) }
@@ -133,19 +136,35 @@ pub spec fn is_as_near(a: Int, b: Int, target: Int) -> Bool {
 
 // The largest number, in a set that isn't empty.
 pub fn Distances.farthest(self) -> Distance {
+  proved require any n: Int { @has(n) }
   claim @has(result) and every n: Int {
     if @has(n) { n <= result }
   }
+
+  claim never panics
 
   @runs.max_by(run => run.last)?.last else panic("the set isn't empty")
 }
 
 // The largest step that every number is a multiple of, or 1 if there's no number but 0.
 pub fn Distances.grain(self) -> Stride {
+  claim every n: Int {
+    if @has(n) { divides(result, n) }
+  }
+
+  claim never panics
+
   var divisor = 0
-  for run in @runs {
+  for at, run in @runs {
+    invariant divisor >= 0 and every n: Int {
+      if runs_have(@runs[..at], @stride, n) { n == 0 or divides(divisor, n) }
+    }
+
+    spec before = divisor
     divisor = divisor.gcd(run.first)
+    spec halfway = divisor
     if run.last > run.first { divisor = divisor.gcd(@stride) }
+    proof finer_grain(run, @stride, before, halfway, divisor)
   }
 
   max(divisor, 1)
@@ -173,6 +192,7 @@ pub spec fn is_sum_with_all(base: Distances, others: [Distances], n: Int) -> Boo
 // Returns every sum of a number from each set, as far as the limit.
 pub fn Distances.plus(self, other: Distances, limit: Distance) -> Distances {
   claim every n: Int { result.has(n) == (n <= limit and is_sum(self, other, n)) }
+  claim never panics
 
   proof sums_commute(self, other)
   if cost_of_sum(self, other) <= cost_of_sum(other, self) {
@@ -187,6 +207,8 @@ pub fn Distances.plus_all(self, others: [Distances], limit: Distance) -> Distanc
   claim every n: Int {
     if result.has(n) { n <= limit or @has(n) }
   }
+
+  claim never panics
 
   var sums = copy self
   for at, other in others {
@@ -206,6 +228,7 @@ pub fn Distances.plus_all(self, others: [Distances], limit: Distance) -> Distanc
 // The result has the stride of the base.
 fn sum_of(base: Distances, other: Distances, limit: Distance) -> Distances {
   claim every n: Int { result.has(n) == (n <= limit and is_sum(base, other, n)) }
+  claim never panics
 
   var runs = List<Run>(), merged_size = base.runs.size
   for at, run in other.runs {
@@ -235,6 +258,8 @@ fn sum_of(base: Distances, other: Distances, limit: Distance) -> Distances {
 // Estimates how many runs sum_of makes. A short run is copied for every number in the other set.
 // The copies of a long run join up, and leave at most one run for each remainder of the stride.
 fn cost_of_sum(base: Distances, other: Distances) -> i128 {
+  claim never panics
+
   divisor = base.stride.gcd(other.stride)
   long = base.runs.count(run => (run.last - run.first) / base.stride >= other.stride / divisor - 1)
   short = base.runs.size - long
@@ -242,7 +267,9 @@ fn cost_of_sum(base: Distances, other: Distances) -> i128 {
   for run in other.runs {
     copies = i128((run.last - run.first) / other.stride) + 1
     joined = min(long * min(copies, base.stride / divisor), max(base.stride, long))
-    cost += short * copies + joined
+
+    // This is only an estimate, so one that's too large to hold can stay at the top.
+    cost = cost.checked_add(short * copies + joined) else i128.max_value()
   }
 
   cost
@@ -252,6 +279,7 @@ fn cost_of_sum(base: Distances, other: Distances) -> i128 {
 fn Distances.shifted(self, offset: Distance, limit: Distance) -> Distances {
   claim result.stride == @stride
   claim every n: Int { result.has(n) == (n <= limit and @has(n - offset)) }
+  claim never panics
 
   runs =
     @up_to(limit - offset).map(run => Run { first: run.first + offset, last: run.last + offset })
@@ -263,6 +291,8 @@ fn Distances.swept(take self, step: Stride, span: Distance, limit: Distance) -> 
   proved require divides(step, span) and every n: Int {
     if @has(n) { n <= limit }
   }
+
+  claim never panics
 
   claim result.stride == old @stride
   claim every n: Int {
@@ -316,6 +346,7 @@ fn Distances.swept(take self, step: Stride, span: Distance, limit: Distance) -> 
 // Returns what's left of the total after each number that fits in it.
 pub fn Distances.subtracted_from(self, total: Distance) -> Distances {
   claim every n: Int { result.has(n) == (0 <= n <= total and @has(total - n)) }
+  claim never panics
 
   runs = @up_to(total).map(run => Run { first: total - run.last, last: total - run.first })
   Distances { stride: @stride, runs }
@@ -324,6 +355,7 @@ pub fn Distances.subtracted_from(self, total: Distance) -> Distances {
 fn Distances.up_to(self, limit: Int) -> List<Run> {
   claim are_whole(result, @stride) and every run in result { run.last <= limit }
   claim every n: Int { runs_have(result, @stride, n) == (n <= limit and @has(n)) }
+  claim never panics
 
   @runs.filter_map(run => {
     if run.first > limit { return none }
@@ -337,6 +369,7 @@ fn Distances.up_to(self, limit: Int) -> List<Run> {
 // theorem says where.
 pub fn Distances.intersection(self, other: Distances) -> Distances {
   claim every n: Int { result.has(n) == (@has(n) and other.has(n)) }
+  claim never panics
 
   divisor = @stride.gcd(other.stride)
   cycle = other.stride / divisor
@@ -368,6 +401,7 @@ pub fn Distances.intersection(self, other: Distances) -> Distances {
       proof runs_miss(strides, ours, theirs)
       if low > high or gap % divisor != 0 { continue }
 
+      proof product_fits(inverse, gap / divisor)
       meeting = ours.first + (inverse * (gap / divisor)).floor_mod(cycle) * @stride
       first = low + (meeting - low).floor_mod(period)
       last = high - (high - meeting).floor_mod(period)
@@ -389,7 +423,9 @@ pub fn Distances.intersection(self, other: Distances) -> Distances {
 
 // Euclid's extended algorithm, for two numbers with no common factor.
 fn modular_inverse(number: Distance, modulus: Distance) -> i128 {
+  claim -max(modulus, 1) <= result <= max(modulus, 1)
   claim if modulus > 0 and are_coprime(number, modulus) { divides(modulus, result * number - 1) }
+  claim never panics
 
   var remainder = number, next_remainder = modulus
   var factor: i128 = 1, next_factor: i128 = 0
@@ -400,6 +436,15 @@ fn modular_inverse(number: Distance, modulus: Distance) -> i128 {
     }
 
     invariant if are_coprime(number, modulus) { are_coprime(remainder, next_remainder) }
+
+    // The factors take turns to be negative, and never outgrow the modulus.
+    invariant (factor >= 0
+        and next_factor <= 0
+        and factor * next_remainder - next_factor * remainder == modulus)
+      or (factor <= 0
+        and next_factor >= 0
+        and next_factor * remainder - factor * next_remainder == modulus)
+    invariant -max(modulus, 1) <= factor <= max(modulus, 1) and -modulus <= next_factor <= modulus
     decreases next_remainder
 
     quotient = remainder / next_remainder

@@ -1,7 +1,7 @@
 // Who gives way in a group, and by how much they ideally would.
 
 import ./distances { Distance, Distances }
-import ./leeway { Direction, is_leeway, leeway }
+import ./leeway { Direction, can_stay, is_leeway, leeway }
 import ./proportion { Party, apportion }
 import ./tree { Id, Tree }
 
@@ -35,6 +35,10 @@ pub fn sharers(
     is_leeway(sharer.leeway, tree, sharer.id, direction, distance)
   }
 
+  prove every sharer in listed { sharer.id < tree.nodes.size and sharer.leeway.has(0) } by {
+    can_stay(tree, sharer.id, direction)
+  }
+
   match tree.nodes[group].policy {
     :proportional => wish_in_proportion(tree, distance, edit members)
     :next_neighbor => if held is some(id) {
@@ -48,6 +52,7 @@ pub fn sharers(
 }
 
 fn wish_in_proportion(tree: Tree, distance: Distance, edit members: [Sharer]) {
+  proved require every member in members { member.id < tree.nodes.size and member.leeway.has(0) }
   claim is_permutation(ids_of(members), ids_of(old members))
   claim every member in members {
     any listed in old members {

@@ -398,3 +398,37 @@ proof fn runs_grow(set: Distances, step: Stride, span: Distance, limit: Distance
     run_grows(set, run, step, span, limit)
   }
 }
+
+proof fn finer_grain(
+  run: Run,
+  stride: Stride,
+  before: Distance,
+  halfway: Distance,
+  after: Distance,
+) {
+  require halfway == before.gcd(run.first)
+  require after == if run.last > run.first { halfway.gcd(stride) } else { halfway }
+  claim every n: Int {
+    if divides(before, n) or run.has(stride, n) { n == 0 or divides(after, n) }
+  } by {
+    if after > 0 {
+      divides_exactly(after, halfway)
+      divides_exactly(after, stride)
+      if halfway > 0 {
+        divides_exactly(halfway, before)
+        divides_exactly(halfway, run.first)
+        divides_through(after, halfway, before)
+        divides_through(after, halfway, run.first)
+      }
+
+      if before > 0 { divides_through(after, before, n) }
+      divides_through(after, stride, n - run.first)
+      prove divides(after, run.first)
+    }
+  }
+}
+
+proof fn product_fits(a: Int, b: Int) {
+  require -(1 << 63) <= a <= 1 << 63, -(1 << 63) <= b <= 1 << 63
+  claim -(1 << 126) <= a * b <= 1 << 126
+}
