@@ -11,7 +11,7 @@ import ./core/reach { all_stops, is_end, stop_of }
 import ./core/rebalance { moved }
 import ./core/rules { is_nearest_move }
 import ./core/setup
-import ./core/tree { Id, Node, Tree, only_unlocked_moved, whole_id }
+import ./core/tree { Id, Node, Tree, only_unlocked_moved, too_many_touches, whole_id }
 
 pub type Slider = setup.Slider
 pub type Policy = setup.Policy
@@ -133,6 +133,8 @@ pub fn Board.set(edit self, name: Str, target: Int) -> ignorable Int fails Usage
       and result == @tree.amounts[id]
   }
 
+  claim never panics except ["deep recursion", too_many_touches]
+
   id = @id_between_drags(name)
   @tree = moved(@tree, id, target)
   @tree.touch(id)
@@ -148,6 +150,8 @@ pub fn Board.begin_drag(edit self, name: Str) fails UsageError {
     @drag is some(drag) and @tree.find(name) == drag.held and identical(drag.start, @tree)
   }
 
+  claim never panics
+
   @drag = Drag { held: @id_between_drags(name), start: @tree }
 }
 
@@ -162,6 +166,8 @@ pub fn Board.drag_to(edit self, target: Int) -> ignorable Int fails UsageError {
       and result == @tree.amounts[drag.held]
   }
 
+  claim never panics except ["deep recursion"]
+
   drag = @drag else fail :no_drag
   @tree = moved(drag.start, drag.held, target)
   @tree.amounts[drag.held]
@@ -170,12 +176,15 @@ pub fn Board.drag_to(edit self, target: Int) -> ignorable Int fails UsageError {
 // Lets go, and keeps the amounts. It does nothing if no slider is held.
 pub fn Board.end_drag(edit self) {
   claim @drag is none and @tree.amounts == old @tree.amounts
+  claim never panics except [too_many_touches]
 
   if @drag.take() is some(drag) { @tree.touch(drag.held) }
 }
 
 // Lets go, and puts every amount back. It does nothing if no slider is held.
 pub fn Board.cancel_drag(edit self) {
+  claim never panics
+
   if @drag.take() is some(drag) { @tree = drag.start }
 }
 
@@ -194,6 +203,8 @@ pub fn Board.set_locked(edit self, name: Str, is_locked: Bool) fails UsageError 
   claim every id, node in old @tree.nodes {
     node.name == name or @tree.nodes[id].is_locked == node.is_locked
   }
+
+  claim never panics
 
   @tree.set_locked(@id_between_drags(name), is_locked)
 }

@@ -66,7 +66,9 @@ pub fn distance_to_limit(tree: Tree, id: Id, direction: Direction) -> Distance? 
 // The distances, up to the limit, that a slider could move if the others made way for it. They
 // always include 0. A group can only move by what its members can between them.
 pub fn leeway(tree: Tree, id: Id, direction: Direction, limit: Distance) -> Distances {
+  proved require id < tree.nodes.size
   claim is_leeway(result, tree, id, direction, limit)
+  claim never panics except ["deep recursion"]
 
   node = tree.nodes[id]
   if node.is_locked { return Distances.only_zero() }
@@ -93,9 +95,12 @@ pub spec fn is_leeway(
 
 // The distances, up to the limit, that some sliders can move between them, all in one direction.
 fn joint_leeway(tree: Tree, ids: [Id], direction: Direction, limit: Distance) -> Distances {
+  proved require every id in ids { id < tree.nodes.size }
   claim every n: Int {
     result.has(n) == (n <= limit and can_share(tree, ids, direction, n))
   }
+
+  claim never panics except ["deep recursion"]
 
   Distances.only_zero().plus_all(leeway_terms(tree, ids, direction, limit), limit)
 }
@@ -109,14 +114,18 @@ pub fn leeway_terms(
   direction: Direction,
   limit: Distance,
 ) -> List<Distances> {
+  proved require every id in ids { id < tree.nodes.size }
   claim every n in 0..=limit {
     is_sum_of_all(result, n) == can_share(tree, ids, direction, n)
   }
+
+  claim never panics except ["deep recursion"]
 
   var terms = List<Distances>(), pending = copy ids
 
   // allow(may-not-terminate): each slider is visited once.
   while pending.pop() is some(id) {
+    invariant every each in pending { each < tree.nodes.size }
     invariant every n in 0..=limit {
       is_split(terms, tree, pending, direction, n) == can_share(tree, ids, direction, n)
     }
@@ -145,6 +154,7 @@ pub fn leeway_terms(
 pub fn reachable(tree: Tree, id: Id, direction: Direction) -> Distances {
   require id < tree.nodes.size
   claim every n: Int { result.has(n) == can_reach(tree, id, direction, n) }
+  claim never panics except ["deep recursion"]
 
   proof can_stay(tree, id, direction)
   group = tree.nodes[id].group else return Distances.only_zero()

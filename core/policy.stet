@@ -1,6 +1,7 @@
 // Who gives way in a group, and by how much they ideally would.
 
 import ./distances { Distance, Distances }
+import ./divisors { divides_exactly }
 import ./leeway { Direction, can_stay, is_leeway, leeway }
 import ./proportion { Party, apportion }
 import ./tree { Id, Tree }
@@ -24,6 +25,8 @@ pub fn sharers(
   claim every sharer in result {
     is_leeway(sharer.leeway, tree, sharer.id, direction, distance)
   }
+
+  claim never panics except ["deep recursion"]
 
   var members = tree.nodes[group].members.filter(id => id != held).map(id => {
     Sharer { id, leeway: leeway(tree, id, direction, distance), wish: distance }
@@ -60,6 +63,12 @@ fn wish_in_proportion(tree: Tree, distance: Distance, edit members: [Sharer]) {
     }
   }
 
+  claim never panics
+
+  prove every member in members { member.leeway.farthest() % member.leeway.grain() == 0 } by {
+    divides_exactly(member.leeway.grain(), member.leeway.farthest())
+  }
+
   parties = members.map(member => Party {
     weight: tree.amounts[member.id],
     step: member.leeway.grain(),
@@ -72,12 +81,14 @@ fn wish_in_proportion(tree: Tree, distance: Distance, edit members: [Sharer]) {
   var unsettled = List.filled_by(members.size, at => at), left = distance
   loop {
     invariant only_wishes_differ(members, old members)
+    invariant every at in unsettled { 0 <= at < members.size }
     decreases unsettled.size
 
     parts = apportion(unsettled.map(at => parties[at]), left)
     var content = List<Size>()
     for place, at in unsettled {
       invariant only_wishes_differ(members, old members)
+      invariant content.size <= place and every each in content { each < members.size }
 
       edit member = members[at]
       member.wish = member.leeway.nearest(parts[place]) else panic("a slider can always stay put")

@@ -5,8 +5,9 @@ part proofs/rebalance
 import ./distances { Distance, Distances, is_sum_of_all, is_sum_with_all }
 import ./divisors { divides, divides_exactly }
 import ./leeway {
-  moved_by, fair_moves_are_reachable, Direction, can_move, can_reach, can_share, can_stay,
-  first_and_rest, is_leeway, leeway_terms, order_is_ignored, reachable,
+  gives_at_most_all, others_make_up_the_group, moved_by, fair_moves_are_reachable, Direction,
+  can_move, can_reach, can_share, can_stay, first_and_rest, is_leeway, leeway_terms,
+  order_is_ignored, reachable,
 }
 import ./policy { Sharer, ids_of, sharers }
 import ./rules { gap, goes_with, is_fair_move, is_in_play, is_nearest_move }
@@ -27,6 +28,8 @@ pub fn moved(tree: Tree, id: Id, target: Int) -> Tree {
     }
   }
 
+  claim never panics except ["deep recursion"]
+
   claim only_unlocked_moved(tree, result)
   claim if target == tree.amounts[id] { identical(result, tree) }
 
@@ -41,6 +44,7 @@ pub fn moved(tree: Tree, id: Id, target: Int) -> Tree {
   distance =
     reachable(tree, id, direction).nearest(wanted) else panic("a slider can always stay put")
 
+  proof no_one_outgrows_the_group(tree, group, id, direction, distance)
   var amounts = copy tree.amounts
   shift(tree, id, direction, distance, edit amounts)
   spec shifted = amounts
@@ -55,7 +59,9 @@ pub fn moved(tree: Tree, id: Id, target: Int) -> Tree {
 fn shift(tree: Tree, id: Id, direction: Direction, distance: Distance, edit amounts: [Amount]) {
   proved require id < tree.nodes.size and is_unmoved(tree, amounts, [id])
   proved require can_move(tree, id, direction, distance)
+  proved require direction is :down or tree.amounts[id] + distance <= Int.max_value()
   claim is_shared(tree, old amounts, amounts, [id], direction.sign * distance)
+  claim never panics except ["deep recursion"]
 
   proof nothing_is_shared(tree, amounts, [id])
   if distance == 0 { return }
@@ -63,6 +69,8 @@ fn shift(tree: Tree, id: Id, direction: Direction, distance: Distance, edit amou
   spec begun = amounts
   members = sharers(tree, id, none, direction, distance)
   proof members_are_ready(tree, id, ids_of(members), direction, distance, old amounts, begun)
+  proof members_fit_in_group(tree, id)
+  prove every member in ids_of(members) { tree.amounts[member] <= tree.amounts[id] }
   if members.is_empty() {
     proof leaf_has_moved(tree, id, direction, distance, old amounts, amounts)
     return
@@ -88,7 +96,11 @@ fn share(
     is_leeway(sharer.leeway, tree, sharer.id, direction, distance)
   }
 
+  claim never panics except ["deep recursion"]
+
   proved require can_share(tree, ids, direction, distance)
+  proved require direction is :down
+    or every id in ids { tree.amounts[id] + distance <= Int.max_value() }
   claim is_shared(tree, old amounts, amounts, ids, direction.sign * distance)
 
   // For each sharer, the joint leeway of those after it.
@@ -114,6 +126,15 @@ fn share(
     prove ids[at..][1..] == ids[at + 1..]
     proof first_and_rest(tree, ids[at..], direction)
     possible = sharer.leeway.intersection(later[at].subtracted_from(left))
+    prove any n: Int { possible.has(n) } by {
+      prove every rest in 0..=left {
+        if can_share(tree, ids[at + 1..], direction, rest)
+            and can_move(tree, sharer.id, direction, left - rest) {
+          possible.has(left - rest)
+        }
+      }
+    }
+
     part = possible.nearest(sharer.wish) else panic("the distance is in the sliders' joint leeway")
     spec before = amounts
     proof next_is_unmoved(tree, ids, at, old amounts, before, direction.sign * (distance - left))

@@ -142,7 +142,9 @@ fn add_nodes(edit nodes: List<Node>, slider: Slider, group: Id?) fails SetupErro
 
 fn find_unbalanced(nodes: [Node], amounts: [Amount]) -> Id? {
   require nodes.size == amounts.size
+  proved require is_tree(nodes)
   claim (result is none) == is_balanced(nodes, amounts)
+  claim never panics
 
   for id, node in nodes {
     amount = amounts[id]
@@ -195,8 +197,11 @@ pub fn Tree.with_amounts(self, take amounts: List<Amount>) -> Tree {
 
   claim result.amounts == old amounts
   claim only_unlocked_moved(self, result)
+  claim never panics
 
-  if find_unbalanced(@nodes, amounts) is not none { panic("a move keeps the sliders balanced") }
+  unbalanced = find_unbalanced(@nodes, amounts)
+  prove unbalanced is none
+  if unbalanced is not none { panic("a move keeps the sliders balanced") }
   for id, node in @nodes {
     is_fixed = node.is_locked or id == whole_id
     if is_fixed and amounts[id] != @amounts[id] { panic("a move leaves fixed amounts alone") }
@@ -215,15 +220,22 @@ pub fn Tree.set_locked(edit self, id: Id, is_locked: Bool) {
 // Touching a slider touches the groups around it too, so that work just done inside a group isn't
 // the first to be disturbed. That makes the whole's last touch the latest of all.
 pub fn Tree.touch(edit self, id: Id) {
-  now = @touches[whole_id] + 1
+  proved require id < @nodes.size
+  claim never panics except [too_many_touches]
+
+  now = @touches[whole_id].checked_add(1) else too_many_touches()
   var next: Id? = id
 
   // allow(may-not-terminate): each pass goes one level up the tree.
   while next is some(touched) {
+    invariant @touches.size == @nodes.size and if next is some(each) { each < @nodes.size }
+
     @touches[touched] = now
     next = @nodes[touched].group
   }
 }
+
+pub fn too_many_touches() -> never { panic("no board is touched 2^63 times") }
 
 // The sliders have the same limits, steps and locks, and neither the whole nor a locked slider
 // moved.

@@ -323,3 +323,28 @@ proof fn trade_is_fair(
     same_total(tree.nodes[id].members, tree.amounts, after)
   }
 }
+
+proof fn members_fit_in_group(tree: Tree, group: Id) {
+  require group < tree.nodes.size
+  claim every member in tree.nodes[group].members { tree.amounts[member] <= tree.amounts[group] }
+}
+
+// So no amount overflows.
+proof fn no_one_outgrows_the_group(
+  tree: Tree,
+  group: Id,
+  held: Id,
+  direction: Direction,
+  distance: Distance,
+) {
+  require held < tree.nodes.size,
+    tree.nodes[held].group == group,
+    can_reach(tree, held, direction, distance)
+  claim if direction is :up { tree.amounts[held] + distance <= tree.amounts[group] }
+  claim if direction is :down {
+    every other in tree.other_ids(held) { tree.amounts[other] + distance <= tree.amounts[group] }
+  }
+
+  others_make_up_the_group(tree, held)
+  gives_at_most_all(tree, tree.other_ids(held), distance)
+}
