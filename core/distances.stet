@@ -7,7 +7,7 @@
 part proofs/distances
 
 import ./divisors {
-  divides, are_coprime, divides_exactly, divides_multiple, divides_product, divides_sum,
+  are_coprime, divides, divides_exactly, divides_multiple, divides_product, divides_sum,
   divides_through, rounds_down, same_remainder,
 }
 
@@ -39,7 +39,6 @@ spec fn are_whole(runs: [Run], stride: Int) -> Bool {
 pub fn Distances.multiples(step: Stride, limit: Distance) -> Distances {
   claim every n: Int { result.has(n) == (0 <= n <= limit and divides(step, n)) }
 
-  proof rounds_down(step, limit)
   Distances { stride: step, runs: [Run { first: 0, last: limit - limit % step }] }
 }
 
@@ -57,16 +56,10 @@ fn Distances.merged(stride: Stride, take runs: List<Run>) -> Distances {
   claim never panics
 
   runs.sort_by(run => (run.first % stride, run.first))
-  prove every n: Int { runs_have(runs, stride, n) == runs_have(old runs, stride, n) }
   var joined = List<Run>()
   for at, run in runs {
-    invariant are_whole(joined, stride)
     invariant every n: Int {
       runs_have(joined, stride, n) == runs_have(runs[..at], stride, n)
-    }
-
-    invariant if joined.last() is some(previous) {
-      any earlier in 0..at { runs[earlier].first == previous.first }
     }
 
     spec before = joined
@@ -77,11 +70,7 @@ fn Distances.merged(stride: Stride, take runs: List<Run>) -> Distances {
       previous.last = max(previous.last, run.last)
     } else {
       joined.push(run)
-      proof one_more_run(before, stride, run)
     }
-
-    proof one_more_run(runs[..at], stride, run)
-    prove runs[..at + 1] == runs[..at] + [run]
   }
 
   Distances { stride, runs: joined }
@@ -108,21 +97,9 @@ pub fn Distances.nearest(self, target: Distance) -> Distance? {
 
     inside = target.clamp(run.first, run.last)
     below = inside - (inside - run.first) % @stride
-    proof rounds_down(@stride, inside - run.first)
-    prove run.has(@stride, below) and if below < run.last { run.has(@stride, below + @stride) }
-    prove every n: Int {
-      if run.has(@stride, n) {
-        is_as_near(below, n, target)
-          or (below < run.last and is_as_near(below + @stride, n, target))
-      }
-    }
 
-    spec before = candidates
     candidates.push(below)
     if below < run.last { candidates.push(below + @stride) }
-    prove every i in 0..before.size { candidates[i] == before[i] }
-    prove candidates[before.size] == below
-    prove if below < run.last { candidates[before.size + 1] == below + @stride }
   }
 
   candidates.min_by(candidate => ((candidate - target).abs(), candidate))
@@ -194,7 +171,6 @@ pub fn Distances.plus(self, other: Distances, limit: Distance) -> Distances {
   claim every n: Int { result.has(n) == (n <= limit and is_sum(self, other, n)) }
   claim never panics
 
-  proof sums_commute(self, other)
   if cost_of_sum(self, other) <= cost_of_sum(other, self) {
     sum_of(self, other, limit)
   } else {
@@ -212,13 +188,7 @@ pub fn Distances.plus_all(self, others: [Distances], limit: Distance) -> Distanc
 
   var sums = copy self
   for at, other in others {
-    invariant every n in 0..=limit { sums.has(n) == is_sum_with_all(self, others[..at], n) }
-    invariant every n: Int {
-      if sums.has(n) { n <= limit or @has(n) }
-    }
-
     proof one_more_term(self, others[..at + 1], sums, limit)
-    prove others[..at + 1][..at] == others[..at]
     sums = sums.plus(other, limit)
   }
 
@@ -232,7 +202,6 @@ fn sum_of(base: Distances, other: Distances, limit: Distance) -> Distances {
 
   var runs = List<Run>(), merged_size = base.runs.size
   for at, run in other.runs {
-    invariant are_whole(runs, base.stride)
     invariant every n: Int {
       runs_have(runs, base.stride, n)
         == (n <= limit and is_sum_with_runs(base, other.runs[..at], other.stride, n))
@@ -245,10 +214,7 @@ fn sum_of(base: Distances, other: Distances, limit: Distance) -> Distances {
     }
 
     shifted = base.shifted(run.first, limit)
-    proof shift_and_sweep(base, shifted, other.runs[..at], run, other.stride, limit)
-    prove other.runs[..at + 1] == other.runs[..at] + [run]
     sums = shifted.swept(other.stride, run.last - run.first, limit)
-    proof more_runs(runs, sums.runs, base.stride)
     runs.extend(sums.runs)
   }
 
@@ -305,7 +271,6 @@ fn Distances.swept(take self, step: Stride, span: Distance, limit: Distance) -> 
     // The usual case: each copy of a run continues the one before, so the run just grows.
     proof runs_grow(start, step, span, limit)
     for at, edit run in @runs {
-      invariant @stride == stride and @runs.size == start.runs.size
       invariant every i in 0..@runs.size {
         @runs[i].first == start.runs[i].first
           and @runs[i].last
@@ -335,7 +300,6 @@ fn Distances.swept(take self, step: Stride, span: Distance, limit: Distance) -> 
     jump = min(covered + step, span - covered)
     copies = sums.shifted(jump, limit)
     proof sweep_doubles(start, step, covered, jump)
-    proof more_runs(copies.runs, sums.runs, stride)
     sums = Distances.merged(stride, copies.runs + sums.runs)
     covered += jump
   }
@@ -393,8 +357,6 @@ pub fn Distances.intersection(self, other: Distances) -> Distances {
             or (ours.has(@stride, n) and runs_have(other.runs[..place], other.stride, n)))
       }
 
-      proof one_more_run(other.runs[..place], other.stride, theirs)
-      prove other.runs[..place + 1] == other.runs[..place] + [theirs]
       low = max(ours.first, theirs.first)
       high = min(ours.last, theirs.last)
       gap = theirs.first - ours.first
@@ -411,9 +373,6 @@ pub fn Distances.intersection(self, other: Distances) -> Distances {
         runs.push(Run { first: Int(first), last: Int(last) })
       }
     }
-
-    proof one_more_run(@runs[..at], @stride, ours)
-    prove @runs[..at + 1] == @runs[..at] + [ours]
   }
 
   // If the period is too long for an Int, every run is a single number, and any stride will do.

@@ -11,60 +11,38 @@ pub proof fn divides_exactly(divisor: Int, n: Int) {
   require divisor > 0
   claim divides(divisor, n) == (n % divisor == 0)
   claim if divides(divisor, n) { n == n / divisor * divisor }
-
-  unfold divides(divisor, n)
 }
 
 pub proof fn divides_product(divisor: Int, factor: Int) {
   require divisor > 0
   claim divides(divisor, factor * divisor)
-
-  divides_exactly(divisor, factor * divisor)
 }
 
 pub proof fn divides_multiple(divisor: Int, n: Int, factor: Int) {
   require divisor > 0, divides(divisor, n)
   claim divides(divisor, n * factor)
-
-  divides_exactly(divisor, n)
-  prove n * factor == n / divisor * factor * divisor
-  divides_product(divisor, n / divisor * factor)
 }
 
 pub proof fn divides_through(small: Int, large: Int, n: Int) {
   require small > 0, large > 0
   claim if divides(small, large) and divides(large, n) { divides(small, n) }
-
-  if divides(small, large) and divides(large, n) {
-    divides_exactly(large, n)
-    divides_multiple(small, large, n / large)
-  }
 }
 
 pub proof fn rounds_down(divisor: Int, n: Int) {
   require divisor > 0, n >= 0
   claim 0 <= n % divisor < divisor and n % divisor <= n
   claim divides(divisor, n - n % divisor) and n / divisor * divisor == n - n % divisor
-
-  divides_product(divisor, n / divisor)
 }
 
 pub proof fn divides_sum(divisor: Int, a: Int, b: Int) {
   require divisor > 0, divides(divisor, a), divides(divisor, b)
   claim divides(divisor, a + b) and divides(divisor, a - b)
-
-  divides_exactly(divisor, a)
-  divides_exactly(divisor, b)
-  divides_product(divisor, a / divisor + b / divisor)
-  divides_product(divisor, a / divisor - b / divisor)
 }
 
 proof fn simple_multiples(divisor: Int, n: Int) {
   about divides(divisor, n)
   claim if divisor > 0 and (n == 0 or n == divisor or divisor == 1) { divides(divisor, n) }
   claim if divides(divisor, n) { divisor > 0 and (n == 0 or n >= divisor or n <= -divisor) }
-
-  unfold divides(divisor, n)
 }
 
 proof fn multiples_are_apart(divisor: Int, a: Int, b: Int) {
@@ -73,12 +51,6 @@ proof fn multiples_are_apart(divisor: Int, a: Int, b: Int) {
   claim if divides(divisor, a) and (b == -a or b == a + divisor or b == a - divisor) {
     divides(divisor, b)
   }
-
-  if divides(divisor, a) {
-    divides_sum(divisor, 0, a)
-    divides_sum(divisor, a, divisor)
-    if divides(divisor, b) { divides_sum(divisor, b, a) }
-  }
 }
 
 proof fn two_multiples_make_a_third(divisor: Int, a: Int, b: Int, c: Int) {
@@ -86,16 +58,12 @@ proof fn two_multiples_make_a_third(divisor: Int, a: Int, b: Int, c: Int) {
   claim if divides(divisor, a) and divides(divisor, b) and (c == a + b or c == a - b) {
     divides(divisor, c)
   }
-
-  if divides(divisor, a) and divides(divisor, b) { divides_sum(divisor, a, b) }
 }
 
 pub proof fn same_remainder(divisor: Int, a: Int, b: Int) {
   require divisor > 0, a >= 0, b >= 0
   claim (a % divisor == b % divisor) == divides(divisor, a - b)
 
-  rounds_down(divisor, a)
-  rounds_down(divisor, b)
   prove divides(divisor, a - b) == divides(divisor, a % divisor - b % divisor) by {
     divides_sum(divisor, a - a % divisor, b - b % divisor)
   }

@@ -2,12 +2,11 @@
 
 part proofs/leeway
 
-import ./distances { Distance, Distances, is_sum_of_all, is_sum_with_all }
-import ./divisors { divides, divides_exactly }
-import ./rules { is_fair_move, is_in_play }
+import ./distances { Distance, Distances, is_sum_of_all }
+import ./divisors { divides }
+import ./rules { is_fair_move }
 import ./tree {
-  Amount, Id, Tree, inside_is_under_members, is_balanced, is_inside, siblings_are_apart, total_of,
-  total_without,
+  Amount, Id, Tree, is_balanced, is_inside, siblings_are_apart, total_of, total_without,
 }
 
 pub table Direction | sign: Int {

@@ -50,7 +50,6 @@ pub fn sharers(
     :least_recent => members.sort_by_int(member => tree.touches[member.id])
   }
 
-  proof permutation_map(members, listed, sharer => sharer.id)
   members
 }
 

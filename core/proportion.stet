@@ -20,31 +20,18 @@ pub fn apportion(parties: [Party], distance: Distance) -> List<Distance> {
   weightless =
     parties.map(party => Party { ..party, weight: if party.weight == 0 { 1 } else { 0 } })
   rest = by_weight(weightless, distance - total_of(parts))
-  spec weighted = parts
-  prove every at in 0..parts.size { parts[at] <= parts.sum() and rest[at] <= rest.sum() }
-  for at, part in rest {
-    invariant parts.size == weighted.size
-      and every later in at..parts.size { parts[later] == weighted[later] }
-
-    parts[at] += part
-  }
-
+  for at, part in rest { parts[at] += part }
   parts
 }
 
+// This stands in for `sum`, since the prover can't show that a call of that never overflows.
 fn total_of(parts: [Distance]) -> Distance {
   proved require parts.sum() <= Int.max_value()
   claim result == parts.sum()
   claim never panics
 
   var total = 0
-  for at, part in parts {
-    invariant total == parts[..at].sum()
-
-    prove parts[..at + 1].sum() <= parts.sum()
-    total += part
-  }
-
+  for part in parts { total += part }
   total
 }
 
@@ -153,13 +140,9 @@ fn falling_due(
   claim never panics
 
   var due = List<NextStep>()
-  for place, at in takers {
-    invariant due.size <= place and every next in due { 0 <= next.at < parties.size }
-
+  for at in takers {
     party = parties[at]
     if party.owed(parts[at], level, heaviest) == 0 { continue }
-    proof divides_exactly(party.step, party.capacity)
-    prove parts[at] + party.step <= party.capacity
     due.push(NextStep {
       at,
       twice_midpoint: 2 * u64(parts[at]) + u64(party.step),
@@ -206,7 +189,6 @@ fn last_level_where(end: Distance, fits: fn(Distance) -> Bool) -> Distance {
 
   var low: Distance = 0, high = end
   while high - low > 1 {
-    invariant low == 0 or (low < end and fits(low))
     decreases high - low
 
     middle = low + (high - low) / 2

@@ -45,11 +45,6 @@ pub fn all_stops(tree: Tree, direction: Direction) -> List<Stop> {
 
   var stops = List.filled(tree.nodes.size, stop_of(tree, whole_id, direction))
   for group, node in tree.nodes {
-    invariant stops.size == tree.nodes.size
-    invariant every id, stop in stops {
-      if (tree.nodes[id].group else -1) < group { is_end(tree, id, direction, stop.amount) }
-    }
-
     own = node.members.map(id => leeway(tree, id, direction, tree.amounts[group]))
     limit = own.map(distances => distances.farthest()).max() else continue
     rooms = member_rooms(tree, group, direction.opposite())
@@ -66,7 +61,6 @@ pub fn all_stops(tree: Tree, direction: Direction) -> List<Stop> {
 
     prove are_terms_of(giving, tree, node.members, direction.opposite(), limit)
     for at, others in sums_without_each(giving, Distances.only_zero(), limit) {
-      invariant stops.size == tree.nodes.size
       invariant every id, stop in stops {
         if (tree.nodes[id].group else -1) < group or node.members[..at].has(id) {
           is_end(tree, id, direction, stop.amount)
@@ -122,16 +116,13 @@ fn sums_without_each(
   with_left = base.plus_all(left.flatten(), limit)
   of_left = sums_without_each(left, with_right, limit)
   of_right = sums_without_each(right, with_left, limit)
-  prove terms == left + right
   prove every at, sums in of_left { are_sums(sums, base, joined(terms.without(at)), limit) } by {
-    prove terms.without(at) == left.without(at) + right
     adds_in_either_order(base, with_right, sums, right, left.without(at), limit)
   }
 
   prove every at, sums in of_right {
     are_sums(sums, base, joined(terms.without(left.size + at)), limit)
   } by {
-    prove terms.without(left.size + at) == left + right.without(at)
     adds_in_either_order(base, with_left, sums, left, right.without(at), limit)
   }
 

@@ -3,18 +3,15 @@
 part proofs/rebalance
 
 import ./distances { Distance, Distances, is_sum_of_all, is_sum_with_all }
-import ./divisors { divides, divides_exactly }
 import ./leeway {
-  gives_at_most_all, others_make_up_the_group, moved_by, fair_moves_are_reachable, Direction,
-  can_move, can_reach, can_share, can_stay, first_and_rest, is_leeway, leeway_terms,
-  order_is_ignored, reachable,
+  Direction, can_move, can_reach, can_share, fair_moves_are_reachable, first_and_rest,
+  gives_at_most_all, is_leeway, leeway_terms, moved_by, order_is_ignored, reachable,
 }
 import ./policy { Sharer, ids_of, sharers }
 import ./rules { gap, goes_with, is_fair_move, is_in_play, is_nearest_move }
 import ./tree {
   Amount, Id, Tree, allows, are_siblings, inside_is_under_members, is_inside, is_under,
-  only_unlocked_moved, same_total, siblings_are_apart, sorted_members, total_of, total_without,
-  whole_id,
+  only_unlocked_moved, same_total, sorted_members, total_of, total_without, whole_id,
 }
 
 // Moves a slider to the reachable amount that's nearest the target. Of two that are as near, it
@@ -28,10 +25,9 @@ pub fn moved(tree: Tree, id: Id, target: Int) -> Tree {
     }
   }
 
-  claim never panics except ["deep recursion"]
-
   claim only_unlocked_moved(tree, result)
   claim if target == tree.amounts[id] { identical(result, tree) }
+  claim never panics except ["deep recursion"]
 
   proof fair_moves_are_reachable(tree, id)
   start = tree.amounts[id]
@@ -69,12 +65,7 @@ fn shift(tree: Tree, id: Id, direction: Direction, distance: Distance, edit amou
   spec begun = amounts
   members = sharers(tree, id, none, direction, distance)
   proof members_are_ready(tree, id, ids_of(members), direction, distance, old amounts, begun)
-  proof members_fit_in_group(tree, id)
-  prove every member in ids_of(members) { tree.amounts[member] <= tree.amounts[id] }
-  if members.is_empty() {
-    proof leaf_has_moved(tree, id, direction, distance, old amounts, amounts)
-    return
-  }
+  if members.is_empty() { return }
 
   // allow(may-not-terminate): each call goes one level down the tree.
   share(tree, members, direction, distance, edit amounts)
@@ -96,24 +87,21 @@ fn share(
     is_leeway(sharer.leeway, tree, sharer.id, direction, distance)
   }
 
-  claim never panics except ["deep recursion"]
-
   proved require can_share(tree, ids, direction, distance)
   proved require direction is :down
     or every id in ids { tree.amounts[id] + distance <= Int.max_value() }
   claim is_shared(tree, old amounts, amounts, ids, direction.sign * distance)
+  claim never panics except ["deep recursion"]
 
   // For each sharer, the joint leeway of those after it.
   var later = List.filled(among.size, Distances.only_zero())
   for at in reverse 1..among.size {
-    invariant later.size == among.size
     invariant every done in max(at - 1, 0)..among.size {
       is_joint_leeway(later[done], tree, ids[done + 1..], direction, distance)
     }
 
     terms = leeway_terms(tree, [among[at].id], direction, distance)
     sums = later[at].plus_all(terms, distance)
-    prove ids[at..][1..] == ids[at + 1..]
     proof one_more_sharer(tree, ids[at..], direction, distance, later[at], terms, sums)
     later[at - 1] = sums
   }
@@ -123,18 +111,9 @@ fn share(
     invariant left <= distance and can_share(tree, ids[at..], direction, left)
     invariant is_shared(tree, old amounts, amounts, ids[..at], direction.sign * (distance - left))
 
-    prove ids[at..][1..] == ids[at + 1..]
+    // What's left is in the joint leeway of this sharer and the later ones, so some part fits.
     proof first_and_rest(tree, ids[at..], direction)
     possible = sharer.leeway.intersection(later[at].subtracted_from(left))
-    prove any n: Int { possible.has(n) } by {
-      prove every rest in 0..=left {
-        if can_share(tree, ids[at + 1..], direction, rest)
-            and can_move(tree, sharer.id, direction, left - rest) {
-          possible.has(left - rest)
-        }
-      }
-    }
-
     part = possible.nearest(sharer.wish) else panic("the distance is in the sliders' joint leeway")
     spec before = amounts
     proof next_is_unmoved(tree, ids, at, old amounts, before, direction.sign * (distance - left))

@@ -128,16 +128,8 @@ fn add_nodes(edit nodes: List<Node>, slider: Slider, group: Id?) fails SetupErro
   })
 
   if group is some(parent) { nodes[parent].members.push(id) }
-  prove every other in 0..id {
-    if group != other { identical(nodes[other], (old nodes)[other]) }
-  }
 
-  prove if group is some(parent) { nodes[parent].members == (old nodes)[parent].members + [id] }
-  for member in slider.members {
-    invariant is_tree(nodes) and nodes.size > id
-
-    add_nodes(edit nodes, member, id)
-  }
+  for member in slider.members { add_nodes(edit nodes, member, id) }
 }
 
 fn find_unbalanced(nodes: [Node], amounts: [Amount]) -> Id? {
@@ -165,6 +157,7 @@ fn add_up(members: [Id], amounts: [Amount]) -> i128 {
 }
 
 pub fn Tree.find(self, name: Str) -> Id? {
+  claim (result is not none) == @nodes.any(node => node.name == name)
   claim if result is some(id) { id < @nodes.size and @nodes[id].name == name }
 
   @nodes.find_where(node => node.name == name)
@@ -187,7 +180,8 @@ pub spec fn Tree.other_ids(self, id: Id) -> [Id] {
 }
 
 // This is the only way to change an amount. Callers prove that the new amounts keep the rules.
-// They're checked here as well, so that a build that skips the proofs panics sooner than break one.
+// They're checked here as well, so that a build that skips the proofs would panic and not break
+// one.
 pub fn Tree.with_amounts(self, take amounts: List<Amount>) -> Tree {
   require amounts.size == @amounts.size
   proved require is_balanced(@nodes, amounts)
@@ -199,9 +193,7 @@ pub fn Tree.with_amounts(self, take amounts: List<Amount>) -> Tree {
   claim only_unlocked_moved(self, result)
   claim never panics
 
-  unbalanced = find_unbalanced(@nodes, amounts)
-  prove unbalanced is none
-  if unbalanced is not none { panic("a move keeps the sliders balanced") }
+  if find_unbalanced(@nodes, amounts) is not none { panic("a move keeps the sliders balanced") }
   for id, node in @nodes {
     is_fixed = node.is_locked or id == whole_id
     if is_fixed and amounts[id] != @amounts[id] { panic("a move leaves fixed amounts alone") }
@@ -228,8 +220,6 @@ pub fn Tree.touch(edit self, id: Id) {
 
   // allow(may-not-terminate): each pass goes one level up the tree.
   while next is some(touched) {
-    invariant @touches.size == @nodes.size and if next is some(each) { each < @nodes.size }
-
     @touches[touched] = now
     next = @nodes[touched].group
   }

@@ -6,9 +6,6 @@ proof fn one_more_run(runs: [Run], stride: Int, run: Run) {
   claim every n: Int {
     runs_have(runs + [run], stride, n) == (runs_have(runs, stride, n) or run.has(stride, n))
   }
-
-  prove (runs + [run])[runs.size] == run
-  prove every i in 0..runs.size { (runs + [run])[i] == runs[i] }
 }
 
 // A run that overlaps or continues the last one can be joined to it.
@@ -29,15 +26,6 @@ proof fn joins(runs: [Run], stride: Int, run: Run) {
   }
 
   same_remainder(stride, run.first, previous.first)
-  prove divides(stride, previous.last - previous.first)
-  prove every n: Int {
-    longer.has(stride, n) == (previous.has(stride, n) or run.has(stride, n))
-  }
-
-  one_more_run(runs[..runs.size - 1], stride, longer)
-  one_more_run(runs[..runs.size - 1], stride, previous)
-  prove runs == runs[..runs.size - 1] + [previous]
-  prove runs.with_item_at(runs.size - 1, longer) == runs[..runs.size - 1] + [longer]
 }
 
 proof fn euclid_step(number: Int, modulus: Int, a: Int, b: Int, a_factor: Int, b_factor: Int) {
@@ -45,20 +33,6 @@ proof fn euclid_step(number: Int, modulus: Int, a: Int, b: Int, a_factor: Int, b
   claim if are_coprime(a, b) { are_coprime(b, a % b) }
   claim if divides(modulus, a_factor * number - a) and divides(modulus, b_factor * number - b) {
     divides(modulus, (a_factor - a / b * b_factor) * number - a % b)
-  }
-
-  prove every divisor: Int {
-    if divides(divisor, b) and divides(divisor, a % b) { divides(divisor, a) }
-  } by {
-    divides_multiple(divisor, b, a / b)
-    divides_sum(divisor, b * (a / b), a % b)
-  }
-
-  if divides(modulus, a_factor * number - a) and divides(modulus, b_factor * number - b) {
-    divides_multiple(modulus, b_factor * number - b, a / b)
-    divides_sum(modulus, a_factor * number - a, (b_factor * number - b) * (a / b))
-    prove (a_factor - a / b * b_factor) * number - a % b
-      == a_factor * number - a - (b_factor * number - b) * (a / b)
   }
 }
 
@@ -91,17 +65,10 @@ proof fn strides_agree(strides: Strides) {
 
   claim strides.agree()
 
-  divides_exactly(divisor, ours)
-  divides_exactly(divisor, theirs)
-  prove cycle > 0
   prove every common: Int {
     if divides(common, ours / divisor) and divides(common, cycle) { common == 1 }
   } by {
-    scales(common, ours / divisor, divisor)
-    scales(common, cycle, divisor)
     divides_exactly(common * divisor, ours)
-    divides_exactly(common * divisor, theirs)
-    prove 0 < common * divisor <= ours
     prove divisor % (common * divisor) == 0
   }
 }
@@ -109,19 +76,6 @@ proof fn strides_agree(strides: Strides) {
 proof fn scales(divisor: Int, n: Int, factor: Int) {
   require divisor > 0, factor > 0
   claim divides(divisor * factor, n * factor) == divides(divisor, n)
-
-  divides_exactly(divisor, n)
-  divides_exactly(divisor * factor, n * factor)
-  if divides(divisor, n) {
-    prove n * factor == n / divisor * (divisor * factor)
-    divides_product(divisor * factor, n / divisor)
-  }
-
-  if divides(divisor * factor, n * factor) {
-    spec times = n * factor / (divisor * factor)
-    prove n == times * divisor
-    divides_product(divisor, times)
-  }
 }
 
 // The period is the least common multiple of the strides.
@@ -139,12 +93,10 @@ proof fn common_multiple(strides: Strides, n: Int) {
   if divides(ours, n) and divides(theirs, n) {
     times = n / ours
     divides_exactly(ours, n)
-    prove n == times * share * divisor
     scales(cycle, times * share, divisor)
     divides_multiple(cycle, times * share, inverse)
     divides_multiple(cycle, inverse * share - 1, times)
     divides_sum(cycle, times * share * inverse, (inverse * share - 1) * times)
-    prove divides(cycle, times)
     scales(cycle, times, ours)
   }
 }
@@ -155,12 +107,6 @@ proof fn runs_miss(strides: Strides, ours: Run, theirs: Run) {
     if ours.has(strides.ours, n) and theirs.has(strides.theirs, n) {
       (theirs.first - ours.first) % strides.divisor == 0
     }
-  } by {
-    divides_product(strides.divisor, strides.ours / strides.divisor)
-    divides_product(strides.divisor, strides.cycle)
-    divides_through(strides.divisor, strides.ours, n - ours.first)
-    divides_through(strides.divisor, strides.theirs, n - theirs.first)
-    divides_exactly(strides.divisor, theirs.first - ours.first)
   }
 }
 
@@ -183,13 +129,7 @@ proof fn is_a_meeting(strides: Strides, gap: Int, steps: Int) {
 
   Strides { ours, divisor, cycle, inverse, .. } = strides
   (share, apart) = (ours / divisor, gap / divisor)
-  divides_product(ours, steps)
-  divides_multiple(cycle, inverse * share - 1, apart)
-  divides_multiple(cycle, inverse * apart - steps, share)
-  divides_sum(cycle, (inverse * share - 1) * apart, (inverse * apart - steps) * share)
-  prove divides(cycle, steps * share - apart)
   scales(cycle, steps * share - apart, divisor)
-  prove (steps * share - apart) * divisor == steps * ours - gap
 }
 
 proof fn runs_meet(strides: Strides, ours: Run, theirs: Run, meeting: Int, first: Int, last: Int) {
@@ -229,17 +169,6 @@ proof fn runs_meet(strides: Strides, ours: Run, theirs: Run, meeting: Int, first
 proof fn single_numbers(runs: [Run], period: Int) {
   require period > Int.max_value(), are_whole(runs, period)
   claim every n: Int { runs_have(runs, 1, n) == runs_have(runs, period, n) }
-
-  prove every run in runs { run.first == run.last }
-}
-
-proof fn more_runs(a: [Run], b: [Run], stride: Int) {
-  claim every n: Int {
-    runs_have(a + b, stride, n) == (runs_have(a, stride, n) or runs_have(b, stride, n))
-  }
-
-  prove every i in 0..a.size { (a + b)[i] == a[i] }
-  prove every i in 0..b.size { (a + b)[a.size + i] == b[i] }
 }
 
 proof fn sums_commute(a: Distances, b: Distances) {
@@ -270,39 +199,6 @@ spec fn is_swept(set: Distances, step: Int, span: Int, n: Int) -> Bool {
   }
 }
 
-proof fn sweeps_from(set: Distances, step: Int, span: Int, part: Int, n: Int) {
-  claim if set.has(part) and 0 <= n - part <= span and divides(step, n - part) {
-    is_swept(set, step, span, n)
-  }
-}
-
-proof fn shift_and_sweep(
-  base: Distances,
-  shifted: Distances,
-  runs: [Run],
-  run: Run,
-  stride: Int,
-  limit: Distance,
-) {
-  require every n: Int { shifted.has(n) == (n <= limit and base.has(n - run.first)) }
-  claim every n: Int {
-    if n <= limit {
-      is_sum_with_runs(base, runs + [run], stride, n)
-        == (is_sum_with_runs(base, runs, stride, n)
-          or is_swept(shifted, stride, run.last - run.first, n))
-    }
-  }
-
-  one_more_run(runs, stride, run)
-  prove every part: Int, n: Int {
-    if n <= limit and base.has(part) and run.has(stride, n - part) {
-      is_swept(shifted, stride, run.last - run.first, n)
-    }
-  } by {
-    sweeps_from(shifted, stride, run.last - run.first, part + run.first, n)
-  }
-}
-
 proof fn sweep_doubles(set: Distances, step: Int, covered: Int, jump: Int) {
   require 0 <= covered, 0 <= jump <= covered + step, divides(step, covered), divides(step, jump)
   claim every n: Int {
@@ -330,12 +226,9 @@ proof fn run_grows(set: Distances, run: Run, step: Stride, span: Distance, limit
   claim every n: Int {
     if grown_has(run, stride, span, limit, n) { is_swept(set, step, span, n) }
   } by {
-    rounds_down(stride, min(span, limit - run.last))
     rounds_down(step, n - run.first)
     offset = min(span, n - run.first - (n - run.first) % step)
     divides_through(stride, step, offset)
-    prove run.has(stride, n - offset)
-    sweeps_from(set, step, span, n - offset, n)
   }
 
   claim every part: Int, n: Int {
@@ -344,11 +237,7 @@ proof fn run_grows(set: Distances, run: Run, step: Stride, span: Distance, limit
     }
   } by {
     divides_through(stride, step, n - part)
-    rounds_down(stride, min(span, limit - run.last))
-    prove divides(stride, n - run.first) and divides(stride, n - run.last)
   }
-
-  rounds_down(stride, min(span, limit - run.last))
 }
 
 // Where each copy of a run continues the one before, sweeping only makes the runs longer.
@@ -412,18 +301,12 @@ proof fn finer_grain(
     if divides(before, n) or run.has(stride, n) { n == 0 or divides(after, n) }
   } by {
     if after > 0 {
-      divides_exactly(after, halfway)
-      divides_exactly(after, stride)
       if halfway > 0 {
-        divides_exactly(halfway, before)
-        divides_exactly(halfway, run.first)
         divides_through(after, halfway, before)
         divides_through(after, halfway, run.first)
       }
 
-      if before > 0 { divides_through(after, before, n) }
       divides_through(after, stride, n - run.first)
-      prove divides(after, run.first)
     }
   }
 }

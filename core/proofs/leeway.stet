@@ -54,10 +54,6 @@ pub proof fn others_make_up_the_group(tree: Tree, id: Id) {
   claim if tree.nodes[id].group is some(group) {
     total_of(tree.other_ids(id), tree.amounts) + tree.amounts[id] == tree.amounts[group]
   }
-
-  if tree.nodes[id].group is some(group) {
-    total_without(tree.nodes[group].members, id, tree.amounts)
-  }
 }
 
 pub proof fn stays_in_group(tree: Tree, id: Id, direction: Direction) {
@@ -68,8 +64,6 @@ pub proof fn stays_in_group(tree: Tree, id: Id, direction: Direction) {
     }
   }
 
-  others_make_up_the_group(tree, id)
-  prove total_of(tree.other_ids(id), tree.amounts) >= 0
   prove every n: Int {
     if can_share(tree, tree.other_ids(id), :down, n) {
       n <= total_of(tree.other_ids(id), tree.amounts)
@@ -98,7 +92,6 @@ proof fn shares_add(tree: Tree, a: [Id], b: [Id], direction: Direction, x: Int, 
   decreases b.size
 
   if b.last() is some(last) {
-    prove (a + b)[..(a + b).size - 1] == a + b[..b.size - 1]
     prove every part in 0..=y {
       if can_move(tree, last, direction, part)
           and can_share(tree, b[..b.size - 1], direction, y - part) {
@@ -107,8 +100,6 @@ proof fn shares_add(tree: Tree, a: [Id], b: [Id], direction: Direction, x: Int, 
     } by {
       shares_add(tree, a, b[..b.size - 1], direction, x, y - part)
     }
-  } else {
-    prove a + b == a
   }
 }
 
@@ -119,7 +110,6 @@ proof fn shares_split(tree: Tree, a: [Id], b: [Id], direction: Direction, distan
 
   if b.last() is some(last) {
     rest = b[..b.size - 1]
-    prove (a + b)[..(a + b).size - 1] == a + rest
     prove every part in 0..=distance {
       if can_move(tree, last, direction, part)
           and can_share(tree, a + rest, direction, distance - part) {
@@ -127,12 +117,7 @@ proof fn shares_split(tree: Tree, a: [Id], b: [Id], direction: Direction, distan
       }
     } by {
       shares_split(tree, a, rest, direction, distance - part)
-      prove every more in 0..=distance - part {
-        if can_share(tree, rest, direction, more) { can_share(tree, b, direction, part + more) }
-      }
     }
-  } else {
-    prove a + b == a and can_share(tree, b, direction, 0)
   }
 }
 
@@ -179,15 +164,6 @@ proof fn becomes_a_term(
   }
 
   prove (terms + [term])[..terms.size] == terms and (ids + [id])[..ids.size] == ids
-  prove every a in 0..=limit, b in 0..=limit {
-    if is_sum_of_all(terms, a) and term.has(b) { is_sum_of_all(terms + [term], a + b) }
-  }
-
-  prove every a in 0..=limit, b in 0..=limit {
-    if can_share(tree, ids, direction, a) and can_move(tree, id, direction, b) {
-      can_share(tree, ids + [id], direction, a + b)
-    }
-  }
 }
 
 // A group with no constraint of its own can move just as its members can.
@@ -210,7 +186,6 @@ proof fn opens_up(terms: [Distances], tree: Tree, ids: [Id], id: Id, direction: 
     gives_at_most_all(tree, node.members, n)
   }
 
-  prove (ids + [id])[..ids.size] == ids
   prove every n: Int {
     can_share(tree, ids + node.members, direction, n) == can_share(tree, ids + [id], direction, n)
   } by {
@@ -223,9 +198,6 @@ proof fn one_joins_in(tree: Tree, ids: [Id], at: Size, direction: Direction, par
   require can_move(tree, ids[at], direction, part),
     can_share(tree, ids.without(at), direction, rest)
   claim can_share(tree, ids, direction, part + rest)
-
-  prove ids.without(at) == ids[..at] + ids[at + 1..] and ids == ids[..at + 1] + ids[at + 1..]
-  prove ids[..at + 1][..at] == ids[..at]
 
   shares_split(tree, ids[..at], ids[at + 1..], direction, rest)
   prove every after in 0..=rest {
@@ -243,10 +215,7 @@ pub proof fn order_is_ignored(tree: Tree, a: [Id], b: [Id], direction: Direction
   claim can_share(tree, b, direction, distance)
   decreases a.size
 
-  permutation_size(a, b)
-  permutation_has_same_items(a, b)
   if a.last() is some(last) and b.find(last) is some(at) {
-    prove is_permutation(a[..a.size - 1], b.without(at))
     prove every part in 0..=distance {
       if can_move(tree, last, direction, part)
           and can_share(tree, a[..a.size - 1], direction, distance - part) {
@@ -272,11 +241,6 @@ pub proof fn first_and_rest(tree: Tree, ids: [Id], direction: Direction) {
     }
   } by {
     shares_join(tree, [ids[0]], ids[1..], direction, n)
-  }
-
-  prove ids == [ids[0]] + ids[1..]
-  prove every n: Int {
-    can_share(tree, [ids[0]], direction, n) == can_move(tree, ids[0], direction, n)
   }
 }
 
@@ -319,8 +283,6 @@ proof fn moved_so_can_move(tree: Tree, outer: Id, direction: Direction, after: [
     every member in node.members {
       if is_inside(tree.nodes, id, member) { is_inside(tree.nodes, id, outer) }
     }
-  } by {
-    inside_is_under_members(tree, id, outer)
   }
 
   prove every member in node.members {
@@ -330,16 +292,12 @@ proof fn moved_so_can_move(tree: Tree, outer: Id, direction: Direction, after: [
   }
 
   parts_add_up(tree, node.members, direction, after)
-  divides_exactly(node.step, tree.amounts[outer] - node.origin)
-  divides_exactly(node.step, after[outer] - node.origin)
 }
 
 proof fn fair_move_is_reachable(tree: Tree, held: Id, direction: Direction, after: [Amount]) {
   require held < tree.nodes.size, is_fair_move(tree, held, after)
   require moved_by(direction, tree.amounts[held], after[held]) > 0
   claim can_reach(tree, held, direction, moved_by(direction, tree.amounts[held], after[held]))
-
-  prove is_in_play(tree, held, held)
 
   moved_so_can_move(tree, held, direction, after)
   if tree.nodes[held].group is some(group) {
@@ -356,12 +314,9 @@ proof fn fair_move_is_reachable(tree: Tree, held: Id, direction: Direction, afte
       } by {
         siblings_are_apart(tree, id, other, held)
       }
-
-      moved_so_can_move(tree, other, direction.opposite(), after)
     }
 
     parts_add_up(tree, tree.other_ids(held), direction.opposite(), after)
-    prove after[group] == tree.amounts[group]
     total_without(tree.nodes[group].members, held, after)
     others_make_up_the_group(tree, held)
   }
@@ -387,8 +342,5 @@ pub proof fn fair_moves_are_reachable(tree: Tree, held: Id) {
     fair_move_is_reachable(tree, held, :down, after)
   }
 
-  can_stay(tree, held, :up)
-  can_stay(tree, held, :down)
   all_can_stay(tree, tree.other_ids(held), :up)
-  all_can_stay(tree, tree.other_ids(held), :down)
 }

@@ -18,14 +18,11 @@ proof fn sums_add(a: [Distances], b: [Distances], x: Int, y: Int) {
   decreases b.size
 
   if b.last() is some(last) {
-    prove (a + b)[..(a + b).size - 1] == a + b[..b.size - 1]
     prove every part: Int {
       if last.has(part) and is_sum_of_all(b[..b.size - 1], y - part) { is_sum_of_all(a + b, x + y) }
     } by {
       sums_add(a, b[..b.size - 1], x, y - part)
     }
-  } else {
-    prove a + b == a
   }
 }
 
@@ -41,9 +38,6 @@ proof fn sums_split(a: [Distances], b: [Distances], n: Int) {
       if last.has(part) and is_sum_of_all(a + rest, n - part) { is_sum_of_both(a, b, n) }
     } by {
       sums_split(a, rest, n - part)
-      prove every more in 0..=n - part {
-        if is_sum_of_all(rest, more) { is_sum_of_all(b, part + more) }
-      }
     }
   } else {
     prove a + b == a and is_sum_of_all(b, 0)
@@ -75,14 +69,11 @@ proof fn adds_in_either_order(
   claim are_sums(sums, base, joined(second + first), limit)
 
   (a, b) = (joined(first), joined(second))
-  prove joined(first + second) == a + b and joined(second + first) == b + a
   prove every n: Int { is_sum_of_all(a + b, n) == is_sum_of_both(a, b, n) } by {
     sums_join(a, b, n)
   }
 
-  prove every n: Int { is_sum_of_all(b + a, n) == is_sum_of_both(a, b, n) } by {
-    sums_join(b, a, n)
-  }
+  prove every n: Int { is_sum_of_all(b + a, n) == is_sum_of_both(a, b, n) }
 
   prove every x in 0..=limit, y in 0..=limit {
     if base.has(x) and is_sum_of_all(a, y) and x + y <= limit { halfway.has(x + y) }
@@ -157,6 +148,5 @@ proof fn all_but_one(
   prove members == before + [id] + after
   prove before.filter(other => other != id) == before
     and after.filter(other => other != id) == after
-  prove tree.other_ids(id) == members.without(at)
   terms_add_up(terms.without(at), tree, members.without(at), direction, limit)
 }

@@ -72,17 +72,12 @@ proof fn stays_well(tree: Tree, ids: [Id], a: [Amount], b: [Amount], id: Int, ch
   claim has_moved_well(tree, b, id, change)
 
   prove every member in tree.nodes[id].members { is_under(tree.nodes, member, ids) }
-
-  same_total(tree.nodes[id].members, a, b)
 }
 
 proof fn nothing_is_shared(tree: Tree, amounts: [Amount], ids: [Id]) {
   require is_unmoved(tree, amounts, ids)
   claim is_shared(tree, amounts, amounts, ids, 0)
 
-  prove every id in ids { is_under(tree.nodes, id, ids) }
-
-  same_total(ids, amounts, tree.amounts)
   prove every id in 0..amounts.size {
     if is_under(tree.nodes, id, ids) { has_moved_well(tree, amounts, id, 0) }
   } by {
@@ -95,10 +90,6 @@ proof fn stays_on_a_step(tree: Tree, id: Id, direction: Direction, distance: Dis
 
   spec node = tree.nodes[id]
   claim (tree.amounts[id] + direction.sign * distance - node.origin) % node.step == 0
-
-  divides_exactly(node.step, tree.amounts[id] - node.origin)
-  divides_exactly(node.step, tree.amounts[id] + direction.sign * distance - node.origin)
-  prove divides(node.step, distance)
 }
 
 proof fn members_are_ready(
@@ -118,10 +109,6 @@ proof fn members_are_ready(
   claim members.is_empty() == tree.nodes[id].members.is_empty()
   claim members.is_empty() or can_share(tree, members, direction, distance)
 
-  prove tree.nodes[id].members.filter(_ => true) == tree.nodes[id].members
-
-  sorted_members(tree, id, none, members)
-  permutation_size(members, tree.nodes[id].members)
   if not members.is_empty() {
     order_is_ignored(tree, tree.nodes[id].members, members, direction, distance)
   }
@@ -129,28 +116,6 @@ proof fn members_are_ready(
   prove every other in 0..before.size {
     is_under(tree.nodes, other, members) == (other != id and is_inside(tree.nodes, other, id))
   } by {
-    inside_is_under_members(tree, other, id)
-  }
-}
-
-proof fn leaf_has_moved(
-  tree: Tree,
-  id: Id,
-  direction: Direction,
-  distance: Distance,
-  before: [Amount],
-  after: [Amount],
-) {
-  require id < tree.nodes.size,
-    can_move(tree, id, direction, distance),
-    tree.nodes[id].members.is_empty()
-  require before.size == tree.nodes.size, after.size == before.size
-  require after[id] == tree.amounts[id] + direction.sign * distance
-  require every other in 0..before.size { other == id or after[other] == before[other] }
-  claim is_shared(tree, before, after, [id], direction.sign * distance)
-
-  stays_on_a_step(tree, id, direction, distance)
-  prove every other in 0..before.size { is_under(tree.nodes, other, [id]) == (other == id) } by {
     inside_is_under_members(tree, other, id)
   }
 }
@@ -172,19 +137,12 @@ proof fn group_has_moved(
   require every other in 0..before.size { other == id or begun[other] == before[other] }
   claim is_shared(tree, before, after, [id], direction.sign * distance)
 
-  prove tree.nodes[id].members.filter(_ => true) == tree.nodes[id].members
-
-  sorted_members(tree, id, none, members)
   stays_on_a_step(tree, id, direction, distance)
   prove every other in 0..before.size {
     is_under(tree.nodes, other, members) == (other != id and is_under(tree.nodes, other, [id]))
   } by {
     inside_is_under_members(tree, other, id)
   }
-
-  prove total_of(members, after) == total_of(tree.nodes[id].members, after)
-  prove total_of(members, tree.amounts) == total_of(tree.nodes[id].members, tree.amounts)
-  prove has_moved_well(tree, after, id, direction.sign * distance)
 }
 
 proof fn next_is_apart(tree: Tree, ids: [Id], at: Size) {
@@ -194,8 +152,6 @@ proof fn next_is_apart(tree: Tree, ids: [Id], at: Size) {
   } by {
     prove every i in 0..at {
       not (is_inside(tree.nodes, id, ids[i]) and is_inside(tree.nodes, id, ids[at]))
-    } by {
-      siblings_are_apart(tree, id, ids[i], ids[at])
     }
   }
 }
@@ -232,13 +188,7 @@ proof fn next_has_moved(
   claim is_shared(tree, start, after, ids[..at + 1], done + part)
 
   next_is_apart(tree, ids, at)
-  prove ids[..at + 1] == ids[..at] + [ids[at]]
-  prove every id in ids[..at] { is_under(tree.nodes, id, ids[..at]) }
   same_total(ids[..at], before, after)
-  prove every id in 0..after.size {
-    is_under(tree.nodes, id, ids[..at + 1])
-      == (is_under(tree.nodes, id, ids[..at]) or is_under(tree.nodes, id, [ids[at]]))
-  }
 
   prove every id in 0..after.size {
     if is_under(tree.nodes, id, ids[..at]) { has_moved_well(tree, after, id, done) }
@@ -260,8 +210,6 @@ proof fn two_sides(tree: Tree, group: Id, held: Id, others: [Id]) {
     inside_is_under_members(tree, id, group)
     prove every other in others {
       not (is_inside(tree.nodes, id, other) and is_inside(tree.nodes, id, held))
-    } by {
-      siblings_are_apart(tree, id, other, held)
     }
   }
 
@@ -310,11 +258,8 @@ proof fn trade_is_fair(
     stays_well(tree, [held], shifted, after, id, change)
   }
 
-  prove after[held] == tree.amounts[held] + change
-  prove total_of(others, after) == total_of(tree.other_ids(held), after)
   prove total_of(others, tree.amounts) == total_of(tree.other_ids(held), tree.amounts)
   total_without(tree.nodes[group].members, held, after)
-  total_without(tree.nodes[group].members, held, tree.amounts)
   prove allows(tree.nodes[group], after[group], after)
   prove every id in 0..after.size {
     if not is_inside(tree.nodes, id, group) { allows(tree.nodes[id], after[id], after) }
@@ -322,11 +267,6 @@ proof fn trade_is_fair(
     prove every member in tree.nodes[id].members { not is_in_play(tree, held, member) }
     same_total(tree.nodes[id].members, tree.amounts, after)
   }
-}
-
-proof fn members_fit_in_group(tree: Tree, group: Id) {
-  require group < tree.nodes.size
-  claim every member in tree.nodes[group].members { tree.amounts[member] <= tree.amounts[group] }
 }
 
 // So no amount overflows.
@@ -345,6 +285,5 @@ proof fn no_one_outgrows_the_group(
     every other in tree.other_ids(held) { tree.amounts[other] + distance <= tree.amounts[group] }
   }
 
-  others_make_up_the_group(tree, held)
   gives_at_most_all(tree, tree.other_ids(held), distance)
 }

@@ -49,10 +49,7 @@ pub proof fn sorted_members(tree: Tree, group: Id, held: Id?, ids: [Id]) {
   claim are_siblings(tree.nodes, ids)
   claim every id: Id { ids.has(id) == (members.has(id) and id != held) }
 
-  prove members.all_distinct(id => id)
   prove members.filter(id => id != held).all_distinct(id => id)
-  permutation_distinct(ids, members.filter(id => id != held), id => id)
-  permutation_has_same_items(ids, members.filter(id => id != held))
 }
 
 pub proof fn same_total(ids: [Id], a: [Amount], b: [Amount]) {
