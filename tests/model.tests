@@ -3,7 +3,7 @@
 import random
 import sliders { Blocker, Board, Policy, Slider }
 import ./plain_blockers { blockers_at_end }
-import ./plain_board { allows, change_all, flattened, named, others_of, reachable }
+import ./plain_board { allows, change_all, flattened, group_of, named, others_of, reachable }
 import ./plain_policy { Touches, amounts_after }
 
 type Small = Int where 0 <= it <= 12
@@ -101,6 +101,7 @@ fn expect_true_readings(now: Slider, held: Held?, board: Board) {
   for reading in board.readings() {
     name = reading.name
     expect reading == board.reading(name) and reading.is_locked == named(now, name).is_locked
+    expect reading.group == group_of(now, name).map(group => group.name)
 
     start = if held is some(drag) and drag.name == name { drag.start } else { now }
     (lowest, highest) = (reading.lowest, reading.highest)
