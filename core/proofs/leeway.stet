@@ -193,8 +193,8 @@ proof fn opens_up(terms: [Distances], tree: Tree, ids: [Id], id: Id, direction: 
   }
 }
 
-proof fn one_joins_in(tree: Tree, ids: [Id], at: Size, direction: Direction, part: Int, rest: Int) {
-  require at < ids.size
+proof fn one_joins_in(tree: Tree, ids: [Id], at: Int, direction: Direction, part: Int, rest: Int) {
+  require 0 <= at < ids.size
   require can_move(tree, ids[at], direction, part),
     can_share(tree, ids.without(at), direction, rest)
   claim can_share(tree, ids, direction, part + rest)
@@ -215,14 +215,31 @@ pub proof fn order_is_ignored(tree: Tree, a: [Id], b: [Id], direction: Direction
   claim can_share(tree, b, direction, distance)
   decreases a.size
 
+  // The lists are the same size.
+  permutation_size(a, b)
+
+  // The last of one is somewhere in the other.
+  permutation_has_same_items(a, b)
   if a.last() is some(last) and b.find(last) is some(at) {
+    // Without that slider, they're still reorderings of each other.
+    prove is_permutation(a[..a.size - 1], b.without(at))
+
+    // So the rest can make up their part in the other order.
+    prove every rest in 0..=distance {
+      if can_share(tree, a[..a.size - 1], direction, rest) {
+        can_share(tree, b.without(at), direction, rest)
+      }
+    } by {
+      order_is_ignored(tree, a[..a.size - 1], b.without(at), direction, rest)
+    }
+
+    // Then the slider takes its place again.
     prove every part in 0..=distance {
-      if can_move(tree, last, direction, part)
-          and can_share(tree, a[..a.size - 1], direction, distance - part) {
+      if can_move(tree, b[at], direction, part)
+          and can_share(tree, b.without(at), direction, distance - part) {
         can_share(tree, b, direction, distance)
       }
     } by {
-      order_is_ignored(tree, a[..a.size - 1], b.without(at), direction, distance - part)
       one_joins_in(tree, b, at, direction, part, distance - part)
     }
   }
