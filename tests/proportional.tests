@@ -52,3 +52,15 @@ test "what a group's steps can't give is spread over all the others" {
   board.set("a", 61)
   expect amounts(board) == [61, 70, 70, 99, 0, 99]
 }
+
+test "one slider doesn't bear the rounding of many groups" {
+  // Each group can give 0 or 10, but not its share of 5.
+  teams = List.filled_by(10, at => {
+    group("team {at}", [slider("x{at}", 100, step: 10), slider("y{at}", 100, step: 25)])
+  })
+
+  var board = board_of([slider("a", 0), slider("cash", 200)] + teams, :proportional)
+  board.set("a", 55)
+  expect board.amount("cash") == 195
+  expect teams.count(team => board.amount(team.name) == 190) == 5
+}
