@@ -19,7 +19,7 @@
 ## Other rules
 - A target that's halfway between two reachable amounts takes the shorter move.
 - A proportional group rounds by the Sainte-Laguë method, and a tie moves the earlier slider. If the rounded shares don't add up, the finest steps make up the difference.
-- If a group's members can't make up its proportional share, it takes the nearest part that they can, and the rest is shared out again among the others.
+- If a group's members can't make up its proportional share, it takes the nearest part that they can, and the rest is shared out again among all the others before the next such group is rounded.
 - In a proportional group, sliders at zero receive only what the others' limits and steps leave over, and share it equally.
 - When a next-neighbor group's own total changes, its members take the change from first to last.
 - A typed edit or a finished drag is a touch, even if nothing moved, and touches the groups around the slider too. Canceling, locking and giving way aren't touches.

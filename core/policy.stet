@@ -75,8 +75,8 @@ fn wish_in_proportion(tree: Tree, distance: Distance, edit members: [Sharer]) {
   })
 
   // A group's leeway can have gaps. One whose share falls in a gap settles for the nearest part
-  // that it can take, and the rest is apportioned again, so that no one member bears the
-  // difference.
+  // that it can take, and the rest is apportioned again. They settle one at a time, or like groups
+  // would all round the same way, and leave the others to bear the difference.
   var unsettled = List.filled_by(members.size, at => at), left = distance
   loop {
     invariant only_wishes_differ(members, old members)
@@ -84,18 +84,20 @@ fn wish_in_proportion(tree: Tree, distance: Distance, edit members: [Sharer]) {
     decreases unsettled.size
 
     parts = apportion(unsettled.map(at => parties[at]), left)
-    var content = List<Size>()
+    var misfit: Size? = none
     for place, at in unsettled {
       invariant only_wishes_differ(members, old members)
-      invariant content.size <= place and every each in content { each < members.size }
 
       edit member = members[at]
       member.wish = member.leeway.nearest(parts[place]) else panic("a slider can always stay put")
-      if member.wish == parts[place] { content.push(at) } else { left -= min(member.wish, left) }
+      if member.wish != parts[place] {
+        misfit = place
+        break
+      }
     }
 
-    if content.size == unsettled.size { break }
-    unsettled = content
+    settled = unsettled.remove(misfit else break)
+    left -= min(members[settled].wish, left)
   }
 
   // The finest steps go last, since they can best absorb what rounding leaves over.

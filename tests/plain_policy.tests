@@ -84,13 +84,9 @@ fn in_proportion(members: [Slider], sign: Int, distance: Int) -> List<(Slider, I
 
   loop {
     hand_out_steps(edit shares, distance)
-    if shares.all(share => share.parts.has(share.wish)) { break }
-    for edit share in shares {
-      if not share.parts.has(share.wish) {
-        share.wish = nearest(share.parts, share.wish)
-        share.is_settled = true
-      }
-    }
+    edit misfit = shares.first_where(share => not share.parts.has(share.wish)) else break
+    misfit.wish = nearest(misfit.parts, misfit.wish)
+    misfit.is_settled = true
   }
 
   shares.sorted_by(share => -share.step).map(share => (share.member, share.wish))
