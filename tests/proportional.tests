@@ -64,3 +64,30 @@ test "one slider doesn't bear the rounding of many groups" {
   expect teams.count(team => board.amount(team.name) == 190) == 4
   expect board.amount("cash") == 185  // It gives its share, and one team's step.
 }
+
+test "when a coarse slider can't take its share, the others divide it in proportion" {
+  equals = ["b", "c", "d", "e"].map(name => slider(name, 1000, step: 100))
+  var board = board_of([slider("a", 0), slider("x", 1000, step: 250)] + equals, :proportional)
+  board.set("a", 700)
+  expect amounts(board) == [700, 1000, 800, 800, 800, 900]
+}
+
+test "a slider at zero doesn't receive the share that a coarse one can't take" {
+  members = [
+    slider("a", 200),
+    slider("x", 200, step: 25),
+    slider("b", 100, step: each(10, 20)),
+    slider("empty", 0, step: 10),
+  ]
+
+  var board = board_of(members, :proportional)
+  board.set("a", 160)
+  expect amounts(board) == [160, 200, 140, 0]
+}
+
+test "coarse sliders that have to give less than their shares do so together" {
+  equals = ["b", "c"].map(name => slider(name, 700, step: 7))
+  var board = board_of([slider("a", 0)] + equals + [slider("d", 700, step: 5)], :proportional)
+  board.set("a", 101)
+  expect amounts(board) == [101, 672, 672, 655]
+}
