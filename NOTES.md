@@ -18,9 +18,10 @@
 
 ## Other rules
 - A target that's halfway between two reachable amounts takes the shorter move.
-- A proportional group rounds by the Sainte-Laguë method, and a tie moves the earlier slider. If the rounded shares don't add up, the finest steps make up the difference.
+- A proportional group rounds by the Sainte-Laguë method, and a tie moves the earlier slider.
+- If the rounded shares don't add up, the sliders with the coarsest step take the nearest total that the rest can make up, and so on down to the finest. Those with the same step divide their total in proportion. A group whose members' steps leave gaps is taken by itself.
 - If a group's members can't make up its proportional share, it takes the nearest part that they can, and the rest is shared out again among all the others before the next such group is rounded.
-- In a proportional group, sliders at zero receive only what the others' limits and steps leave over, and share it equally.
+- In a proportional group, sliders at zero receive as little as the limits and steps allow, and share it as if they were equal.
 - When a next-neighbor group's own total changes, its members take the change from first to last.
 - A typed edit or a finished drag is a touch, even if nothing moved, and touches the groups around the slider too. Canceling, locking and giving way aren't touches.
 - Sliders that were never touched count as touched longest ago, in the order they were written.

@@ -147,6 +147,20 @@ pub fn Distances.grain(self) -> Stride {
   max(divisor, 1)
 }
 
+// Whether some multiple of the grain is missing, short of the largest number.
+pub fn Distances.has_gaps(self) -> Bool {
+  claim never panics
+
+  // A set's runs are merged before it leaves this module, so no number is counted twice.
+  var count: i128 = 0, largest = 0
+  for run in @runs {
+    count += i128((run.last - run.first) / @stride) + 1
+    largest = max(largest, run.last)
+  }
+
+  count <= largest / @grain()
+}
+
 // The number is the sum of one from each set.
 pub spec fn is_sum(a: Distances, b: Distances, n: Int) -> Bool {
   any part: Int { a.has(part) and b.has(n - part) }

@@ -45,6 +45,7 @@ fn expect_agreement(recipe: Recipe) {
   expect set.farthest() == farthest
   steps = List.filled_by(farthest, n => n + 1)
   expect set.grain() == (steps.last_where(step => list.all(n => n % step == 0)) else 1)
+  expect set.has_gaps() == (list != List.filled_by(list.size, at => at * set.grain()))
 }
 
 test "a set holds the same numbers as a plain list" (recipe: Recipe) { expect_agreement(recipe) }

@@ -2,7 +2,7 @@
 
 part proofs/leeway
 
-import ./distances { Distance, Distances, is_sum_of_all }
+import ./distances { Distance, Distances, is_sum_of_all, is_sum_with_all }
 import ./divisors { divides }
 import ./rules { is_fair_move }
 import ./tree {
@@ -92,8 +92,18 @@ pub spec fn is_leeway(
   }
 }
 
+pub spec fn is_joint_leeway(
+  set: Distances,
+  tree: Tree,
+  ids: [Id],
+  direction: Direction,
+  limit: Distance,
+) -> Bool {
+  every n in 0..=limit { set.has(n) == can_share(tree, ids, direction, n) }
+}
+
 // The distances, up to the limit, that some sliders can move between them, all in one direction.
-fn joint_leeway(tree: Tree, ids: [Id], direction: Direction, limit: Distance) -> Distances {
+pub fn joint_leeway(tree: Tree, ids: [Id], direction: Direction, limit: Distance) -> Distances {
   proved require every id in ids { id < tree.nodes.size }
   claim every n: Int {
     result.has(n) == (n <= limit and can_share(tree, ids, direction, n))
@@ -102,6 +112,33 @@ fn joint_leeway(tree: Tree, ids: [Id], direction: Direction, limit: Distance) ->
   claim never panics except ["deep recursion"]
 
   Distances.only_zero().plus_all(leeway_terms(tree, ids, direction, limit), limit)
+}
+
+// For each slider, the joint leeway of those after it.
+pub fn leeway_after_each(
+  tree: Tree,
+  ids: [Id],
+  direction: Direction,
+  limit: Distance,
+) -> List<Distances> {
+  proved require every id in ids { id < tree.nodes.size }
+  claim result.size == ids.size
+  claim every at, set in result { is_joint_leeway(set, tree, ids[at + 1..], direction, limit) }
+  claim never panics except ["deep recursion"]
+
+  var later = List.filled(ids.size, Distances.only_zero())
+  for at in reverse 1..ids.size {
+    invariant every done in max(at - 1, 0)..ids.size {
+      is_joint_leeway(later[done], tree, ids[done + 1..], direction, limit)
+    }
+
+    terms = leeway_terms(tree, [ids[at]], direction, limit)
+    sums = later[at].plus_all(terms, limit)
+    proof one_more_sharer(tree, ids[at..], direction, limit, later[at], terms, sums)
+    later[at - 1] = sums
+  }
+
+  later
 }
 
 // Sets whose sum is the sliders' joint leeway. A group with no constraint of its own is replaced by

@@ -2,13 +2,14 @@
 
 part proofs/rebalance
 
-import ./distances { Distance, Distances, is_sum_of_all, is_sum_with_all }
+import ./distances { Distance }
 import ./leeway {
-  Direction, can_move, can_reach, can_share, fair_moves_are_reachable, first_and_rest,
-  gives_at_most_all, is_leeway, leeway_terms, moved_by, order_is_ignored, reachable,
+  Direction, can_move, can_reach, can_share, can_stay, fair_moves_are_reachable, first_and_rest,
+  gives_at_most_all, is_leeway, leeway_after_each, moved_by, order_is_ignored, reachable,
 }
-import ./policy { Sharer, ids_of, sharers }
+import ./policy { Sharer, ids_of, sharers, wishes }
 import ./rules { gap, goes_with, is_fair_move, is_in_play, is_nearest_move }
+import ./setup { Policy }
 import ./tree {
   Amount, Id, Tree, allows, are_siblings, inside_is_under_members, is_inside, is_under,
   only_unlocked_moved, same_total, sorted_members, total_of, total_without, whole_id,
@@ -46,7 +47,7 @@ pub fn moved(tree: Tree, id: Id, target: Int) -> Tree {
   spec shifted = amounts
   others = sharers(tree, group, id, direction.opposite(), distance)
   proof others_are_ready(tree, group, id, ids_of(others), direction, distance, shifted)
-  share(tree, others, direction.opposite(), distance, edit amounts)
+  share(tree, tree.nodes[group].policy, others, direction.opposite(), distance, edit amounts)
   proof trade_is_fair(tree, group, id, ids_of(others), direction.sign * distance, shifted, amounts)
   tree.with_amounts(amounts)
 }
@@ -68,7 +69,7 @@ fn shift(tree: Tree, id: Id, direction: Direction, distance: Distance, edit amou
   if members.is_empty() { return }
 
   // allow(may-not-terminate): each call goes one level down the tree.
-  share(tree, members, direction, distance, edit amounts)
+  share(tree, tree.nodes[id].policy, members, direction, distance, edit amounts)
   proof group_has_moved(tree, id, ids_of(members), direction, distance, old amounts, begun, amounts)
 }
 
@@ -76,6 +77,7 @@ fn shift(tree: Tree, id: Id, direction: Direction, distance: Distance, edit amou
 // the part nearest its wish that leaves a remainder which the later ones can make up exactly.
 fn share(
   tree: Tree,
+  policy: Policy,
   among: [Sharer],
   direction: Direction,
   distance: Distance,
@@ -93,19 +95,12 @@ fn share(
   claim is_shared(tree, old amounts, amounts, ids, direction.sign * distance)
   claim never panics except ["deep recursion"]
 
-  // For each sharer, the joint leeway of those after it.
-  var later = List.filled(among.size, Distances.only_zero())
-  for at in reverse 1..among.size {
-    invariant every done in max(at - 1, 0)..among.size {
-      is_joint_leeway(later[done], tree, ids[done + 1..], direction, distance)
-    }
-
-    terms = leeway_terms(tree, [among[at].id], direction, distance)
-    sums = later[at].plus_all(terms, distance)
-    proof one_more_sharer(tree, ids[at..], direction, distance, later[at], terms, sums)
-    later[at - 1] = sums
+  prove every sharer in among { sharer.id < tree.nodes.size and sharer.leeway.has(0) } by {
+    can_stay(tree, sharer.id, direction)
   }
 
+  later = leeway_after_each(tree, among.map(sharer => sharer.id), direction, distance)
+  wished = wishes(tree, policy, among, direction, distance)
   var left = distance
   for at, sharer in among {
     invariant left <= distance and can_share(tree, ids[at..], direction, left)
@@ -114,7 +109,7 @@ fn share(
     // What's left is in the joint leeway of this sharer and the later ones, so some part fits.
     proof first_and_rest(tree, ids[at..], direction)
     possible = sharer.leeway.intersection(later[at].subtracted_from(left))
-    part = possible.nearest(sharer.wish) else panic("the distance is in the sliders' joint leeway")
+    part = possible.nearest(wished[at]) else panic("the distance is in the sliders' joint leeway")
     spec before = amounts
     proof next_is_unmoved(tree, ids, at, old amounts, before, direction.sign * (distance - left))
     shift(tree, sharer.id, direction, part, edit amounts)

@@ -28,7 +28,7 @@ pub fn amounts_after(start: Slider, touches: Touches, name: Str, to: Int) -> Map
 // Divides a change among a group's members, apart from the one at the held position. Each in turn
 // gets as near its wish as it can, if the rest are still to add up.
 fn pass_on(group: Slider, held: Int?, change: Int, touches: Touches, edit amounts: Map<Text, Int>) {
-  if change == 0 { return }
+  if change == 0 or group.members.is_empty() { return }
   sign = change.sign()
   var left = change.abs()
   queue = in_turn(group, held, sign, left, touches)
@@ -76,23 +76,65 @@ fn in_turn(
 data Share { member: Slider, parts: List<Int>, step: Int, wish: Int = 0, is_settled: Bool = false }
 
 fn in_proportion(members: [Slider], sign: Int, distance: Int) -> List<(Slider, Int)> {
-  var shares = members.map(member => {
+  shares = members.map(member => {
     parts = distances([member], sign, distance).keys().sorted()
     steps = List.filled_by(parts.max() else 0, n => n + 1)
     Share { member, parts, step: steps.last_where(step => parts.all(n => n % step == 0)) else 1 }
   })
 
+  others = shares.filter(share => share.member.amount > 0)
+  empty = shares.filter(share => share.member.amount == 0)
+  taken = nearest(totals(others, empty, sign, distance), distance)
+  coarsest_first(others, sign, taken) + coarsest_first(empty, sign, distance - taken)
+}
+
+// Every part of the distance that some members can take, if the rest are to make it up.
+fn totals(first: [Share], rest: [Share], sign: Int, distance: Int) -> List<Int> {
+  later = distances(rest.map(share => share.member), sign, distance)
+  own = distances(first.map(share => share.member), sign, distance)
+  own.keys().filter(part => later.has(distance - part))
+}
+
+fn coarsest_first(take shares: List<Share>, sign: Int, distance: Int) -> List<(Slider, Int)> {
+  round_shares(edit shares, distance)
+  var queue = List<(Slider, Int)>(), left = distance
+  while shares.min_by(share => (-share.step, not share.has_gaps())) is some(coarsest) {
+    var tier = shares.filter(share => share.trades_with(coarsest))
+    var rest = shares.filter(share => not share.trades_with(coarsest))
+    wished = tier.sum(share => share.wish)
+    total = nearest(totals(tier, rest, sign, left), wished)
+    left -= total
+    if total != wished {
+      round_shares(edit tier, total)
+      round_shares(edit rest, left)
+    }
+
+    queue.extend(tier.map(share => (share.member, share.wish)))
+    shares = rest
+  }
+
+  queue
+}
+
+fn Share.has_gaps(self) -> Bool {
+  @parts.any(part => part > 0 and not @parts.has(part - @step))
+}
+
+fn Share.trades_with(self, other: Share) -> Bool {
+  self == other or (@step == other.step and not @has_gaps() and not other.has_gaps())
+}
+
+fn round_shares(edit shares: [Share], distance: Int) {
+  for edit share in shares { share.is_settled = false }
   loop {
     hand_out_steps(edit shares, distance)
-    edit misfit = shares.first_where(share => not share.parts.has(share.wish)) else break
+    edit misfit = shares.first_where(share => not share.parts.has(share.wish)) else return
     misfit.wish = nearest(misfit.parts, misfit.wish)
     misfit.is_settled = true
   }
-
-  shares.sorted_by(share => -share.step).map(share => (share.member, share.wish))
 }
 
-// The Sainte-Laguë method, a step at a time. Members at zero come last, and count as equals.
+// The Sainte-Laguë method, a step at a time. Members at zero count as equals.
 fn hand_out_steps(edit shares: [Share], distance: Int) {
   for edit share in shares {
     if not share.is_settled { share.wish = 0 }
@@ -107,7 +149,7 @@ fn hand_out_steps(edit shares: [Share], distance: Int) {
 
     next = able.min_by(at => {
       Share { member, wish, step, .. } = shares[at]
-      (member.amount == 0, (F64(wish) + F64(step) / 2.0) / F64(max(member.amount, 1)))
+      (F64(wish) + F64(step) / 2.0) / F64(max(member.amount, 1))
     }) else return
 
     shares[next].wish += shares[next].step

@@ -85,6 +85,28 @@ test "a slider at zero doesn't receive the share that a coarse one can't take" {
   expect amounts(board) == [160, 200, 140, 0]
 }
 
+test "a slider at zero receives nothing, if the others' steps can add up without it" {
+  members = [slider("a", 90), slider("b", 90, step: 25), slider("c", 90, step: 10), slider("d", 0)]
+  var board = board_of(members, :proportional)
+  board.set("a", 50)
+  expect amounts(board) == [50, 90, 130, 0]
+}
+
+test "a slider at zero doesn't receive what a group's steps leave to a coarser slider" {
+  members = [
+    slider("a", 300),
+    slider("b", 58, max: 93, step: 25),
+    slider("c", 120, step: 25),
+    slider("d", 464, step: 20),
+    slider("e", 100, step: 20),
+    group("g", [slider("x", 60, step: 50), slider("y", 60, step: 7)]),
+    slider("empty", 0, step: 10),
+  ]
+
+  var board = board_of(members, :proportional)
+  expect board.set("a", 53) == 53 and board.amount("empty") == 0
+}
+
 test "coarse sliders that have to give less than their shares do so together" {
   equals = ["b", "c"].map(name => slider(name, 700, step: 7))
   var board = board_of([slider("a", 0)] + equals + [slider("d", 700, step: 5)], :proportional)

@@ -261,6 +261,26 @@ pub proof fn first_and_rest(tree: Tree, ids: [Id], direction: Direction) {
   }
 }
 
+proof fn one_more_sharer(
+  tree: Tree,
+  ids: [Id],
+  direction: Direction,
+  limit: Distance,
+  rest: Distances,
+  terms: [Distances],
+  sums: Distances,
+) {
+  require ids.size > 0, is_joint_leeway(rest, tree, ids[1..], direction, limit)
+  require every n in 0..=limit {
+    is_sum_of_all(terms, n) == can_share(tree, [ids[0]], direction, n)
+  }
+
+  require every n in 0..=limit { sums.has(n) == is_sum_with_all(rest, terms, n) }
+  claim is_joint_leeway(sums, tree, ids, direction, limit)
+
+  first_and_rest(tree, ids, direction)
+}
+
 pub spec fn moved_by(direction: Direction, from: Int, to: Int) -> Int {
   if direction is :up { to - from } else { from - to }
 }

@@ -32,36 +32,6 @@ spec fn is_shared(tree: Tree, before: [Amount], after: [Amount], ids: [Id], chan
     }
 }
 
-spec fn is_joint_leeway(
-  set: Distances,
-  tree: Tree,
-  ids: [Id],
-  direction: Direction,
-  limit: Distance,
-) -> Bool {
-  every n in 0..=limit { set.has(n) == can_share(tree, ids, direction, n) }
-}
-
-proof fn one_more_sharer(
-  tree: Tree,
-  ids: [Id],
-  direction: Direction,
-  limit: Distance,
-  rest: Distances,
-  terms: [Distances],
-  sums: Distances,
-) {
-  require ids.size > 0, is_joint_leeway(rest, tree, ids[1..], direction, limit)
-  require every n in 0..=limit {
-    is_sum_of_all(terms, n) == can_share(tree, [ids[0]], direction, n)
-  }
-
-  require every n in 0..=limit { sums.has(n) == is_sum_with_all(rest, terms, n) }
-  claim is_joint_leeway(sums, tree, ids, direction, limit)
-
-  first_and_rest(tree, ids, direction)
-}
-
 // Whether a slider has moved well depends only on its own amount and its members'.
 proof fn stays_well(tree: Tree, ids: [Id], a: [Amount], b: [Amount], id: Int, change: Int) {
   require is_under(tree.nodes, id, ids), has_moved_well(tree, a, id, change), b.size == a.size
