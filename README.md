@@ -81,19 +81,18 @@ These hold for every board, whatever its size, steps and policies.
 - Locked sliders never move. No slider leaves its limits or lands between its steps.
 - When a slider moves, what's inside it moves only the same way, the others in its group move only the opposite way, and nothing else moves.
 - An edit or a drag lands on the amount nearest its target, of all that the rules above allow. Of two that are as near, it takes the shorter move. core/rules.stet has the exact words.
-- A slider can reach both ends of the range that it shows, and can go no farther. The amounts and locks that you read are the board's own.
-- Wherever a drag goes, returning to its starting point restores every amount. So does canceling it.
+- A slider can reach both ends of the range that it shows, and can go no farther. The amounts, locks, groups and held slider that you read are the board's own.
+- Wherever a drag goes, returning to its starting point restores every amount. So does canceling it. An edit or a lock never starts or ends a drag, and with nothing held, letting go moves nothing.
 - An event is refused only for the reasons above, and then changes nothing.
 - No event changes a limit, a step or a group's members. Only `set_locked` changes a lock, and it moves nothing.
-- No edit, drag or lock panics, unless groups are nested so deep that the stack runs out, or the board has been touched 2^63 times.
+- `Board.new`, `amount` and `amounts` don't panic, and nor does any edit, drag or lock, unless groups are nested so deep that the stack runs out, or the board has been touched 2^63 times.
 
 The proofs start from the board that `Board.new` has built, and rely on what Stet's standard library says of itself. They don't say that a call ends, or how much time or memory it takes. Totals, locks, limits and steps are also checked on every move, and that check is proved to pass.
 
 ## What's only tested
-- That `Board.new` accepts a valid `Slider`, copies it faithfully, and names what's wrong with any other.
+- That `Board.new` accepts a valid `Slider`, copies it faithfully and in order, and names what's wrong with any other.
 - Who gives way and by how much, under each policy, and what counts as a touch.
 - Which blockers are named, and that they're enough to stop the slider.
-- The group that a reading names, and the order of `amounts()`.
-- That building a board and reading it don't panic.
+- That `reading` and `readings` don't panic.
 
 tests/model.tests plays random events on random boards of up to 14 sliders, with steps of up to 7, or up to 40 on smaller boards. It compares amounts, ranges and blockers with the plain models in tests/plain_*.tests. Boards with 40 sliders, huge amounts or huge steps are too much for those models, so there it checks that moves keep the rules and reach the ends of their ranges.

@@ -69,6 +69,9 @@ pub type Board { tree: Tree, drag: Drag? = none }
   // Nothing else locks or unlocks a slider.
   claim every pub method except [set_locked] { identical(@tree.nodes, old @tree.nodes) }
 
+  // Nothing else takes hold of a slider, or lets go of one.
+  claim every pub method except [begin_drag, end_drag, cancel_drag] { identical(@drag, old @drag) }
+
   // No event changes a limit, a step or a group's members.
   claim every pub method {
     @tree.nodes.size == (old @tree.nodes).size and every id, node in old @tree.nodes {
@@ -77,11 +80,16 @@ pub type Board { tree: Tree, drag: Drag? = none }
   }
 
 // The outermost slider is the whole. Its amount is the fixed total that its members share.
-pub fn Board.new(whole: Slider) -> Board fails SetupError { Board { tree: Tree.new(whole) } }
+pub fn Board.new(whole: Slider) -> Board fails SetupError {
+  claim never panics except ["deep recursion"]
+
+  Board { tree: Tree.new(whole) }
+}
 
 pub fn Board.amount(self, name: Str) -> Int fails UsageError {
   claim succeeds == (@tree.find(name) is not none)
   claim if @tree.find(name) is some(id) { succeeds and result == @tree.amounts[id] }
+  claim never panics
 
   @tree.amounts[@id_of(name)]
 }
@@ -90,6 +98,8 @@ pub fn Board.amount(self, name: Str) -> Int fails UsageError {
 pub fn Board.amounts(self) -> Map<Text, Int> {
   claim result.size == @tree.nodes.size
   claim every id, node in @tree.nodes { result.get(node.name) == @tree.amounts[id] }
+  claim result.keys() == @tree.nodes.map(node => node.name)
+  claim never panics
 
   var amounts = Map<Text, Int>()
   for id, node in @tree.nodes {
@@ -183,13 +193,20 @@ pub fn Board.end_drag(edit self) {
 
 // Lets go, and puts every amount back. It does nothing if no slider is held.
 pub fn Board.cancel_drag(edit self) {
+  claim if old @drag is none { identical(self, old self) }
   claim never panics
 
   if @drag.take() is some(drag) { @tree = drag.start }
 }
 
 // The name of the slider that's being dragged.
-pub fn Board.dragged(self) -> Str? { @tree.nodes[(try @drag).held].name }
+pub fn Board.dragged(self) -> Str? {
+  claim (result is none) == (@drag is none)
+  claim if @drag is some(drag) and result is some(name) { @tree.find(name) == drag.held }
+  claim never panics
+
+  @tree.nodes[(try @drag).held].name
+}
 
 // Locking a group fixes its total. Its members can still trade with each other.
 pub fn Board.set_locked(edit self, name: Str, is_locked: Bool) fails UsageError {
@@ -233,6 +250,7 @@ spec fn Board.is_shown_by(self, reading: Reading, id: Id) -> Bool {
 
   start = if @drag is some(drag) and drag.held == id { drag.start } else { @tree }
   reading.name == @tree.nodes[id].name
+    and reading.group == @tree.nodes[id].group.map(group => @tree.nodes[group].name)
     and reading.amount == @tree.amounts[id]
     and reading.is_locked == @tree.nodes[id].is_locked
     and is_end(start, id, :down, reading.lowest.amount)
