@@ -77,6 +77,7 @@ Large steps with no common factor cost more, since making them add up exactly is
 
 ## What's proved
 These hold for every board, whatever its size, steps and policies.
+- A new board has exactly the names, amounts, limits, steps, locks, policies and members that you wrote.
 - After every event, every group adds up exactly to its total, and the whole hasn't changed.
 - Locked sliders never move. No slider leaves its limits or lands between its steps.
 - When a slider moves, what's inside it moves only the same way, the others in its group move only the opposite way, and nothing else moves.
@@ -87,10 +88,11 @@ These hold for every board, whatever its size, steps and policies.
 - No event changes a limit, a step or a group's members. Only `set_locked` changes a lock, and it moves nothing.
 - `Board.new`, `amount` and `amounts` don't panic, and nor does any edit, drag or lock, unless groups are nested so deep that the stack runs out, or the board has been touched 2^63 times.
 
-The proofs start from the board that `Board.new` has built, and rely on what Stet's standard library says of itself. They don't say that a call ends, or how much time or memory it takes. Totals, locks, limits and steps are also checked on every move, and that check is proved to pass.
+The proofs rely on what Stet's standard library says of itself. They don't say that a call ends, or how much time or memory it takes. Totals, locks, limits and steps are also checked on every move, and that check is proved to pass.
 
 ## What's only tested
-- That `Board.new` accepts a valid `Slider`, copies it faithfully and in order, and names what's wrong with any other.
+- That `Board.new` accepts a valid `Slider`, and names what's wrong with any other.
+- That `amounts()` and `readings()` are in the order that the sliders were written, and which `UsageError` a refused call gets.
 - Who gives way and by how much, under each policy, and what counts as a touch.
 - Which blockers are named, and that they're enough to stop the slider.
 - That `reading` and `readings` don't panic.

@@ -11,7 +11,7 @@ import ./core/reach { all_stops, is_end, stop_of }
 import ./core/rebalance { moved }
 import ./core/rules { is_nearest_move }
 import ./core/setup
-import ./core/tree { Id, Node, Tree, only_unlocked_moved, too_many_touches, whole_id }
+import ./core/tree { Id, Node, Tree, is_copy_of, only_unlocked_moved, too_many_touches, whole_id }
 
 pub type Slider = setup.Slider
 pub type Policy = setup.Policy
@@ -81,6 +81,14 @@ pub type Board { tree: Tree, drag: Drag? = none }
 
 // The outermost slider is the whole. Its amount is the fixed total that its members share.
 pub fn Board.new(whole: Slider) -> Board fails SetupError {
+  claim if succeeds {
+    is_copy_of(result.tree.nodes, whole_id, whole)
+      and result.drag is none
+      and every id, node in result.tree.nodes {
+        result.tree.amounts[id] == node.origin and result.tree.touches[id] == 0
+      }
+  }
+
   claim never panics except ["deep recursion"]
 
   Board { tree: Tree.new(whole) }

@@ -80,6 +80,26 @@ pub spec fn total_of(members: [Id], amounts: [Amount]) -> Int {
   members.sum(member => amounts.get(member) else 0)
 }
 
+// The node has all that the caller wrote of a slider, and so do its members, in the same order.
+pub spec fn is_copy_of(nodes: [Node], id: Int, slider: Slider) -> Bool {
+  node = nodes.get(id) else return false
+  has_fields_of(node, slider)
+    and node.members.size == slider.members.size
+    and every at, member in slider.members {
+      node.members[at] > id and is_copy_of(nodes, node.members[at], member)
+    }
+}
+
+spec fn has_fields_of(node: Node, slider: Slider) -> Bool {
+  node.name == slider.name
+    and node.origin == slider.amount
+    and node.min == slider.min
+    and node.max == slider.max
+    and node.step == slider.step
+    and node.is_locked == slider.is_locked
+    and node.policy == slider.policy
+}
+
 pub fn Tree.new(whole: Slider) -> Tree fails SetupError {
   var nodes = List<Node>(), names = Set<Text>()
   add_nodes(edit nodes, whole, none)
@@ -107,6 +127,14 @@ fn add_nodes(edit nodes: List<Node>, slider: Slider, group: Id?) fails SetupErro
   }
 
   claim if succeeds { is_tree(nodes) and nodes.size > (old nodes).size }
+  claim if succeeds { is_copy_of(nodes, (old nodes).size, slider) }
+  claim if succeeds {
+    every at, node in old nodes {
+      identical(node, Node { ..nodes[at], members: node.members })
+        and nodes[at].members
+          == if at == group { node.members + [(old nodes).size] } else { node.members }
+    }
+  }
 
   Slider { name, amount, step, is_locked, policy, .. } = slider
   if slider.min < 0 { fail :negative_minimum(name) }
@@ -129,7 +157,23 @@ fn add_nodes(edit nodes: List<Node>, slider: Slider, group: Id?) fails SetupErro
 
   if group is some(parent) { nodes[parent].members.push(id) }
 
-  for member in slider.members { add_nodes(edit nodes, member, id) }
+  spec begun = nodes
+  for at, member in slider.members {
+    invariant is_tree(nodes) and nodes.size > id and has_fields_of(nodes[id], slider)
+    invariant every earlier in 0..id { identical(nodes[earlier], begun[earlier]) }
+    invariant nodes[id].members.size == at
+    invariant every done in 0..at {
+      is_copy_of(nodes, nodes[id].members[done], slider.members[done])
+    }
+
+    spec before = nodes
+    add_nodes(edit nodes, member, id)
+    prove every done in 0..at {
+      is_copy_of(nodes, before[id].members[done], slider.members[done])
+    } by {
+      stays_a_copy(before, nodes, before[id].members[done], slider.members[done])
+    }
+  }
 }
 
 fn find_unbalanced(nodes: [Node], amounts: [Amount]) -> Id? {
