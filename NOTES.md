@@ -6,6 +6,9 @@
 - **Where do steps count from?** Here from the amount that the caller supplied, so 33 with a step of 5 can become 28 or 38. Steps bind the sliders that give way too.
 - **May others move both ways to make steps fit?** Here they may not. Raising a slider by 1 never takes 6 from one neighbor to give 5 to another.
 - **Are steps to blame beyond a limit?** Here they aren't. If a slider reaches its limit, that's named, and nobody asks whether the others' steps could have added up to more.
+- **Should a board that's too hard be refused?** Here it isn't. Many large steps with no common factor can take minutes and all the memory (see Speed in README.md). The alternative is a limit on the search, past which calls fail or ranges are inexact.
+- **How near to proportional is near enough, when steps differ?** Here shares are rounded by the rules below, so a slider with a finer step can bear what a coarser one leaves over, even if it's small. The alternative is a slower search for the best split.
+- **Should an empty slider be named as a blocker?** Here only the one that's being read is. If it stops at 6 and not 7 because one neighbor gives fives and the other has just 1, only the fives and its own limit are named.
 
 ## Rules that must always hold
 1. Every group adds up exactly to its total after every event, and the whole never changes.
@@ -25,6 +28,6 @@
 - When a next-neighbor group's own total changes, its members take the change from first to last.
 - A typed edit or a finished drag is a touch, even if nothing moved, and touches the groups around the slider too. Canceling, locking and giving way aren't touches.
 - Sliders that were never touched count as touched longest ago, in the order they were written.
-- If two things stop a slider at the same place, both are named. Another slider's minimum of zero is never named, since the group's total says as much.
+- If two things stop a slider at the same place, both are named. Another slider's minimum of zero is never named.
 - If there's room but no steps add up to it, every step, lock and limit that bears on that room is named.
 - Otherwise, a limit with room to spare isn't named, and a step is named only if it leaves some room unused.

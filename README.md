@@ -71,9 +71,9 @@ A stop has an `amount` that the slider can reach, and the `blockers` that keep i
 An unknown name fails with a `UsageError`. So does `drag_to` outside a drag, and `set`, `set_locked` or `begin_drag` during one.
 
 ## Speed
-With everyday steps such as 1, 5, 25 and 100, the size of the amounts hardly matters. A move and `readings()` together take about a millisecond for 50 sliders. For 1,000 in one group, a move takes 2 ms and `readings()` 70 ms.
+With everyday steps such as 1, 5, 25 and 100, the size of the amounts hardly matters. A move and `readings()` together take about a millisecond for 50 sliders. For 1,000 in one group, a move takes 2 ms and `readings()` 70 ms. `readings()` grows with the square of a group's size, and up to the cube of the nesting depth: 200 levels that each have a limit take 150 ms. A move grows with the square of the number of groups that give way in proportion, if their members' steps differ.
 
-Large steps with no common factor cost more, since making them add up exactly is the subset-sum problem, and the search has no limit on its time or memory. A dozen steps like 999 and 1,499 take 30 to 500 ms. Eight like 52,345 take over a second, and eight like 5,234,511 take 20 seconds.
+Large steps with no common factor cost more, since making them add up exactly is the subset-sum problem, and the search has no limit on its time or memory. A dozen steps like 999 and 1,499 take 30 to 500 ms. Eight like 52,345 take over a second, and eight like 5,234,511 take 20 seconds. Sliders that give all or nothing are the worst, since each one can double the cost: 20 of them in the millions take half a second and 100 MB, and 26 in the hundreds of millions take over 5 GB. So limit the steps on a board that comes from someone you don't trust.
 
 ## What's proved
 These hold for every board, whatever its size, steps and policies.
@@ -97,4 +97,4 @@ The proofs rely on what Stet's standard library says of itself. They don't say t
 - Which blockers are named, and that they're enough to stop the slider.
 - That `reading` and `readings` don't panic.
 
-tests/model.tests plays random events on random boards of up to 14 sliders, with steps of up to 7, or up to 40 on smaller boards. It compares amounts, ranges and blockers with the plain models in tests/plain_*.tests. Boards with 40 sliders, huge amounts or huge steps are too much for those models, so there it checks that moves keep the rules and reach the ends of their ranges.
+tests/model.tests plays random events on random boards of up to 14 sliders, with steps of up to 7, or up to 40 on smaller boards. It compares amounts, ranges and blockers with the plain models in tests/plain_*.tests. Those follow the same rules as the code, so tests/fairness.tests checks proportional shares without them. Boards with 40 sliders, huge amounts or huge steps are too much for those models, so there it checks that moves keep the rules and reach the ends of their ranges.
