@@ -1,7 +1,6 @@
 // Who gives way in a group, and by how much they ideally would.
 
 import ./distances { Distance, Distances }
-import ./divisors { divides_exactly }
 import ./leeway {
   Direction, can_share, is_joint_leeway, is_leeway, joint_leeway, leeway, leeway_after_each,
   shares_join,
@@ -34,13 +33,10 @@ pub fn sharers(
 
   var members = tree.nodes[group].members
     .filter(id => id != held)
-    .map(id => { Sharer { id, leeway: leeway(tree, id, direction, distance) } })
+    .map(id => Sharer { id, leeway: leeway(tree, id, direction, distance) })
 
   spec listed = members
   prove ids_of(listed) == tree.nodes[group].members.filter(id => id != held)
-  prove every sharer in listed {
-    is_leeway(sharer.leeway, tree, sharer.id, direction, distance)
-  }
 
   match tree.nodes[group].policy {
     // Finer steps go later, since they can best absorb what rounding leaves over.
@@ -143,7 +139,6 @@ fn nearest_total(
   claim can_share(tree, ids_of(among[count..]), direction, distance - result)
   claim never panics except ["deep recursion"]
 
-  prove ids_of(among) == ids_of(among[..count]) + ids_of(among[count..])
   proof shares_join(tree, ids_of(among[..count]), ids_of(among[count..]), direction, distance)
   own = joint_leeway(tree, among[..count].map(sharer => sharer.id), direction, distance)
   possible = own.intersection(rest.subtracted_from(distance))
@@ -176,10 +171,6 @@ fn rounded_shares(tree: Tree, among: [Sharer], distance: Distance) -> List<Dista
   proved require can_all_stay(tree, among)
   claim result.size == among.size
   claim never panics
-
-  prove every sharer in among { sharer.leeway.farthest() % sharer.leeway.grain() == 0 } by {
-    divides_exactly(sharer.leeway.grain(), sharer.leeway.farthest())
-  }
 
   parties = among.map(sharer => Party {
     weight: tree.amounts[sharer.id],

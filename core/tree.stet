@@ -157,11 +157,11 @@ fn add_nodes(edit nodes: List<Node>, slider: Slider, group: Id?) fails SetupErro
 
   if group is some(parent) { nodes[parent].members.push(id) }
 
-  spec begun = nodes
   for at, member in slider.members {
     invariant is_tree(nodes) and nodes.size > id and has_fields_of(nodes[id], slider)
-    invariant every earlier in 0..id { identical(nodes[earlier], begun[earlier]) }
     invariant nodes[id].members.size == at
+
+    // The members that have been added are still true copies.
     invariant every done in 0..at {
       is_copy_of(nodes, nodes[id].members[done], slider.members[done])
     }
