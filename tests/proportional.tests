@@ -61,8 +61,10 @@ test "one slider doesn't bear the rounding of many groups" {
 
   var board = board_of([slider("a", 0), slider("cash", 200)] + teams, :proportional)
   board.set("a", 55)
-  expect teams.count(team => board.amount(team.name) == 190) == 4
-  expect board.amount("cash") == 185  // It gives its share, and one team's step.
+  expect board.amount("cash") == 195
+  for at, team in teams {
+    expect board.amount(team.name) == if at % 2 == 0 { 200 } else { 190 }
+  }
 }
 
 test "when a coarse slider can't take its share, the others divide it in proportion" {
@@ -112,4 +114,68 @@ test "coarse sliders that have to give less than their shares do so together" {
   var board = board_of([slider("a", 0)] + equals + [slider("d", 700, step: 5)], :proportional)
   board.set("a", 101)
   expect amounts(board) == [101, 672, 672, 655]
+}
+
+test "small sliders don't pay for a coarse slider's rounding" {
+  dough = [
+    slider("water", 100),
+    slider("flour", 240, step: 10),
+    slider("salt", 4),
+    slider("yeast", 10),
+  ]
+  var board = board_of(dough, :proportional)
+  board.set("water", 194)
+  expect amounts(board) == [194, 150, 3, 7]
+}
+
+test "a coarse slider takes the step nearest its share, whether it gives or receives" {
+  members = [slider("savings", 200), slider("food", 320, step: 10), slider("fun", 31)]
+  var board = board_of(members, :proportional)
+  board.begin_drag("savings")
+  board.drag_to(308)
+  expect amounts(board) == [308, 220, 23]
+  board.drag_to(92)
+  expect amounts(board) == [92, 420, 39]
+  board.drag_to(200)
+  expect amounts(board) == [200, 320, 31]
+}
+
+test "the coarsest step goes first, and what's left is shared out afresh" {
+  others = [slider("a", 100, step: 50), slider("b", 180, step: 10), slider("c", 75, step: 25)]
+  var board = board_of([slider("x", 0)] + others, :proportional)
+  board.set("x", 110)
+  expect amounts(board) == [110, 50, 120, 75]
+}
+
+test "a coarse slider's share includes its part of what a limit keeps from another" {
+  others = [slider("a", 200, step: 25), slider("b", 200, max: 205), slider("c", 100)]
+  var board = board_of([slider("x", 100)] + others, :proportional)
+  board.set("x", 35)
+  expect amounts(board) == [35, 250, 205, 110]
+}
+
+test "a share that's halfway between two steps takes the smaller" {
+  members = [slider("x", 0), slider("a", 100, step: 10), slider("b", 100)]
+  var board = board_of(members, :proportional)
+  board.set("x", 30)
+  expect amounts(board) == [30, 90, 80]
+}
+
+test "small sliders make up a move that nothing else can, unless they're locked" {
+  dough = [
+    slider("water", 330),
+    slider("flour", 500, step: 25),
+    slider("rye", 150, step: 25),
+    slider("salt", 12),
+    slider("yeast", 8),
+  ]
+
+  var board = board_of(dough, :proportional)
+  board.set("water", 350)
+  expect amounts(board) == [350, 500, 150, 0, 0]
+
+  board = board_of(dough, :proportional)
+  for name in ["salt", "yeast"] { board.set_locked(name, true) }
+  board.set("water", 350)
+  expect amounts(board) == [355, 475, 150, 12, 8]
 }
