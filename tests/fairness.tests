@@ -4,13 +4,13 @@
 import random
 import sliders { Board, Slider }
 import ./helpers { board_of, group, slider }
-import ./plain_board { allows }
+import ./plain_board { allows, distances, flattened }
 
 const steps = [2, 3, 5, 7, 10, 20, 25, 50]
 
 fn any_step(edit rng: random.Rng) -> Int { steps[rng.below(steps.size)] }
 
-// Rounding can put the others half a step off their shares, and leave less than a step over.
+// The bound is that of the worst of all the boards that this can draw, which is the next test's.
 test "among equal amounts, a slider with no step stays near its share" (seed: u64) {
   set_time_limit(120s)
   var rng = random.new(seed)
@@ -25,7 +25,30 @@ test "among equal amounts, a slider with no step stays near its share" (seed: u6
     var board = board_of(members + [slider("held", 1000)], :proportional)
     share = rng.below(81) - 40
     board.set("held", 1000 - share * members.size)
-    expect 2 * (board.amount("fine") - 1000 - share).abs() < 3 * max(first, second)
+    expect 10 * (board.amount("fine") - 1000 - share).abs() <= 9 * max(first, second)
+  }
+}
+
+test "a slider with no step takes all of a move that's shorter than the others' step" {
+  coarse = List.filled_by(15, at => slider("{at}", 1000, step: 50))
+  var board = board_of(coarse + [slider("fine", 1000), slider("held", 1000)], :proportional)
+  board.set("held", 1000 - 3 * 16)
+  expect board.amount("fine") == 1000 + 3 + 45
+}
+
+test "beside one step size, a slider is half a step off at most, unless no more steps fit" (
+  seed: u64,
+) {
+  set_time_limit(120s)
+  var rng = random.new(seed)
+  for _ in 0..50 {
+    step = any_step(edit rng)
+    coarse = List.filled_by(1 + rng.below(20), at => slider("{at}", 1000, step: step))
+    var board = board_of(coarse + [slider("fine", 1000), slider("held", 1000)], :proportional)
+    share = rng.below(81) - 40
+    board.set("held", 1000 - share * (coarse.size + 1))
+    part = (board.amount("fine") - 1000).abs()
+    expect 2 * (part - share.abs()).abs() <= step or share.abs() < part < step
   }
 }
 
@@ -72,5 +95,99 @@ test "no slider takes a part that another has a better right to" (seed: u64) {
     var board = board_of(all, :proportional)
     board.set("held", rng.below(601))
     expect_no_fairer_trade(members, board)
+  }
+}
+
+// A slider that could take part of a move.
+data Taker { slider: Slider, step: Int, most: Int, has_gaps: Bool }
+
+fn taker(slider: Slider, sign: Int, distance: Int) -> Taker {
+  parts = distances([slider], sign, distance).keys()
+  var step = 0, most = 0
+  for part in parts { (step, most) = (step.gcd(part), max(most, part)) }
+  Taker { slider, step: max(step, 1), most, has_gaps: (parts.size - 1) * step < most }
+}
+
+fn share_at(takers: [Taker], rate: F64) -> F64 {
+  var total = 0.0
+  for each in takers {
+    total += min(rate * F64(max(each.slider.amount, 1)), F64(each.most))
+  }
+
+  total
+}
+
+// Closes in on the rate at which all the shares add up to the distance.
+fn exact_share(first: [Taker], all: [Taker], distance: Int) -> F64 {
+  var low = 0.0, high = F64(distance)
+  for _ in 0..60 {
+    middle = (low + high) / 2.0
+    if share_at(all, middle) < F64(distance) { low = middle } else { high = middle }
+  }
+
+  share_at(first, high)
+}
+
+fn moved_by(sliders: [Slider], board: Board) -> Int {
+  sliders.sum(each => board.amount(each.name) - each.amount)
+}
+
+// Of all the totals that add up to what these sliders took, none was nearer the first ones' share.
+fn expect_first_are_nearest(takers: [Taker], sign: Int, board: Board) {
+  leader = takers.min_by(each => (-each.step, not each.has_gaps)) else return
+  first =
+    takers.filter(each => each == leader or (not leader.has_gaps and each.step == leader.step))
+  (own, rest) = (first.map(each => each.slider), takers.filter(each => not first.has(each)))
+  distance = moved_by(takers.map(each => each.slider), board).abs()
+  taken = moved_by(own, board).abs()
+
+  // The share is lowered by far less than any two of its fractions differ, to break ties downward.
+  share = exact_share(first, takers, distance) - 0.000_001
+  later = distances(rest.map(each => each.slider), sign, distance)
+  totals = distances(own, sign, distance).keys().filter(total => later.has(distance - total))
+  expect totals.min_by(total => (F64(total) - share).abs()) == taken
+}
+
+fn expect_nearest_totals(members: [Slider], board: Board) {
+  change = moved_by(members, board)
+  (sign, distance) = (change.sign(), change.abs())
+  others = members.filter(member => member.amount > 0)
+  empty = members.filter(member => member.amount == 0)
+
+  without_empty = distances(others, sign, distance)
+  least = distances(empty, sign, distance).keys().filter(n => without_empty.has(distance - n)).min()
+  expect least == moved_by(empty, board).abs()
+  for sliders in [others, empty] {
+    expect_first_are_nearest(sliders.map(each => taker(each, sign, distance)), sign, board)
+  }
+}
+
+// A slider, or a proportional group of them that's at most this deep.
+fn any_slider(edit rng: random.Rng, name: Str, depth: Int) -> Slider {
+  plain = if depth > 0 and rng.below(4) == 0 {
+    members = List.filled_by(2 + rng.below(3), at => any_slider(edit rng, "{name}.{at}", depth - 1))
+    group(name, members, :proportional)
+  } else {
+    amount = [0, rng.below(15), 100, rng.below(300), rng.below(300)][rng.below(5)]
+    slider(name, amount, step: if rng.below(3) == 0 { 1 } else { any_step(edit rng) })
+  }
+
+  Slider {
+    ..plain,
+    min: if rng.below(6) == 0 { rng.below(plain.amount + 1) } else { 0 },
+    max: if rng.below(6) == 0 { plain.amount + rng.below(60) } else { none },
+    is_locked: rng.below(15) == 0,
+  }
+}
+
+test "at every depth, those that go first take the total nearest their exact share" (seed: u64) {
+  set_time_limit(120s)
+  var rng = random.new(seed)
+  for _ in 0..10 {
+    members = List.filled_by(2 + rng.below(5), at => any_slider(edit rng, "{at}", 2))
+    var board = board_of(members + [slider("held", 120)], :proportional)
+    board.set("held", rng.below(241))
+    expect_nearest_totals(members, board)
+    for inner in members.flat_map(flattened) { expect_nearest_totals(inner.members, board) }
   }
 }
