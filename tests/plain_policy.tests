@@ -42,8 +42,10 @@ fn pass_on(group: Slider, held: Int?, change: Int, touches: Touches, edit amount
   }
 }
 
-fn nearest(parts: [Int], wish: Int) -> Int {
-  parts.min_by(part => ((part - wish).abs(), part)) else panic("some part is possible")
+// The wish may be a fraction.
+fn nearest(parts: [Int], wish: Int, denominator: Int = 1) -> Int {
+  parts.min_by(part => ((part * denominator - wish).abs(), part))
+    else panic("some part is possible")
 }
 
 // The members in the order that they're served, each with the part that it wishes for.
@@ -73,7 +75,7 @@ fn in_turn(
 }
 
 // A member of a proportional group, with the parts that it could take and the step between them.
-data Share { member: Slider, parts: List<Int>, step: Int, wish: Int = 0, is_settled: Bool = false }
+data Share { member: Slider, parts: List<Int>, step: Int }
 
 fn in_proportion(members: [Slider], sign: Int, distance: Int) -> List<(Slider, Int)> {
   shares = members.map(member => {
@@ -95,26 +97,33 @@ fn totals(first: [Share], rest: [Share], sign: Int, distance: Int) -> List<Int> 
   own.keys().filter(part => later.has(distance - part))
 }
 
-fn coarsest_first(take shares: List<Share>, sign: Int, distance: Int) -> List<(Slider, Int)> {
-  round_shares(edit shares, distance)
-  var queue = List<(Slider, Int)>(), left = distance
-  while shares.min_by(share => (-share.step, not share.has_gaps())) is some(coarsest) {
-    var tier = shares.filter(share => share.trades_with(coarsest))
-    var rest = shares.filter(share => not share.trades_with(coarsest))
-    wished = tier.sum(share => share.wish)
-    total = nearest(totals(tier, rest, sign, left), wished)
-    left -= total
-    if total != wished {
-      round_shares(edit tier, total)
-      round_shares(edit rest, left)
-    }
-
-    queue.extend(tier.map(share => (share.member, share.wish)))
-    shares = rest
-  }
-
-  queue
+fn coarsest_first(shares: [Share], sign: Int, distance: Int) -> List<(Slider, Int)> {
+  coarsest = shares.min_by(share => (-share.step, not share.has_gaps())) else return []
+  tier = shares.filter(share => share.trades_with(coarsest))
+  rest = shares.filter(share => not share.trades_with(coarsest))
+  (numerator, denominator) = exact_share(tier, shares, distance)
+  total = nearest(totals(tier, rest, sign, distance), numerator, denominator)
+  hand_out_steps(tier, total) + coarsest_first(rest, sign, distance - total)
 }
+
+// The tier's unrounded part of a distance that some members share, as a fraction.
+fn exact_share(tier: [Share], among: [Share], distance: Int) -> (Int, Int) {
+  weight = among.sum(share => share.weight())
+  full = among.first_where(share => distance * share.weight() > share.most() * weight)
+    else return (
+      distance * among.filter(share => tier.has(share)).sum(share => share.weight()),
+      weight,
+    )
+
+  (numerator, denominator) =
+    exact_share(tier, among.filter(share => share != full), distance - full.most())
+  (numerator + if tier.has(full) { full.most() * denominator } else { 0 }, denominator)
+}
+
+// Members at zero count as equals.
+fn Share.weight(self) -> Int { max(@member.amount, 1) }
+
+fn Share.most(self) -> Int { @parts.max() else panic("a member can stay put") }
 
 fn Share.has_gaps(self) -> Bool {
   @parts.any(part => part > 0 and not @parts.has(part - @step))
@@ -124,34 +133,15 @@ fn Share.trades_with(self, other: Share) -> Bool {
   self == other or (@step == other.step and not @has_gaps() and not other.has_gaps())
 }
 
-fn round_shares(edit shares: [Share], distance: Int) {
-  for edit share in shares { share.is_settled = false }
-  loop {
-    hand_out_steps(edit shares, distance)
-    edit misfit = shares.first_where(share => not share.parts.has(share.wish)) else return
-    misfit.wish = nearest(misfit.parts, misfit.wish)
-    misfit.is_settled = true
-  }
-}
-
-// The Sainte-Laguë method, a step at a time. Members at zero count as equals.
-fn hand_out_steps(edit shares: [Share], distance: Int) {
-  for edit share in shares {
-    if not share.is_settled { share.wish = 0 }
+// The Sainte-Laguë method, a step at a time.
+fn hand_out_steps(tier: [Share], total: Int) -> List<(Slider, Int)> {
+  var parts = List.filled(tier.size, 0)
+  while parts.sum() < total {
+    able = List.filled_by(tier.size, at => at).filter(at => parts[at] < tier[at].most())
+    next = able.min_by(at => (F64(parts[at]) + F64(tier[at].step) / 2.0) / F64(tier[at].weight()))
+      else panic("the tier can take its total")
+    parts[next] += tier[next].step
   }
 
-  loop {
-    left = distance - shares.sum(share => share.wish)
-    able = List.filled_by(shares.size, at => at).filter(at => {
-      share = shares[at]
-      not share.is_settled and share.step <= left and share.parts.any(part => part > share.wish)
-    })
-
-    next = able.min_by(at => {
-      Share { member, wish, step, .. } = shares[at]
-      (F64(wish) + F64(step) / 2.0) / F64(max(member.amount, 1))
-    }) else return
-
-    shares[next].wish += shares[next].step
-  }
+  List.filled_by(tier.size, at => (tier[at].member, parts[at]))
 }
