@@ -7,8 +7,9 @@
 - **May others move both ways to make steps fit?** Here they may not. Raising a slider by 1 never takes 6 from one neighbor to give 5 to another.
 - **Are steps to blame beyond a limit?** Here they aren't. If a slider reaches its limit, that's named, and nobody asks whether the others' steps could have added up to more.
 - **Should a board that's too hard be refused?** Here it isn't. Many large steps with no common factor can take minutes and all the memory (see Speed in README.md). The alternative is a limit on the search, past which calls fail or ranges are inexact.
-- **How near to proportional is near enough, when steps differ?** Here shares are rounded by the rules below, so a slider with a finer step can bear what a coarser one leaves over, even if it's small. The alternative is a slower search for the best split.
 - **Should an empty slider be named as a blocker?** Here only the one that's being read is. If it stops at 6 and not 7 because one neighbor gives fives and the other has just 1, only the fives and its own limit are named.
+- **If sliders at zero must receive part of a move, what are the others' exact shares a part of?** Here of what the others take between them. If one at zero must get 2 of 47, the others share 45, and not 47.
+- **When what's left is shared out afresh, is the cap on a share worked out again?** Here it isn't. Like a group's step, it's reckoned once, from the whole move. A slider with a step of 20 has a cap of 80 in a move of 89, even when only 39 is left. Lowering it to 20 would now and then pass more to a coarser slider.
 
 ## Rules that must always hold
 1. Every group adds up exactly to its total after every event, and the whole never changes.
@@ -18,13 +19,13 @@
 5. When I raise a slider, no other in its group rises, and nothing outside that group moves. Likewise when I lower one.
 6. A slider can reach both ends of the range that I'm shown, and can go no farther.
 7. What I'm told is blocking a slider is enough to stop it there.
+8. In a proportional group, the sliders that go first take the total nearest their exact share, of all those that add up and give sliders at zero no more.
 
 ## Other rules
 - A target that's halfway between two reachable amounts takes the shorter move.
-- A proportional group rounds by the Sainte-Laguë method, and a tie moves the earlier slider.
-- If the rounded shares don't add up, the sliders with the coarsest step take the nearest total that the rest can make up, and so on down to the finest. Those with the same step divide their total in proportion. A group whose members' steps leave gaps is taken by itself.
-- If a group's members can't make up its proportional share, it takes the nearest part that they can, and the rest is shared out again among all the others before the next such group is rounded.
-- In a proportional group, sliders at zero receive as little as the limits and steps allow, and share it as if they were equal.
+- Sainte-Laguë gives each step to the slider that's furthest behind its share, and a tie moves the earlier slider.
+- A slider's step, for rounding, is the largest number that divides every part of the move that it could take. So a group's comes from its members too. A group whose members' steps leave gaps is taken by itself, ahead of gapless sliders with its step, and such groups go in the order written.
+- In a proportional group, sliders at zero receive as little as the limits and steps allow, and share it as if they were equal, by the same rule as the others.
 - When a next-neighbor group's own total changes, its members take the change from first to last.
 - A typed edit or a finished drag is a touch, even if nothing moved, and touches the groups around the slider too. Canceling, locking and giving way aren't touches.
 - Sliders that were never touched count as touched longest ago, in the order they were written.

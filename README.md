@@ -55,6 +55,15 @@ The outermost slider is the whole, and never moves. Any other group is a slider 
 
 An exact total comes before the policy. To give 11, neighbors with steps of 5 and 3 give 5 and 6, even though the first could have given 10.
 
+### Rounding in proportion
+One rule holds for giving and receiving, at every depth.
+1. A slider's exact share is its unrounded part of the move. No share exceeds the largest part of that move that the slider's lock, limits, steps and members let it take, and any excess goes to the others in the same way.
+2. The sliders with the coarsest step go first. Together they take the total nearest the sum of their exact shares, among those that they can take and that leave the rest something they can make up exactly. Of two that are as near, they take the smaller.
+3. They divide that total by the Sainte-Laguë method.
+4. What's left is shared out afresh among the rest, by the same rule.
+
+Sometimes only the small sliders can make up a move. If a dough's flour moves in steps of 25, then 20 more water has to come from its salt and yeast, even if that leaves none. A minimum or a lock protects such a slider, and the water then lands on the nearest amount that the others can make up.
+
 ## Calls
 | Call | What it does |
 |-|-|
@@ -93,8 +102,8 @@ The proofs rely on what Stet's standard library says of itself. They don't say t
 ## What's only tested
 - That `Board.new` accepts a valid `Slider`, and names what's wrong with any other.
 - That `amounts()` and `readings()` are in the order that the sliders were written, and which `UsageError` a refused call gets.
-- Who gives way and by how much, under each policy, and what counts as a touch.
+- Who gives way and by how much, under each policy, and what counts as a touch. Two pieces of the rounding rule are proved: the arithmetic of exact shares, and the choice of the nearest total that adds up. Which sliders go first, how they divide their total, and that the board ends up with those parts are only tested.
 - Which blockers are named, and that they're enough to stop the slider.
 - That `reading` and `readings` don't panic.
 
-tests/model.tests plays random events on random boards of up to 14 sliders, with steps of up to 7, or up to 40 on smaller boards. It compares amounts, ranges and blockers with the plain models in tests/plain_*.tests. Those follow the same rules as the code, so tests/fairness.tests checks proportional shares without them. Boards with 40 sliders, huge amounts or huge steps are too much for those models, so there it checks that moves keep the rules and reach the ends of their ranges.
+tests/model.tests plays random events on random boards of up to 14 sliders, with steps of up to 7, or up to 40 on smaller boards. It compares amounts, ranges and blockers with the plain models in tests/plain_*.tests. Those follow the same rules as the code, so tests/fairness.tests checks proportional shares without them, including that those that go first take the nearest total. Boards with 40 sliders, huge amounts or huge steps are too much for those models, so there it checks that moves keep the rules and reach the ends of their ranges.

@@ -14,6 +14,9 @@ import ./divisors {
 pub type Distance = Int where it >= 0
 pub type Stride = Int where it >= 1
 
+// A distance that's counted in half units.
+pub type Halves = i128 where 0 <= it <= 2 * i128(Int.max_value())
+
 // The numbers from first to last, both included, that are a stride apart.
 type Run { first: Distance, last: Distance } where first <= last
 
@@ -103,6 +106,22 @@ pub fn Distances.nearest(self, target: Distance) -> Distance? {
   }
 
   candidates.min_by(candidate => ((candidate - target).abs(), candidate))
+}
+
+// The same, for a target that may be halfway between two whole numbers.
+pub fn Distances.nearest_halves(self, target: Halves) -> Distance? {
+  claim if result is some(found) { @has(found) }
+  claim every n: Int {
+    if @has(n) {
+      result is some(found) and is_as_near(2 * found, 2 * n, target)
+    }
+  }
+
+  claim never panics
+
+  lower = try @nearest(Int(target / 2))
+  upper = try @nearest(Int((target + 1) / 2))
+  if i128(lower) + upper < target { upper } else { lower }
 }
 
 // The first number is closer to the target than the second, or is as close and no larger.

@@ -1,6 +1,7 @@
 // Who gives way in a group, and by how much they ideally would.
 
-import ./distances { Distance, Distances }
+import ./distances { Distance, Distances, Halves, is_as_near }
+import ./exact_shares { exact_share }
 import ./leeway {
   Direction, can_share, is_joint_leeway, is_leeway, joint_leeway, leeway, leeway_after_each,
   shares_join,
@@ -67,22 +68,23 @@ pub fn wishes(
   if policy is not :proportional { return List.filled(among.size, distance) }
 
   first_empty = among.find_where(sharer => tree.amounts[sharer.id] == 0)
-    else return exact_shares(tree, among, direction, distance)
+    else return coarsest_first(tree, among, direction, distance)
 
   // Sliders at zero receive only what the others can't take.
   (others, empty) = (among[..first_empty], among[first_empty..])
   spare = joint_leeway(tree, empty.map(sharer => sharer.id), direction, distance)
-  taken = nearest_total(tree, among, first_empty, spare, direction, distance, wish: distance)
-  exact_shares(tree, others, direction, taken)
-    + exact_shares(tree, empty, direction, distance - taken)
+  taken = nearest_total(tree, among, first_empty, spare, direction, distance, 2 * i128(distance))
+  coarsest_first(tree, others, direction, taken)
+    + coarsest_first(tree, empty, direction, distance - taken)
 }
 
 pub spec fn can_all_stay(tree: Tree, among: [Sharer]) -> Bool {
   every sharer in among { sharer.id < tree.nodes.size and sharer.leeway.has(0) }
 }
 
-// Proportional shares that add up to the distance.
-fn exact_shares(
+// Proportional parts that add up to the distance. Each tier in turn takes the total nearest its
+// exact share of what's left, so none has its part decided by how the finer ones round.
+fn coarsest_first(
   tree: Tree,
   among: [Sharer],
   direction: Direction,
@@ -92,37 +94,37 @@ fn exact_shares(
   claim result.size == among.size
   claim never panics except ["deep recursion"]
 
-  var shares = rounded_shares(tree, among, distance)
-  if add_up(shares) == distance { return shares }
+  parties = among.map(sharer => Party {
+    weight: tree.amounts[sharer.id],
+    step: sharer.leeway.grain(),
+    capacity: sharer.leeway.farthest(),
+  })
 
-  // Each tier in turn takes the total nearest its shares that lets the rest add up. Any difference
-  // is spread in proportion, both within the tier and among the rest.
   later = leeway_after_each(tree, among.map(sharer => sharer.id), direction, distance)
-  var start = 0, left = distance
-  while start < among.size {
-    invariant shares.size == among.size and 0 <= start <= among.size
-    invariant left <= distance and can_share(tree, ids_of(among[start..]), direction, left)
-    decreases among.size - start
+  var parts = List<Distance>(), left = distance
+  while parts.size < among.size {
+    invariant parts.size <= among.size
+    invariant left <= distance and can_share(tree, ids_of(among[parts.size..]), direction, left)
+    decreases among.size - parts.size
 
-    end = start + first_tier_size(among[start..])
-    wished = add_up(shares[start..end])
-    wish = Int(min(wished, left))
-    total = nearest_total(tree, among[start..], end - start, later[end - 1], direction, left, wish)
+    start = parts.size
+    count = first_tier_size(among[start..])
+    end = start + count
+
+    // The last tier has to take all that's left, which saves a search.
+    if end == among.size { return parts + apportion(parties[start..], left) }
+
+    share = exact_share(parties[start..], count, left)
+    total = nearest_total(tree, among[start..], count, later[end - 1], direction, left, share)
+    parts.append(apportion(parties[start..end], total))
     left -= total
-    if total != wished {
-      shares = shares[..start]
-        + rounded_shares(tree, among[start..end], total)
-        + rounded_shares(tree, among[end..], left)
-    }
-
-    start = end
   }
 
-  shares
+  parts
 }
 
 // The total nearest the wish that the first few sharers can take, given the joint leeway of the
-// rest.
+// rest. Of two that are as near, it's the smaller.
 fn nearest_total(
   tree: Tree,
   among: [Sharer],
@@ -130,19 +132,26 @@ fn nearest_total(
   rest: Distances,
   direction: Direction,
   distance: Distance,
-  wish: Distance,
+  wish: Halves,
 ) -> Distance {
   proved require can_all_stay(tree, among) and can_share(tree, ids_of(among), direction, distance)
   proved require count <= among.size
     and is_joint_leeway(rest, tree, ids_of(among[count..]), direction, distance)
   claim can_share(tree, ids_of(among[..count]), direction, result)
   claim can_share(tree, ids_of(among[count..]), direction, distance - result)
+  claim every total: Int {
+    if can_share(tree, ids_of(among[..count]), direction, total)
+        and can_share(tree, ids_of(among[count..]), direction, distance - total) {
+      is_as_near(2 * result, 2 * total, wish)
+    }
+  }
+
   claim never panics except ["deep recursion"]
 
   proof shares_join(tree, ids_of(among[..count]), ids_of(among[count..]), direction, distance)
   own = joint_leeway(tree, among[..count].map(sharer => sharer.id), direction, distance)
   possible = own.intersection(rest.subtracted_from(distance))
-  possible.nearest(wish) else panic("the distance is in the sliders' joint leeway")
+  possible.nearest_halves(wish) else panic("the distance is in the sliders' joint leeway")
 }
 
 // A tier is the sharers that can trade single steps with each other. A group whose leeway has gaps
@@ -155,51 +164,4 @@ fn first_tier_size(among: [Sharer]) -> Size {
   if among[0].leeway.has_gaps() { return 1 }
   fineness = among[0].fineness()
   among.find_where(sharer => sharer.fineness() != fineness) else among.size
-}
-
-fn add_up(parts: [Distance]) -> i128 {
-  claim result >= 0
-  claim never panics
-
-  var total: i128 = 0
-  for part in parts { total += part }
-  total
-}
-
-// Each sharer's proportional share, rounded to a part that it can take. They may not add up.
-fn rounded_shares(tree: Tree, among: [Sharer], distance: Distance) -> List<Distance> {
-  proved require can_all_stay(tree, among)
-  claim result.size == among.size
-  claim never panics
-
-  parties = among.map(sharer => Party {
-    weight: tree.amounts[sharer.id],
-    step: sharer.leeway.grain(),
-    capacity: sharer.leeway.farthest(),
-  })
-
-  // These are in the order that they were written, so that a tie moves the earlier slider.
-  var unsettled = List.filled_by(among.size, at => at).sorted_by(at => among[at].id)
-  var shares = List<Distance>.filled(among.size, 0), left = distance
-
-  // A group's leeway can have gaps. One whose share falls in a gap settles for the nearest part
-  // that it can take, and the rest is apportioned again. They settle one at a time, or like groups
-  // would all round the same way, and leave the others to bear the difference.
-  loop {
-    invariant shares.size == among.size and every at in unsettled { 0 <= at < among.size }
-    decreases unsettled.size
-
-    parts = apportion(unsettled.map(at => parties[at]), left)
-    var misfit: Size? = none
-    for place, at in unsettled {
-      shares[at] = among[at].leeway.nearest(parts[place]) else panic("a slider can always stay put")
-      if shares[at] != parts[place] {
-        misfit = place
-        break
-      }
-    }
-
-    settled = unsettled.remove(misfit else return shares)
-    left -= min(shares[settled], left)
-  }
 }
