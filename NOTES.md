@@ -1,13 +1,6 @@
 # Notes
 
 ## Open questions about the spec
-- **May a member outgrow its group?** Here it may not. A slider trades only with the others in its own group. A group's total changes when the group itself is moved, or gives way.
-- **Does locking a group lock its members?** Here it fixes only the group's total, and its members can still trade with each other.
-- **Where do steps count from?** Here from the amount that the caller supplied, so 33 with a step of 5 can become 28 or 38. Steps bind the sliders that give way too.
-- **May others move both ways to make steps fit?** Here they may not. Raising a slider by 1 never takes 6 from one neighbor to give 5 to another.
-- **Are steps to blame beyond a limit?** Here they aren't. If a slider reaches its limit, that's named, and nobody asks whether the others' steps could have added up to more.
-- **Should a board that's too hard be refused?** Here it isn't. Many large steps with no common factor can take minutes and all the memory (see Speed in README.md). The alternative is a limit on the search, past which calls fail or ranges are inexact.
-- **Should an empty slider be named as a blocker?** Here only the one that's being read is. If it stops at 6 and not 7 because one neighbor gives fives and the other has just 1, only the fives and its own limit are named.
 - **If sliders at zero must receive part of a move, what are the others' exact shares a part of?** Here of what the others take between them. If one at zero must get 2 of 47, the others share 45, and not 47.
 - **When what's left is shared out afresh, is the cap on a share worked out again?** Here it isn't. Like a group's step, it's reckoned once, from the whole move. A slider with a step of 20 has a cap of 80 in a move of 89, even when only 39 is left. Lowering it to 20 would now and then pass more to a coarser slider.
 
@@ -22,6 +15,9 @@
 8. In a proportional group, the sliders that go first take the total nearest their exact share, of all those that add up and give sliders at zero no more.
 
 ## Other rules
+- A member can't outgrow its group. A group's total changes only when the group itself is moved, or gives way, or takes part of a change in a group around it.
+- Steps bind the sliders that give way, and not just the one that's held.
+- A board is never refused for being too hard to work out.
 - A target that's halfway between two reachable amounts takes the shorter move.
 - Sainte-Laguë gives each step to the slider that's furthest behind its share, and a tie moves the earlier slider.
 - A slider's step, for rounding, is the largest number that divides every part of the move that it could take. So a group's comes from its members too. A group whose members' steps leave gaps is taken by itself, ahead of gapless sliders with its step, and such groups go in the order written.
@@ -29,6 +25,8 @@
 - When a next-neighbor group's own total changes, its members take the change from first to last.
 - A typed edit or a finished drag is a touch, even if nothing moved, and touches the groups around the slider too. Canceling, locking and giving way aren't touches.
 - Sliders that were never touched count as touched longest ago, in the order they were written.
-- If two things stop a slider at the same place, both are named. Another slider's minimum of zero is never named.
+- If two things stop a slider at the same place, both are named.
 - If there's room but no steps add up to it, every step, lock and limit that bears on that room is named.
 - Otherwise, a limit with room to spare isn't named, and a step is named only if it leaves some room unused.
+- If a slider reaches its limit, that's named, and steps aren't blamed for what lies beyond it.
+- An empty neighbor isn't named as a blocker, so another slider's minimum of zero is never named. If a slider stops at 6 and not 7 because one neighbor gives fives and the other has just 1, only the fives and its own limit are named.
