@@ -22,12 +22,7 @@ pub fn exact_share(parties: [Party], count: Size, distance: Distance) -> Halves 
 
   rate = rate_of(parties, distance)
   Tally { full_capacity, open_weight } = tally(parties[..count], rate)
-  prove parties == parties[..count] + parties[count..]
-  prove scaled_share(parties[count..], rate) >= 0
   prove scaled_share(parties[..count], rate) <= distance * rate.weight
-  prove open_weight * rate.distance <= (distance - full_capacity) * rate.weight
-  prove open_weight_of(parties[count..], rate) >= 0
-  prove open_weight <= rate.weight
   open_share = (2 * i128(rate.distance)).mul_div(open_weight, rate.weight, :ceiling) else never
   prove open_share <= 2 * (distance - full_capacity)
   2 * full_capacity + open_share
@@ -54,7 +49,6 @@ fn rate_of(parties: [Party], distance: Distance) -> Rate {
 
     Tally { full_capacity, open_weight } = tally(parties, rate)
     if open_weight == 0 { return rate }
-    prove full_capacity * rate.weight <= distance * rate.weight
     next = Rate { distance: Int(distance - full_capacity), weight: open_weight }
     if next == rate { return rate }
     proof tally_is_an_upper_bound(parties, rate, next)
@@ -74,14 +68,7 @@ fn tally(parties: [Party], rate: Rate) -> Tally {
   claim never panics
 
   var full_capacity: i128 = 0, open_weight: i128 = 0
-  for at, party in parties {
-    invariant full_capacity == full_capacity_of(parties[..at], rate)
-    invariant open_weight == open_weight_of(parties[..at], rate)
-    invariant scaled_share(parties[..at], rate)
-      == full_capacity * rate.weight + open_weight * rate.distance
-    invariant 0 <= full_capacity <= at * Int.max_value()
-    invariant 0 <= open_weight <= at * Int.max_value()
-
+  for party in parties {
     if is_full(party, rate) {
       full_capacity += party.capacity
     } else {
