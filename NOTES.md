@@ -1,18 +1,18 @@
 # Notes
 
 ## Open questions about the spec
-- **If sliders at zero must receive part of a move, what are the others' exact shares a part of?** Here of what the others take between them. If one at zero must get 2 of 47, the others share 45, and not 47.
-- **When what's left is shared out afresh, is the cap on a share worked out again?** Here it isn't. Like a group's step, it's reckoned once, from the whole move. A slider with a step of 20 has a cap of 80 in a move of 89, even when only 39 is left. Lowering it to 20 would now and then pass more to a coarser slider.
+- **When adding or removing is refused for room, is the group's total among the blockers?** Here only if the newcomer is larger than that total. The ticket's cases name just the others' locks, limits and steps, though a slider's own range names its group's total too.
 
 ## Rules that must always hold
-1. Every group adds up exactly to its total after every event, and the whole never changes.
-2. A locked slider never moves.
+1. Every group adds up exactly to its total after every call, and only changing the total changes the whole.
+2. A locked slider never moves, and is never removed.
 3. No slider leaves its limits, or lands between its steps.
 4. Returning to the starting point within one drag restores all the original amounts, including those squeezed to zero.
 5. When I raise a slider, no other in its group rises, and nothing outside that group moves. Likewise when I lower one.
-6. A slider can reach both ends of the range that I'm shown, and can go no farther.
+6. A slider can reach both ends of the range that I'm shown, and can go no farther. So can the total.
 7. What I'm told is blocking a slider is enough to stop it there.
 8. In a proportional group, the sliders that go first take the total nearest their exact share, of all those that add up and give sliders at zero no more.
+9. Adding or removing moves nothing outside that group, and is refused for room only if the others really can't make up the amount.
 
 ## Other rules
 - A member can't outgrow its group. A group's total changes only when the group itself is moved, or gives way, or takes part of a change in a group around it.
@@ -22,11 +22,19 @@
 - Sainte-Laguë gives each step to the slider that's furthest behind its share, and a tie moves the earlier slider.
 - A slider's step, for rounding, is the largest number that divides every part of the move that it could take. So a group's comes from its members too. A group whose members' steps leave gaps is taken by itself, ahead of gapless sliders with its step, and such groups go in the order written.
 - In a proportional group, sliders at zero receive as little as the limits and steps allow, and share it as if they were equal, by the same rule as the others.
+- If sliders at zero must receive part of a move, the others' exact shares are of what's left. If one at zero must get 2 of 47, the others share 45.
+- The cap on a share is reckoned once, from the whole move, like a group's step. A slider with a step of 20 has a cap of 80 in a move of 89, even when only 39 is left.
 - When a next-neighbor group's own total changes, its members take the change from first to last.
-- A typed edit or a finished drag is a touch, even if nothing moved, and touches the groups around the slider too. Canceling, locking and giving way aren't touches.
+- A typed edit or a finished drag is a touch, even if nothing moved, and touches the groups around the slider too. So is adding a slider, though its own members start untouched. Canceling, locking, giving way, changing the total and removing aren't touches.
 - Sliders that were never touched count as touched longest ago, in the order they were written.
+- A newcomer's place counts as where it was written, for ties, neighbors and the order of readings.
+- Adding or removing leaves every other slider its lock, limits, touches and the amount that its steps count from.
 - If two things stop a slider at the same place, both are named.
 - If there's room but no steps add up to it, every step, lock and limit that bears on that room is named.
 - Otherwise, a limit with room to spare isn't named, and a step is named only if it leaves some room unused.
 - If a slider reaches its limit, that's named, and steps aren't blamed for what lies beyond it.
 - An empty neighbor isn't named as a blocker, so another slider's minimum of zero is never named. If a slider stops at 6 and not 7 because one neighbor gives fives and the other has just 1, only the fives and its own limit are named.
+- The ends of the total's range name blockers by these same rules. A whole with no maximum has the largest Int as its maximum.
+- A refusal for room names what keeps the others from making up more of the amount, by these same rules. It names the group's total only if the newcomer is larger than that.
+- A call with several faults is refused for the first of these: a drag, an unknown name, the place (no members, not a member, the whole, an only member), how the newcomer is written, a name that's taken, a lock, and room.
+- If what's to be removed holds several locked sliders, the refusal names the one that was written first.
