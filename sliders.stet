@@ -8,7 +8,7 @@ part laws
 import ./core/blockers
 import ./core/leeway { fair_moves_are_reachable }
 import ./core/reach { all_stops, is_end, stop_of }
-import ./core/rebalance { moved }
+import ./core/rebalance { moved, resized }
 import ./core/rules { is_nearest_move }
 import ./core/setup
 import ./core/tree { Id, Node, Tree, is_copy_of, only_unlocked_moved, too_many_touches, whole_id }
@@ -35,8 +35,8 @@ pub data Reading {
 pub type UsageError =
   | unknown_slider(Text)
   | no_drag
-  // Edits and locks are refused during a drag. Otherwise a return to the drag's start would have to
-  // undo an edit, or move a locked slider.
+  // Every other change is refused during a drag. Otherwise a return to the drag's start would have
+  // to undo that change, or move a locked slider.
   | drag_in_progress
 
 pub UsageError is Shown {
@@ -59,11 +59,16 @@ pub type Board { tree: Tree, drag: Drag? = none }
     drag.held < @tree.nodes.size and only_unlocked_moved(drag.start, @tree)
   }
 
-  // No event moves a locked slider, or changes the whole.
+  // No event moves a locked slider.
   claim every pub method {
     every id, node in old @tree.nodes {
-      if node.is_locked or id == whole_id { @tree.amounts.get(id) == (old @tree.amounts).get(id) }
+      if node.is_locked { @tree.amounts.get(id) == (old @tree.amounts).get(id) }
     }
+  }
+
+  // Nothing else changes the whole.
+  claim every pub method except [set_total] {
+    @tree.amounts[whole_id] == (old @tree.amounts)[whole_id]
   }
 
   // Nothing else locks or unlocks a slider.
@@ -79,7 +84,7 @@ pub type Board { tree: Tree, drag: Drag? = none }
     }
   }
 
-// The outermost slider is the whole. Its amount is the fixed total that its members share.
+// The outermost slider is the whole. Its amount is the total that its members share.
 pub fn Board.new(whole: Slider) -> Board fails SetupError {
   claim if succeeds {
     is_copy_of(result.tree.nodes, whole_id, whole)
@@ -234,6 +239,14 @@ pub fn Board.set_locked(edit self, name: Str, is_locked: Bool) fails UsageError 
   @tree.set_locked(@id_between_drags(name), is_locked)
 }
 
+// Moves the whole to the amount nearest the target that its members can make up, within its own
+// lock, limits and step, and returns that. It isn't a touch.
+pub fn Board.set_total(edit self, target: Int) -> ignorable Int fails UsageError {
+  @refuse_during_drag()
+  @tree = resized(@tree, target)
+  @tree.amounts[whole_id]
+}
+
 fn Board.reading_of(self, id: Id) -> Reading {
   start = if @drag is some(drag) and drag.held == id { drag.start } else { @tree }
   @reading_with(id, stop_of(start, id, :down), stop_of(start, id, :up))
@@ -271,8 +284,12 @@ spec fn Board.accepts(self, name: Str) -> Bool {
 }
 
 fn Board.id_between_drags(self, name: Str) -> Id fails UsageError {
-  if @drag is not none { fail :drag_in_progress }
+  @refuse_during_drag()
   @id_of(name)
+}
+
+fn Board.refuse_during_drag(self) fails UsageError {
+  if @drag is not none { fail :drag_in_progress }
 }
 
 fn Board.id_of(self, name: Str) -> Id fails UsageError {

@@ -6,7 +6,7 @@ import ./distances { Distance, Distances, is_sum_of_all, is_sum_with_all }
 import ./divisors { divides }
 import ./rules { is_fair_move }
 import ./tree {
-  Amount, Id, Tree, is_balanced, is_inside, siblings_are_apart, total_of, total_without,
+  Amount, Id, Tree, is_balanced, is_inside, siblings_are_apart, total_of, total_without, whole_id,
 }
 
 pub table Direction | sign: Int {
@@ -59,6 +59,14 @@ pub fn distance_to_limit(tree: Tree, id: Id, direction: Direction) -> Distance? 
   match direction {
     :down => tree.amounts[id] - tree.nodes[id].min
     :up => (try tree.nodes[id].max) - tree.amounts[id]
+  }
+}
+
+// How far the whole is from zero, or from the largest possible amount.
+pub fn distance_to_extreme(tree: Tree, direction: Direction) -> Distance {
+  match direction {
+    :down => tree.amounts[whole_id]
+    :up => Int.max_value() - tree.amounts[whole_id]
   }
 }
 

@@ -4,8 +4,9 @@ part proofs/rebalance
 
 import ./distances { Distance }
 import ./leeway {
-  Direction, can_move, can_reach, can_share, can_stay, fair_moves_are_reachable, first_and_rest,
-  gives_at_most_all, is_leeway, leeway_after_each, moved_by, order_is_ignored, reachable,
+  Direction, can_move, can_reach, can_share, can_stay, distance_to_extreme, leeway,
+  fair_moves_are_reachable, first_and_rest, gives_at_most_all, is_leeway, leeway_after_each,
+  moved_by, order_is_ignored, reachable,
 }
 import ./policy { Sharer, ids_of, sharers, wishes }
 import ./rules { gap, goes_with, is_fair_move, is_in_play, is_nearest_move }
@@ -50,6 +51,23 @@ pub fn moved(tree: Tree, id: Id, target: Int) -> Tree {
   share(tree, tree.nodes[group].policy, others, direction.opposite(), distance, edit amounts)
   proof trade_is_fair(tree, group, id, ids_of(others), direction.sign * distance, shifted, amounts)
   tree.with_amounts(amounts)
+}
+
+// Moves the whole to the amount nearest the target that its members can make up. Of two that are as
+// near, it takes the shorter move.
+pub fn resized(tree: Tree, target: Int) -> Tree {
+  start = tree.amounts[whole_id]
+  wanted = (max(target, 0) - start).abs()
+  direction: Direction = if target > start { :up } else { :down }
+
+  // Staying put is nearer than going more than twice as far, so the search can end there.
+  limit = Int(min(2 * i128(wanted), distance_to_extreme(tree, direction)))
+  distance = leeway(tree, whole_id, direction, limit).nearest(wanted)
+    else panic("the whole can always stay put")
+
+  var amounts = copy tree.amounts
+  shift(tree, whole_id, direction, distance, edit amounts)
+  tree.with_new_total(amounts)
 }
 
 // Moves a slider, along with its members, by a distance that's in its leeway.

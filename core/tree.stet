@@ -223,9 +223,8 @@ pub spec fn Tree.other_ids(self, id: Id) -> [Id] {
   @nodes[group].members.filter(member => member != id)
 }
 
-// This is the only way to change an amount. Callers prove that the new amounts keep the rules.
-// They're checked here as well, so that a build that skips the proofs would panic and not break
-// one.
+// Callers prove that the new amounts keep the rules. They're checked here as well, so that a build
+// that skips the proofs would panic and not break one.
 pub fn Tree.with_amounts(self, take amounts: List<Amount>) -> Tree {
   require amounts.size == @amounts.size
   proved require is_balanced(@nodes, amounts)
@@ -237,10 +236,25 @@ pub fn Tree.with_amounts(self, take amounts: List<Amount>) -> Tree {
   claim only_unlocked_moved(self, result)
   claim never panics
 
+  if amounts[whole_id] != @amounts[whole_id] { panic("a move leaves the whole alone") }
+  @with_new_total(amounts)
+}
+
+// The same, but the whole may change too.
+pub fn Tree.with_new_total(self, take amounts: List<Amount>) -> Tree {
+  require amounts.size == @amounts.size
+  proved require is_balanced(@nodes, amounts)
+  proved require every id, node in @nodes {
+    if node.is_locked { amounts[id] == @amounts[id] }
+  }
+
+  claim result.amounts == old amounts
+  claim identical(result.nodes, @nodes) and result.touches == @touches
+  claim never panics
+
   if find_unbalanced(@nodes, amounts) is not none { panic("a move keeps the sliders balanced") }
   for id, node in @nodes {
-    is_fixed = node.is_locked or id == whole_id
-    if is_fixed and amounts[id] != @amounts[id] { panic("a move leaves fixed amounts alone") }
+    if node.is_locked and amounts[id] != @amounts[id] { panic("a move leaves locks alone") }
   }
 
   Tree { nodes: copy @nodes, amounts, touches: copy @touches }

@@ -14,5 +14,20 @@ pub fn board_of(take members: List<Slider>, policy: Policy = :next_neighbor) -> 
   Board.new(group("all", members, policy))
 }
 
+pub fn budget() -> Board {
+  members: List<Slider> = [
+    locked(slider("rent", 400)),
+    slider("food", 300, min: 150),
+    slider("fun", 100),
+    slider("savings", 200, step: 50),
+  ]
+  Board.new(group("budget", members, :proportional))
+}
+
+// Two sliders that move in tens, and can't rise far.
+pub fn tens() -> Board {
+  board_of([slider("a", 50, max: 70, step: 10), slider("b", 50, max: 60, step: 10)], :proportional)
+}
+
 // Every amount but the whole's, in the order that the sliders were written.
 pub fn amounts(board: Board) -> List<Int> { board.amounts().values()[1..] }
