@@ -7,7 +7,7 @@ part laws
 
 import ./core/blockers
 import ./core/leeway { fair_moves_are_reachable }
-import ./core/reach { all_stops, is_end, stop_of }
+import ./core/reach { all_stops, is_end, stop_of, stop_of_total }
 import ./core/rebalance { moved, resized }
 import ./core/rules { is_nearest_move }
 import ./core/setup
@@ -246,6 +246,12 @@ pub fn Board.set_total(edit self, target: Int) -> ignorable Int fails UsageError
   @tree = resized(@tree, target)
   @tree.amounts[whole_id]
 }
+
+// The lowest that set_total can go. During a drag, it's where it could go if the drag ended now.
+pub fn Board.lowest_total(self) -> Stop { stop_of_total(@tree, :down) }
+
+// Likewise the highest. A whole with no maximum has the largest Int as its maximum.
+pub fn Board.highest_total(self) -> Stop { stop_of_total(@tree, :up) }
 
 fn Board.reading_of(self, id: Id) -> Reading {
   start = if @drag is some(drag) and drag.held == id { drag.start } else { @tree }

@@ -1,8 +1,8 @@
 // Explains why a slider can't go any farther.
 
 import ./distances { Distance }
-import ./leeway { Direction, distance_to_limit }
-import ./tree { Id, Node, Tree }
+import ./leeway { Direction, distance_to_extreme, distance_to_limit }
+import ./tree { Id, Node, Tree, whole_id }
 
 // Each case holds a slider's name, and then the number that's in the way.
 pub type Blocker =
@@ -48,10 +48,12 @@ fn room_of(tree: Tree, id: Id, direction: Direction) -> Room {
 }
 
 // The room that a slider's own limit leaves it. A minimum of zero isn't given as a reason,
-// since it goes without saying that an empty slider has nothing to give.
+// since it goes without saying that an empty slider has nothing to give. A whole with no maximum
+// still can't pass the largest possible amount.
 fn room_to_limit(tree: Tree, id: Id, direction: Direction) -> Room {
   node = tree.nodes[id]
-  size = distance_to_limit(tree, id, direction) else return Room { size: none }
+  extreme = if id == whole_id { distance_to_extreme(tree, direction) } else { none }
+  size = (distance_to_limit(tree, id, direction) else extreme) else return Room { size: none }
   limit = tree.amounts[id] + direction.sign * size
   match direction {
     :down if limit == 0 => Room { size }
@@ -108,17 +110,9 @@ pub fn explain(
 ) -> List<Blocker> {
   node = tree.nodes[id]
   group = node.group else panic("the slider is a member")
-  var own = room_of(tree, id, direction)
-  if direction is :down
-      and node.min == 0
-      and own.size is some(size)
-      and tree.amounts[id] - size < node.step {
-    own.blockers.insert(0, :minimum(node.name, 0))
-  }
-
   var others = joint_room(rooms, except: id)
   others.blockers.push(:total(tree.nodes[group].name, tree.amounts[group]))
-  room = tighter(own, others.in_steps_of(node))
+  room = tighter(own_room(tree, id, direction), others.in_steps_of(node))
   size = room.size else panic("one side moves down, and nothing goes below zero")
   if size == farthest { return room.blockers }
 
@@ -131,6 +125,32 @@ pub fn explain(
 
   blockers.extend(room.blockers)
   blockers.keys()
+}
+
+// Says why the total can move only so far.
+pub fn explain_total(tree: Tree, direction: Direction, farthest: Distance) -> List<Blocker> {
+  room = own_room(tree, whole_id, direction)
+  size = room.size else panic("the whole has a limit both ways")
+  if size == farthest { return room.blockers }
+
+  var blockers = Set<Blocker>()
+  add_constraints(tree, whole_id, direction, size, edit blockers)
+  blockers.extend(room.blockers)
+  blockers.keys()
+}
+
+// The room of the slider that's being asked about, whose minimum is named even if it's zero.
+fn own_room(tree: Tree, id: Id, direction: Direction) -> Room {
+  node = tree.nodes[id]
+  var room = room_of(tree, id, direction)
+  if direction is :down
+      and node.min == 0
+      and room.size is some(size)
+      and tree.amounts[id] - size < node.step {
+    room.blockers.insert(0, :minimum(node.name, 0))
+  }
+
+  room
 }
 
 // Adds every step, lock and limit in a slider that could rule out a move of at most the distance.

@@ -2,11 +2,11 @@
 
 part proofs/reach
 
-import ./blockers { Blocker, Room, explain, member_rooms }
+import ./blockers { Blocker, Room, explain, explain_total, member_rooms }
 import ./distances { Distance, Distances, is_sum_of_all, is_sum_with_all }
 import ./leeway {
-  Direction, can_reach, can_share, fair_moves_are_reachable, is_leeway, leeway, leeway_terms,
-  moved_by, reachable, shares_join, stays_in_group,
+  Direction, can_reach, can_share, distance_to_extreme, fair_moves_are_reachable, is_leeway, leeway,
+  leeway_terms, moved_by, reachable, shares_join, stays_in_group,
 }
 import ./tree { Id, Tree, whole_id }
 
@@ -36,6 +36,13 @@ pub fn stop_of(tree: Tree, id: Id, direction: Direction) -> Stop {
 
   distance = reachable(tree, id, direction).farthest()
   stop_at(tree, id, direction, distance, member_rooms(tree, group, direction.opposite()))
+}
+
+// How far the whole can go when the total is changed. No edit or drag moves it at all.
+pub fn stop_of_total(tree: Tree, direction: Direction) -> Stop {
+  distance = leeway(tree, whole_id, direction, distance_to_extreme(tree, direction)).farthest()
+  amount = tree.amounts[whole_id] + direction.sign * distance
+  Stop { amount, blockers: explain_total(tree, direction, distance) }
 }
 
 // The same as stop_of for every slider, but the members of a group share most of the work.

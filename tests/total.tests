@@ -1,4 +1,4 @@
-import sliders { Board, Slider }
+import sliders { Board, Slider, Stop }
 import ./helpers { amounts, board_of, budget, group, locked, slider, tens }
 
 test "the members share a change of the total, within their locks, limits and steps" {
@@ -71,4 +71,43 @@ test "the total can't be changed during a drag" {
   board.begin_drag("fun")
   expect board.set_total(1300) fails :drag_in_progress
   expect board.readings() == budget().readings() and board.dragged() == "fun"
+}
+
+test "the total's range names its blockers" {
+  largest = Int.max_value()
+  expect budget().lowest_total()
+    == Stop { amount: 550, blockers: [:locked("rent"), :minimum("food", 150)] }
+  expect budget().highest_total()
+    == Stop { amount: largest, blockers: [:maximum("budget", largest)] }
+
+  expect tens().lowest_total() == Stop { amount: 0, blockers: [:minimum("all", 0)] }
+  expect tens().highest_total()
+    == Stop { amount: 130, blockers: [:maximum("a", 70), :maximum("b", 60)] }
+  expect Board.new(in_twenties()).highest_total()
+    == Stop { amount: 140, blockers: [:maximum("all", 150), :step("all", 20)] }
+}
+
+test "both ends of a locked whole's range name its lock" {
+  board = Board.new(locked(in_twenties()))
+  stop = Stop { amount: 100, blockers: [:locked("all")] }
+  expect board.lowest_total() == stop and board.highest_total() == stop
+}
+
+test "steps that fall short of the largest possible amount are named" {
+  var board = board_of([slider("a", 50, step: 10), slider("b", 50, step: 25)])
+  highest = board.highest_total()
+  expect highest.amount == Int.max_value() - 2
+    and board.set_total(Int.max_value()) == highest.amount
+  expect highest.blockers == [:step("a", 10), :step("b", 25), :maximum("all", Int.max_value())]
+}
+
+test "during a drag, the total's range is as if the drag ended now" {
+  whole = Slider { ..group("all", [slider("a", 0, max: 4), slider("b", 8, step: 4)]), step: 3 }
+  var board = Board.new(whole)
+  expect board.lowest_total().amount == 8
+  board.begin_drag("a")
+  board.drag_to(4)
+  expect board.lowest_total().amount == 2 and board.dragged() == "a"
+  board.cancel_drag()
+  expect board.lowest_total().amount == 8
 }
