@@ -333,7 +333,15 @@ fn Distances.swept(take self, step: Stride, span: Distance, limit: Distance) -> 
     jump = min(covered + step, span - covered)
     copies = sums.shifted(jump, limit)
     proof sweep_doubles(start, step, covered, jump)
-    sums = Distances.merged(stride, copies.runs + sums.runs)
+    doubled = Distances.merged(stride, copies.runs + sums.runs)
+
+    // If this pass added nothing, no later one will. That saves dozens when the limit is huge.
+    if doubled.runs == sums.runs {
+      proof sweep_is_done(start, step, covered, jump, span, limit)
+      break
+    }
+
+    sums = doubled
     covered += jump
   }
 

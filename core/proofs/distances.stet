@@ -207,6 +207,27 @@ proof fn sweep_doubles(set: Distances, step: Int, covered: Int, jump: Int) {
   }
 }
 
+proof fn sweep_is_done(set: Distances, step: Int, covered: Int, jump: Int, span: Int, limit: Int) {
+  require 0 <= covered <= span, step <= jump, divides(step, covered), divides(step, span)
+  require every n: Int {
+    if n <= limit and is_swept(set, step, covered + jump, n) { is_swept(set, step, covered, n) }
+  }
+
+  claim every n: Int {
+    if n <= limit {
+      is_swept(set, step, span, n) == is_swept(set, step, covered, n)
+    }
+  }
+
+  decreases span
+
+  if span > covered {
+    sweep_is_done(set, step, covered, jump, span - step, limit)
+    sweep_doubles(set, step, span - step, step)
+    sweep_doubles(set, step, covered, step)
+  }
+}
+
 spec fn grown_last(run: Run, stride: Stride, span: Int, limit: Int) -> Int {
   run.last + min(span, limit - run.last) / stride * stride
 }
