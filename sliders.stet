@@ -7,6 +7,7 @@ part laws
 
 import ./core/blockers
 import ./core/leeway { fair_moves_are_reachable }
+import ./core/members { added }
 import ./core/reach { all_stops, is_end, stop_of, stop_of_total }
 import ./core/rebalance { moved, resized }
 import ./core/rules { is_nearest_move }
@@ -16,6 +17,7 @@ import ./core/tree { Id, Node, Tree, is_copy_of, only_unlocked_moved, too_many_t
 pub type Slider = setup.Slider
 pub type Policy = setup.Policy
 pub type SetupError = setup.SetupError
+pub type MemberError = members.MemberError
 pub type Stop = reach.Stop
 pub type Blocker = blockers.Blocker
 
@@ -62,7 +64,9 @@ pub type Board { tree: Tree, drag: Drag? = none }
   // No event moves a locked slider.
   claim every pub method {
     every id, node in old @tree.nodes {
-      if node.is_locked { @tree.amounts.get(id) == (old @tree.amounts).get(id) }
+      if node.is_locked {
+        @tree.find(node.name) is some(now) and @tree.amounts[now] == (old @tree.amounts)[id]
+      }
     }
   }
 
@@ -71,14 +75,14 @@ pub type Board { tree: Tree, drag: Drag? = none }
     @tree.amounts[whole_id] == (old @tree.amounts)[whole_id]
   }
 
-  // Nothing else locks or unlocks a slider.
-  claim every pub method except [set_locked] { identical(@tree.nodes, old @tree.nodes) }
+  // Nothing else locks or unlocks a slider. What `add` keeps is in its own claims.
+  claim every pub method except [set_locked, add] { identical(@tree.nodes, old @tree.nodes) }
 
   // Nothing else takes hold of a slider, or lets go of one.
   claim every pub method except [begin_drag, end_drag, cancel_drag] { identical(@drag, old @drag) }
 
-  // No event changes a limit, a step or a group's members.
-  claim every pub method {
+  // No other event changes a limit, a step or a group's members.
+  claim every pub method except [add] {
     @tree.nodes.size == (old @tree.nodes).size and every id, node in old @tree.nodes {
       identical(node, Node { ..@tree.nodes[id], is_locked: node.is_locked })
     }
@@ -252,6 +256,15 @@ pub fn Board.lowest_total(self) -> Stop { stop_of_total(@tree, :down) }
 
 // Likewise the highest. A whole with no maximum has the largest Int as its maximum.
 pub fn Board.highest_total(self) -> Stop { stop_of_total(@tree, :up) }
+
+// Adds a slider, or a whole group, just before one of a group's members or else last. The others
+// give exactly its amount, as if it had been raised from zero there. It's a touch.
+pub fn Board.add(edit self, group: Str, newcomer: Slider, before: Str? = none)
+    fails UsageError | MemberError | SetupError {
+  id = @id_between_drags(group)
+  next = if before is some(name) { @id_of(name) } else { none }
+  @tree = added(@tree, id, next, newcomer)
+}
 
 fn Board.reading_of(self, id: Id) -> Reading {
   start = if @drag is some(drag) and drag.held == id { drag.start } else { @tree }

@@ -139,6 +139,30 @@ pub fn explain_total(tree: Tree, direction: Direction, farthest: Distance) -> Li
   blockers.keys()
 }
 
+// Says why some members of a group can make up only so much of a distance.
+pub fn explain_shortfall(
+  tree: Tree,
+  group: Id,
+  others: [Id],
+  direction: Direction,
+  distance: Distance,
+  most: Distance,
+) -> List<Blocker> {
+  room = joint_room(Map.of(others, id => (id, room_of(tree, id, direction))), except: none)
+  size = min(room.size else distance, distance)
+  var blockers = Set<Blocker>()
+  if size > most {
+    for other in others { add_constraints(tree, other, direction, size, edit blockers) }
+  }
+
+  if size < distance { blockers.extend(room.blockers) }
+  if distance > tree.amounts[group] {
+    blockers.add(:total(tree.nodes[group].name, tree.amounts[group]))
+  }
+
+  blockers.keys()
+}
+
 // The room of the slider that's being asked about, whose minimum is named even if it's zero.
 fn own_room(tree: Tree, id: Id, direction: Direction) -> Room {
   node = tree.nodes[id]

@@ -15,34 +15,34 @@ pub data Sharer { id: Id, leeway: Distances }
 
 pub spec fn ids_of(among: [Sharer]) -> [Id] { among.map(sharer => sharer.id) }
 
-// Lists the members that share a distance, in the order that their wishes are served. The member
-// that's being held, if any, is left out.
+// Puts the members that share a distance in the order that their wishes are served. If they're
+// making way for another slider, the place is its id, or the id that it's about to get.
 pub fn sharers(
   tree: Tree,
   group: Id,
-  held: Id?,
+  ids: [Id],
+  place: Id?,
   direction: Direction,
   distance: Distance,
 ) -> List<Sharer> {
   require group < tree.nodes.size
-  claim is_permutation(ids_of(result), tree.nodes[group].members.filter(id => id != held))
+  proved require every id in ids { id < tree.nodes.size }
+  claim is_permutation(ids_of(result), ids)
   claim every sharer in result {
     is_leeway(sharer.leeway, tree, sharer.id, direction, distance)
   }
 
   claim never panics except ["deep recursion"]
 
-  var members = tree.nodes[group].members
-    .filter(id => id != held)
-    .map(id => Sharer { id, leeway: leeway(tree, id, direction, distance) })
+  var members = ids.map(id => Sharer { id, leeway: leeway(tree, id, direction, distance) })
 
   spec listed = members
-  prove ids_of(listed) == tree.nodes[group].members.filter(id => id != held)
+  prove ids_of(listed) == ids
 
   match tree.nodes[group].policy {
     // Finer steps go later, since they can best absorb what rounding leaves over.
     :proportional => members.sort_by(member => (tree.amounts[member.id] == 0, member.fineness()))
-    :next_neighbor => if held is some(id) {
+    :next_neighbor => if place is some(id) {
       members.sort_by(member => (member.id < id, (member.id - id).abs()))
     }
     :least_recent => members.sort_by_int(member => tree.touches[member.id])

@@ -46,7 +46,7 @@ pub fn moved(tree: Tree, id: Id, target: Int) -> Tree {
   var amounts = copy tree.amounts
   shift(tree, id, direction, distance, edit amounts)
   spec shifted = amounts
-  others = sharers(tree, group, id, direction.opposite(), distance)
+  others = sharers(tree, group, tree.others(id), id, direction.opposite(), distance)
   proof others_are_ready(tree, group, id, ids_of(others), direction, distance, shifted)
   share(tree, tree.nodes[group].policy, others, direction.opposite(), distance, edit amounts)
   proof trade_is_fair(tree, group, id, ids_of(others), direction.sign * distance, shifted, amounts)
@@ -70,6 +70,22 @@ pub fn resized(tree: Tree, target: Int) -> Tree {
   tree.with_new_total(amounts)
 }
 
+// Every amount, once some of a group's members have made way for a slider at the place. Their joint
+// leeway has to include the distance.
+pub fn shared_out(
+  tree: Tree,
+  group: Id,
+  ids: [Id],
+  place: Id,
+  direction: Direction,
+  distance: Distance,
+) -> List<Amount> {
+  var amounts = copy tree.amounts
+  among = sharers(tree, group, ids, place, direction, distance)
+  share(tree, tree.nodes[group].policy, among, direction, distance, edit amounts)
+  amounts
+}
+
 // Moves a slider, along with its members, by a distance that's in its leeway.
 fn shift(tree: Tree, id: Id, direction: Direction, distance: Distance, edit amounts: [Amount]) {
   proved require id < tree.nodes.size and is_unmoved(tree, amounts, [id])
@@ -82,7 +98,7 @@ fn shift(tree: Tree, id: Id, direction: Direction, distance: Distance, edit amou
   if distance == 0 { return }
   amounts[id] += direction.sign * distance
   spec begun = amounts
-  members = sharers(tree, id, none, direction, distance)
+  members = sharers(tree, id, tree.nodes[id].members, none, direction, distance)
   proof members_are_ready(tree, id, ids_of(members), direction, distance, old amounts, begun)
   if members.is_empty() { return }
 

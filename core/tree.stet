@@ -1,7 +1,7 @@
 // The sliders and their amounts. Only this module can make or change a Tree, so its claims hold
 // whatever the rest of the package works out.
 
-part proofs/tree
+part splice, proofs/tree
 
 import ./setup { Policy, SetupError, Slider }
 
@@ -252,12 +252,20 @@ pub fn Tree.with_new_total(self, take amounts: List<Amount>) -> Tree {
   claim identical(result.nodes, @nodes) and result.touches == @touches
   claim never panics
 
-  if find_unbalanced(@nodes, amounts) is not none { panic("a move keeps the sliders balanced") }
   for id, node in @nodes {
     if node.is_locked and amounts[id] != @amounts[id] { panic("a move leaves locks alone") }
   }
 
-  Tree { nodes: copy @nodes, amounts, touches: copy @touches }
+  checked_tree(@nodes, amounts, @touches)
+}
+
+fn checked_tree(
+  take nodes: List<Node>,
+  take amounts: List<Amount>,
+  take touches: List<Int>,
+) -> Tree {
+  if find_unbalanced(nodes, amounts) is not none { panic("a change keeps the sliders balanced") }
+  Tree { nodes, amounts, touches }
 }
 
 pub fn Tree.set_locked(edit self, id: Id, is_locked: Bool) {

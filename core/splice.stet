@@ -1,0 +1,41 @@
+// Puts sliders into a tree. Ids follow the order of writing, so those after the place change.
+
+part of tree
+
+// The id that follows a slider and all that it contains.
+pub fn Tree.end_of(self, id: Id) -> Id {
+  require id < @nodes.size
+
+  var end = id + 1
+  while @nodes.get(end)?.group is some(group) and group >= id { end += 1 }
+  end
+}
+
+// The newcomer's whole becomes a member of the group, and takes the id of the place. That's the id
+// of another member, or the group's end. The amounts are for the sliders that are already here.
+pub fn Tree.with_member(self, group: Id, place: Id, newcomer: Tree, amounts: [Amount]) -> Tree {
+  var kept = @nodes.map(node => renumbered(node, place, newcomer.nodes.size))
+  at = @nodes[group].members.find(place) else @nodes[group].members.size
+  kept[group].members.insert(at, place)
+
+  var added = newcomer.nodes.map(node => renumbered(node, 0, place))
+  added[whole_id].group = group
+  checked_tree(
+    kept[..place] + added + kept[place..],
+    amounts[..place] + newcomer.amounts + amounts[place..],
+    @touches[..place] + newcomer.touches + @touches[place..],
+  )
+}
+
+// Adds the offset to each id in a node that's at least the first.
+fn renumbered(node: Node, first: Id, offset: Int) -> Node {
+  Node {
+    ..node,
+    group: node.group.map(id => new_id(id, first, offset)),
+    members: node.members.map(id => new_id(id, first, offset)),
+  }
+}
+
+fn new_id(id: Id, first: Id, offset: Int) -> Id {
+  if id < first { id } else { id + offset }
+}
