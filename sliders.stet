@@ -7,7 +7,7 @@ part laws
 
 import ./core/blockers
 import ./core/leeway { fair_moves_are_reachable }
-import ./core/members { added }
+import ./core/members { added, removed }
 import ./core/reach { all_stops, is_end, stop_of, stop_of_total }
 import ./core/rebalance { moved, resized }
 import ./core/rules { is_nearest_move }
@@ -75,14 +75,16 @@ pub type Board { tree: Tree, drag: Drag? = none }
     @tree.amounts[whole_id] == (old @tree.amounts)[whole_id]
   }
 
-  // Nothing else locks or unlocks a slider. What `add` keeps is in its own claims.
-  claim every pub method except [set_locked, add] { identical(@tree.nodes, old @tree.nodes) }
+  // Nothing else locks or unlocks a slider. What `add` and `remove` keep is in their own claims.
+  claim every pub method except [set_locked, add, remove] {
+    identical(@tree.nodes, old @tree.nodes)
+  }
 
   // Nothing else takes hold of a slider, or lets go of one.
   claim every pub method except [begin_drag, end_drag, cancel_drag] { identical(@drag, old @drag) }
 
   // No other event changes a limit, a step or a group's members.
-  claim every pub method except [add] {
+  claim every pub method except [add, remove] {
     @tree.nodes.size == (old @tree.nodes).size and every id, node in old @tree.nodes {
       identical(node, Node { ..@tree.nodes[id], is_locked: node.is_locked })
     }
@@ -264,6 +266,12 @@ pub fn Board.add(edit self, group: Str, newcomer: Slider, before: Str? = none)
   id = @id_between_drags(group)
   next = if before is some(name) { @id_of(name) } else { none }
   @tree = added(@tree, id, next, newcomer)
+}
+
+// Removes a slider, with everything in it. The others in its group receive exactly its amount, as
+// if it had been lowered to zero. It isn't a touch.
+pub fn Board.remove(edit self, name: Str) fails UsageError | MemberError {
+  @tree = removed(@tree, @id_between_drags(name))
 }
 
 fn Board.reading_of(self, id: Id) -> Reading {

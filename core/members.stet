@@ -1,4 +1,5 @@
-// Adds a member to a group. The others make up its amount, so the group's total stays as it is.
+// Adds a member to a group, or removes one. The others make up its amount, so the group's total
+// stays as it is.
 
 import ./blockers { Blocker, explain_shortfall }
 import ./distances { Distance }
@@ -12,6 +13,10 @@ pub type MemberError =
   | no_members(Text)
   // The slider, and the group that it isn't directly in.
   | not_a_member(Text, Text)
+  | is_the_whole(Text)
+  | only_member(Text)
+  // The locked slider, which is either the one to be removed or is inside it.
+  | locked(Text)
   // The most that the others can give or receive, short of the amount, and what rules that out.
   | no_room(Int, List<Blocker>)
 
@@ -20,6 +25,9 @@ pub MemberError is Shown {
     match self {
       :no_members(name) => "{name} has no members"
       :not_a_member(name, group) => "{name} isn't directly in {group}"
+      :is_the_whole(name) => "{name} is the whole"
+      :only_member(name) => "{name} is its group's only member"
+      :locked(name) => "{name} is locked"
       :no_room(most, blockers) => {
         reasons = blockers.map(blocker => "{blocker}").join(", ")
         "the nearest that the others can make up is {most}: {reasons}"
@@ -45,6 +53,19 @@ pub fn added(tree: Tree, group: Id, before: Id?, newcomer: Slider) -> Tree
   var grown = tree.with_member(group, place, branch, amounts)
   grown.touch(place)
   grown
+}
+
+// The slider goes, with all that it contains. Limits and steps in it don't hold it back.
+pub fn removed(tree: Tree, id: Id) -> Tree fails MemberError {
+  name = tree.nodes[id].name
+  group = tree.nodes[id].group else fail :is_the_whole(name)
+  others = tree.others(id)
+  if others.is_empty() { fail :only_member(name) }
+  for inner in id..tree.end_of(id) {
+    if tree.nodes[inner].is_locked { fail :locked(tree.nodes[inner].name) }
+  }
+
+  tree.without_member(group, id, made_up(tree, group, others, id, :up, tree.amounts[id]))
 }
 
 // The first slider in the branch whose name is also in the tree.

@@ -1,4 +1,5 @@
-// Puts sliders into a tree. Ids follow the order of writing, so those after the place change.
+// Puts sliders into a tree, and takes them out. Ids follow the order of writing, so the later ones
+// change.
 
 part of tree
 
@@ -24,6 +25,18 @@ pub fn Tree.with_member(self, group: Id, place: Id, newcomer: Tree, amounts: [Am
     kept[..place] + added + kept[place..],
     amounts[..place] + newcomer.amounts + amounts[place..],
     @touches[..place] + newcomer.touches + @touches[place..],
+  )
+}
+
+// A member of the group goes, with all that it contains. The amounts are by the ids of this tree.
+pub fn Tree.without_member(self, group: Id, id: Id, amounts: [Amount]) -> Tree {
+  end = @end_of(id)
+  var kept = @nodes[..id] + @nodes[end..]
+  kept[group].members.retain(member => member != id)
+  checked_tree(
+    kept.map(node => renumbered(node, end, id - end)),
+    amounts[..id] + amounts[end..],
+    @touches[..id] + @touches[end..],
   )
 }
 
