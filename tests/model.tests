@@ -6,10 +6,10 @@ import ./plain_blockers { blockers_at_end }
 import ./plain_board { allows, change_all, flattened, group_of, named, others_of, reachable }
 import ./plain_policy { Touches, amounts_after }
 
-type Small = Int where 0 <= it <= 12
+pub type Small = Int where 0 <= it <= 12
 
 // The makings of one slider. Those that no later sketch picks as their group have no members.
-data Sketch {
+pub data Sketch {
   group: Small,
   amount: Small,
   below: Small?,
@@ -22,7 +22,7 @@ data Sketch {
 const steps = [1, 2, 3, 1, 5, 1, 4, 2, 1, 3, 7, 6, 1]
 const groups = [0, 0, 0, 1, 2, 0, 1, 2, 3, 4, 0, 1, 0]
 
-fn sketched(sketches: [Sketch], at: Int, scale: Int, step_sizes: [Int] = steps) -> Slider {
+pub fn sketched(sketches: [Sketch], at: Int, scale: Int, step_sizes: [Int] = steps) -> Slider {
   var members = List<Slider>()
   for later in at + 1..sketches.size {
     if groups[sketches[later].group] % later == at {
@@ -70,7 +70,7 @@ fn expect_exact_move(start: Slider, touches: Touches, name: Str, target: Int, bo
 }
 
 // Takes away every lock, limit and step that isn't among the blockers.
-fn with_only(take whole: Slider, blockers: [Blocker]) -> Slider {
+pub fn with_only(take whole: Slider, blockers: [Blocker]) -> Slider {
   change_all(edit whole, (edit slider) => {
     if not blockers.has(:locked(slider.name)) { slider.is_locked = false }
     if not blockers.has(:minimum(slider.name, slider.min)) { slider.min = 0 }
@@ -84,7 +84,7 @@ fn with_only(take whole: Slider, blockers: [Blocker]) -> Slider {
   whole
 }
 
-fn is_true(blocker: Blocker, whole: Slider) -> Bool {
+pub fn is_true(blocker: Blocker, whole: Slider) -> Bool {
   match blocker {
     :locked(name) => named(whole, name).is_locked
     :minimum(name, least) => named(whole, name).min == least
@@ -95,9 +95,9 @@ fn is_true(blocker: Blocker, whole: Slider) -> Bool {
 }
 
 // The state at the start of a drag, and the slider that's held.
-data Held { name: Text, start: Slider }
+pub data Held { name: Text, start: Slider }
 
-fn expect_true_readings(now: Slider, held: Held?, board: Board) {
+pub fn expect_true_readings(now: Slider, held: Held?, board: Board) {
   for reading in board.readings() {
     name = reading.name
     expect reading == board.reading(name) and reading.is_locked == named(now, name).is_locked
@@ -124,7 +124,7 @@ type Offset = Int where -15 <= it <= 15
 type Ending = let_go | return_first | cancel
 type Event = set(Pick, Offset) | lock(Pick, Bool) | drag(Pick, [Offset; 2], Ending)
 
-fn with_amounts_of(take whole: Slider, board: Board) -> Slider {
+pub fn with_amounts_of(take whole: Slider, board: Board) -> Slider {
   amounts = board.amounts()
   change_all(
     edit whole,
@@ -179,7 +179,7 @@ test "every rule holds after every event" (sketches: [Sketch; slider_count], eve
 }
 
 // The largest scale makes a whole that only just fits in an Int.
-type Scale = Int where 1 <= it <= 109_802_048_057_794_950
+pub type Scale = Int where 1 <= it <= 109_802_048_057_794_950
 
 test "with huge amounts, moves are fair and end where the ranges say" (
   sketches: [Sketch; slider_count],
@@ -205,7 +205,7 @@ fn expect_ends_are_reached(whole: Slider) {
 
 // The boards above are often stuck fast, and few have been touched much. These have room to move,
 // and long runs of events, so that the order of touches keeps deciding who gives way.
-fn roomy_sketches(edit rng: random.Rng, count: Int) -> List<Sketch> {
+pub fn roomy_sketches(edit rng: random.Rng, count: Int) -> List<Sketch> {
   List.filled_by(count, _ => Sketch {
     group: rng.below(13),
     amount: rng.below(13),
@@ -276,7 +276,7 @@ test "without steps, a limit is only blamed if it's reached" (sketches: [Sketch;
 }
 
 // Every step size but the first, which stays 1, is drawn afresh for each board.
-fn random_steps(edit rng: random.Rng, most: Int) -> List<Int> {
+pub fn random_steps(edit rng: random.Rng, most: Int) -> List<Int> {
   List.filled_by(steps.size, at => if at == 0 { 1 } else { 1 + rng.below(most) })
 }
 

@@ -2,7 +2,7 @@
 // the package's code. In each function, the sign says which way the slider moves.
 
 import sliders { Blocker, Slider }
-import ./plain_board { group_of, named, others_of, reachable }
+import ./plain_board { distances, group_of, named, others_of, reachable }
 
 // This stands for no limit, since it's far more than any board in these tests holds.
 const endless = 1_000_000
@@ -15,12 +15,7 @@ pub fn blockers_at_end(whole: Slider, name: Str, sign: Int) -> Set<Blocker> {
   size = min(own, in_steps(held, theirs))
 
   var blockers = List<Blocker>()
-  if own == size {
-    blockers.extend(causes(held, sign))
-    if sign < 0 and held.min == 0 and in_steps(held, held.amount) == size {
-      blockers.push(:minimum(name, 0))
-    }
-  }
+  if own == size { blockers.extend(own_causes(held, sign)) }
 
   if in_steps(held, theirs) == size {
     blockers.extend(others.flat_map(other => causes(other, -sign)))
@@ -34,6 +29,36 @@ pub fn blockers_at_end(whole: Slider, name: Str, sign: Int) -> Set<Blocker> {
   }
 
   Set.of(blockers)
+}
+
+// Every blocker at one end of the total's range. Something has to limit it that way.
+pub fn blockers_of_total(whole: Slider, sign: Int) -> Set<Blocker> {
+  size = room(whole, sign)
+  var blockers = own_causes(whole, sign)
+  if not distances([whole], sign, size).has(size) { blockers.extend(bearing_on(whole, sign, size)) }
+  Set.of(blockers)
+}
+
+// Every blocker of an amount that some of a group's members can't make up.
+pub fn blockers_of_amount(group: Slider, others: [Slider], sign: Int, amount: Int) -> Set<Blocker> {
+  size = min(joint_room(others, sign), amount)
+  var blockers = List<Blocker>()
+  if size < amount {
+    blockers.extend(others.flat_map(other => causes(other, sign)))
+  }
+
+  if amount > group.amount { blockers.push(:total(group.name, group.amount)) }
+  if not distances(others, sign, size).has(size) {
+    blockers.extend(others.flat_map(other => bearing_on(other, sign, size)))
+  }
+
+  Set.of(blockers)
+}
+
+// The slider that's being asked about has its minimum named even if that's zero.
+fn own_causes(held: Slider, sign: Int) -> List<Blocker> {
+  is_emptied = sign < 0 and held.min == 0 and in_steps(held, held.amount) == room(held, sign)
+  causes(held, sign) + if is_emptied { [Blocker.minimum(held.name, 0)] } else { [] }
 }
 
 // How far a slider could go, if steps of different sizes always added up.

@@ -59,3 +59,9 @@ pub fn reachable(whole: Slider, name: Str) -> List<Int> {
     })
     .sorted()
 }
+
+// Every amount that the total can be changed to, in rising order, if it rises by at most so much.
+pub fn reachable_totals(whole: Slider, most: Int) -> List<Int> {
+  lower = distances([whole], -1, whole.amount).map(distance => whole.amount - distance)
+  (lower + distances([whole], 1, most).map(distance => whole.amount + distance)).sorted()
+}

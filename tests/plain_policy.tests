@@ -25,6 +25,14 @@ pub fn amounts_after(start: Slider, touches: Touches, name: Str, to: Int) -> Map
   amounts
 }
 
+// Every amount, once the total has changed to an amount that it can reach.
+pub fn amounts_with_total(start: Slider, touches: Touches, total: Int) -> Map<Text, Int> {
+  var amounts = Map.of(flattened(start), slider => (slider.name, slider.amount))
+  amounts[start.name] = total
+  pass_on(start, none, total - start.amount, touches, edit amounts)
+  amounts
+}
+
 // Divides a change among a group's members, apart from the one at the held position. Each in turn
 // gets as near its wish as it can, if the rest are still to add up.
 fn pass_on(group: Slider, held: Int?, change: Int, touches: Touches, edit amounts: Map<Text, Int>) {
