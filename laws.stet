@@ -29,7 +29,7 @@ internal fn edit_within_range(edit board: Board, name: Str, target: Int) -> Bool
 
   reading = board.reading(name)
   proof if board.tree.find(name) is some(id) { fair_moves_are_reachable(board.tree, id) }
-  keeps_to_range(reading, target, board.set(name, target))
+  keeps_to_range(reading.lowest, reading.highest, target, board.set(name, target))
 }
 
 // So can a drag, whichever way it has come.
@@ -40,14 +40,23 @@ internal fn drag_within_range(edit board: Board, name: Str, path: [Int], target:
   proof if board.tree.find(name) is some(id) { fair_moves_are_reachable(board.tree, id) }
   drag_along(edit board, name, path)
   reading = board.reading(name)
-  keeps_to_range(reading, target, board.drag_to(target))
+  keeps_to_range(reading.lowest, reading.highest, target, board.drag_to(target))
 }
 
-fn keeps_to_range(reading: Reading, target: Int, landed: Int) -> Bool {
-  (lowest, highest) = (reading.lowest.amount, reading.highest.amount)
-  if target <= lowest { return landed == lowest }
-  if target >= highest { return landed == highest }
-  lowest <= landed <= highest
+// So can a change of the total, in the total's own range.
+internal fn total_within_range(edit board: Board, target: Int) -> Bool {
+  claim succeeds == (old board.drag is none)
+  claim if succeeds { result }
+
+  (lowest, highest) = (board.lowest_total(), board.highest_total())
+  proof fair_totals_are_reachable(board.tree)
+  keeps_to_range(lowest, highest, target, board.set_total(target))
+}
+
+fn keeps_to_range(lowest: Stop, highest: Stop, target: Int, landed: Int) -> Bool {
+  if target <= lowest.amount { return landed == lowest.amount }
+  if target >= highest.amount { return landed == highest.amount }
+  lowest.amount <= landed <= highest.amount
 }
 
 fn drag_along(edit board: Board, name: Str, path: [Int]) {

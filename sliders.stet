@@ -6,11 +6,11 @@ pub module
 part laws
 
 import ./core/blockers
-import ./core/leeway { fair_moves_are_reachable }
+import ./core/leeway { fair_moves_are_reachable, fair_totals_are_reachable }
 import ./core/members { added, removed }
-import ./core/reach { all_stops, is_end, stop_of, stop_of_total }
+import ./core/reach { all_stops, is_end, is_end_of_total, stop_of, stop_of_total }
 import ./core/rebalance { moved, resized }
-import ./core/rules { is_nearest_move }
+import ./core/rules { is_nearest_move, is_nearest_total }
 import ./core/setup
 import ./core/tree { Id, Node, Tree, is_copy_of, only_unlocked_moved, too_many_touches, whole_id }
 
@@ -248,16 +248,33 @@ pub fn Board.set_locked(edit self, name: Str, is_locked: Bool) fails UsageError 
 // Moves the whole to the amount nearest the target that its members can make up, within its own
 // lock, limits and step, and returns that. It isn't a touch.
 pub fn Board.set_total(edit self, target: Int) -> ignorable Int fails UsageError {
+  claim succeeds == (old @drag is none)
+  claim if fails { identical(self, old self) }
+  claim if succeeds {
+    is_nearest_total(old @tree, target, @tree.amounts) and result == @tree.amounts[whole_id]
+  }
+
+  claim @tree.touches == old @tree.touches
+  claim never panics except ["deep recursion"]
+
   @refuse_during_drag()
   @tree = resized(@tree, target)
   @tree.amounts[whole_id]
 }
 
 // The lowest that set_total can go. During a drag, it's where it could go if the drag ended now.
-pub fn Board.lowest_total(self) -> Stop { stop_of_total(@tree, :down) }
+pub fn Board.lowest_total(self) -> Stop {
+  claim is_end_of_total(@tree, :down, result.amount)
+
+  stop_of_total(@tree, :down)
+}
 
 // Likewise the highest. A whole with no maximum has the largest Int as its maximum.
-pub fn Board.highest_total(self) -> Stop { stop_of_total(@tree, :up) }
+pub fn Board.highest_total(self) -> Stop {
+  claim is_end_of_total(@tree, :up, result.amount)
+
+  stop_of_total(@tree, :up)
+}
 
 // Adds a slider, or a whole group, just before one of a group's members or else last. The others
 // give exactly its amount, as if it had been raised from zero there. It's a touch.

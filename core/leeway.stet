@@ -4,7 +4,7 @@ part proofs/leeway
 
 import ./distances { Distance, Distances, is_sum_of_all, is_sum_with_all }
 import ./divisors { divides }
-import ./rules { is_fair_move }
+import ./rules { is_fair_move, is_fair_total }
 import ./tree {
   Amount, Id, Tree, is_balanced, is_inside, siblings_are_apart, total_of, total_without, whole_id,
 }

@@ -5,8 +5,9 @@ part proofs/reach
 import ./blockers { Blocker, Room, explain, explain_total, member_rooms }
 import ./distances { Distance, Distances, is_sum_of_all, is_sum_with_all }
 import ./leeway {
-  Direction, can_reach, can_share, distance_to_extreme, fair_moves_are_reachable, is_leeway, leeway,
-  leeway_terms, moved_by, reachable, shares_join, stays_in_group,
+  Direction, can_move, can_reach, can_share, distance_to_extreme, fair_moves_are_reachable,
+  fair_totals_are_reachable, is_leeway, leeway, leeway_terms, moved_by, reachable, shares_join,
+  stays_in_group,
 }
 import ./tree { Id, Tree, whole_id }
 
@@ -38,8 +39,21 @@ pub fn stop_of(tree: Tree, id: Id, direction: Direction) -> Stop {
   stop_at(tree, id, direction, distance, member_rooms(tree, group, direction.opposite()))
 }
 
+// The total can be changed to this amount, and to no Int beyond it.
+pub spec fn is_end_of_total(tree: Tree, direction: Direction, amount: Int) -> Bool {
+  start = tree.amounts[whole_id]
+  can_move(tree, whole_id, direction, moved_by(direction, start, amount)) and every to: Int {
+    if can_move(tree, whole_id, direction, moved_by(direction, start, to)) {
+      moved_by(direction, amount, to) <= 0
+    }
+  }
+}
+
 // How far the whole can go when the total is changed. No edit or drag moves it at all.
 pub fn stop_of_total(tree: Tree, direction: Direction) -> Stop {
+  claim is_end_of_total(tree, direction, result.amount)
+
+  proof fair_totals_are_reachable(tree)
   distance = leeway(tree, whole_id, direction, distance_to_extreme(tree, direction)).farthest()
   amount = tree.amounts[whole_id] + direction.sign * distance
   Stop { amount, blockers: explain_total(tree, direction, distance) }

@@ -5,15 +5,17 @@ part proofs/rebalance
 import ./distances { Distance }
 import ./leeway {
   Direction, can_move, can_reach, can_share, can_stay, distance_to_extreme, leeway,
-  fair_moves_are_reachable, first_and_rest, gives_at_most_all, is_leeway, leeway_after_each,
-  moved_by, order_is_ignored, reachable,
+  fair_moves_are_reachable, fair_totals_are_reachable, first_and_rest, gives_at_most_all, is_leeway,
+  leeway_after_each, moved_by, order_is_ignored, reachable,
 }
 import ./policy { Sharer, ids_of, sharers, wishes }
-import ./rules { gap, goes_with, is_fair_move, is_in_play, is_nearest_move }
+import ./rules {
+  gap, goes_with, is_fair_move, is_fair_total, is_in_play, is_nearest_move, is_nearest_total,
+}
 import ./setup { Policy }
 import ./tree {
-  Amount, Id, Tree, allows, are_siblings, inside_is_under_members, is_inside, is_under,
-  only_unlocked_moved, same_total, sorted_members, total_of, total_without, whole_id,
+  Amount, Id, Tree, allows, are_siblings, inside_is_under_members, is_inside, is_inside_the_whole,
+  is_under, only_unlocked_moved, same_total, sorted_members, total_of, total_without, whole_id,
 }
 
 // Moves a slider to the reachable amount that's nearest the target. Of two that are as near, it
@@ -56,6 +58,17 @@ pub fn moved(tree: Tree, id: Id, target: Int) -> Tree {
 // Moves the whole to the amount nearest the target that its members can make up. Of two that are as
 // near, it takes the shorter move.
 pub fn resized(tree: Tree, target: Int) -> Tree {
+  claim is_nearest_total(tree, target, result.amounts)
+  claim every direction: Direction, to: Int {
+    if can_move(tree, whole_id, direction, moved_by(direction, tree.amounts[whole_id], to)) {
+      gap(result.amounts[whole_id], target) <= gap(to, target)
+    }
+  }
+
+  claim identical(result.nodes, tree.nodes) and result.touches == tree.touches
+  claim never panics except ["deep recursion"]
+
+  proof fair_totals_are_reachable(tree)
   start = tree.amounts[whole_id]
   wanted = (max(target, 0) - start).abs()
   direction: Direction = if target > start { :up } else { :down }
@@ -67,6 +80,7 @@ pub fn resized(tree: Tree, target: Int) -> Tree {
 
   var amounts = copy tree.amounts
   shift(tree, whole_id, direction, distance, edit amounts)
+  proof total_is_fair(tree, direction.sign * distance, amounts)
   tree.with_new_total(amounts)
 }
 

@@ -1,7 +1,7 @@
 // What a move may do, in the words of NOTES.md. These are only for claims, and know nothing of how
 // a move is worked out.
 
-import ./tree { Amount, Id, Tree, is_balanced, is_inside }
+import ./tree { Amount, Id, Tree, is_balanced, is_inside, whole_id }
 
 // The amounts are a fair move, and no other takes the held slider nearer the target. Of two that
 // are as near, it's the shorter.
@@ -45,6 +45,26 @@ pub spec fn is_in_play(tree: Tree, held: Id, id: Int) -> Bool {
   require held < tree.nodes.size
 
   tree.nodes[held].group is some(group) and id != group and is_inside(tree.nodes, id, group)
+}
+
+// The amounts are a fair change of the total, and no other takes it nearer the target. Of two that
+// are as near, it's the shorter.
+pub spec fn is_nearest_total(tree: Tree, target: Int, amounts: [Amount]) -> Bool {
+  is_fair_total(tree, amounts) and every other: List<Amount> {
+    if is_fair_total(tree, other) {
+      is_no_worse(amounts[whole_id], other[whole_id], tree.amounts[whole_id], target)
+    }
+  }
+}
+
+// Changing the total may leave the board with these amounts.
+pub spec fn is_fair_total(tree: Tree, amounts: [Amount]) -> Bool {
+  if not is_balanced(tree.nodes, amounts) { return false }
+  change = amounts[whole_id] - tree.amounts[whole_id]
+  every id, node in tree.nodes {
+    own = amounts[id] - tree.amounts[id]
+    if node.is_locked { own == 0 } else { goes_with(own, change) }
+  }
 }
 
 // A change is nothing, or is in the same direction as another.

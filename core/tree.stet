@@ -256,7 +256,7 @@ pub fn Tree.with_new_total(self, take amounts: List<Amount>) -> Tree {
     if node.is_locked and amounts[id] != @amounts[id] { panic("a move leaves locks alone") }
   }
 
-  checked_tree(@nodes, amounts, @touches)
+  checked_tree(copy @nodes, amounts, copy @touches)
 }
 
 fn checked_tree(
@@ -264,6 +264,15 @@ fn checked_tree(
   take amounts: List<Amount>,
   take touches: List<Int>,
 ) -> Tree {
+  proved require is_tree(nodes) and is_balanced(nodes, amounts) and touches.size == nodes.size
+  proved require every id, node in nodes {
+    every earlier in 0..id { nodes[earlier].name != node.name }
+  }
+
+  claim identical(result.nodes, old nodes)
+  claim result.amounts == old amounts and result.touches == old touches
+  claim never panics
+
   if find_unbalanced(nodes, amounts) is not none { panic("a change keeps the sliders balanced") }
   Tree { nodes, amounts, touches }
 }

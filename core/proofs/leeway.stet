@@ -381,3 +381,26 @@ pub proof fn fair_moves_are_reachable(tree: Tree, held: Id) {
 
   all_can_stay(tree, tree.other_ids(held), :up)
 }
+
+// Likewise, can_move leaves out no change of the total that the rules allow.
+pub proof fn fair_totals_are_reachable(tree: Tree) {
+  claim can_move(tree, whole_id, :up, 0) and can_move(tree, whole_id, :down, 0)
+  claim every after: List<Amount> {
+    if is_fair_total(tree, after) and after[whole_id] > tree.amounts[whole_id] {
+      can_move(tree, whole_id, :up, after[whole_id] - tree.amounts[whole_id])
+    }
+  } by {
+    moved_so_can_move(tree, whole_id, :up, after)
+  }
+
+  claim every after: List<Amount> {
+    if is_fair_total(tree, after) and after[whole_id] < tree.amounts[whole_id] {
+      can_move(tree, whole_id, :down, tree.amounts[whole_id] - after[whole_id])
+    }
+  } by {
+    moved_so_can_move(tree, whole_id, :down, after)
+  }
+
+  can_stay(tree, whole_id, :up)
+  can_stay(tree, whole_id, :down)
+}

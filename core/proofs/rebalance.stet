@@ -257,3 +257,12 @@ proof fn no_one_outgrows_the_group(
 
   gives_at_most_all(tree, tree.other_ids(held), distance)
 }
+
+proof fn total_is_fair(tree: Tree, change: Int, after: [Amount]) {
+  require is_shared(tree, tree.amounts, after, [whole_id], change)
+  claim is_fair_total(tree, after) and after[whole_id] == tree.amounts[whole_id] + change
+
+  prove every id in 0..after.size { has_moved_well(tree, after, id, change) } by {
+    is_inside_the_whole(tree, id)
+  }
+}

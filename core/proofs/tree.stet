@@ -30,6 +30,14 @@ pub proof fn inside_is_under_members(tree: Tree, id: Int, group: Id) {
   if tree.nodes.get(id)?.group is some(parent) { inside_is_under_members(tree, parent, group) }
 }
 
+pub proof fn is_inside_the_whole(tree: Tree, id: Id) {
+  require id < tree.nodes.size
+  claim is_inside(tree.nodes, id, whole_id)
+  decreases id
+
+  if tree.nodes[id].group is some(parent) { is_inside_the_whole(tree, parent) }
+}
+
 pub proof fn siblings_are_apart(tree: Tree, id: Int, a: Id, b: Id) {
   require a < tree.nodes.size, b < tree.nodes.size, tree.nodes[a].group == tree.nodes[b].group
   claim if is_inside(tree.nodes, id, a) and is_inside(tree.nodes, id, b) { a == b }
