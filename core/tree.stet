@@ -1,7 +1,7 @@
 // The sliders and their amounts. Only this module can make or change a Tree, so its claims hold
 // whatever the rest of the package works out.
 
-part splice, proofs/tree
+part splice, proofs/splice, proofs/tree
 
 import ./setup { Policy, SetupError, Slider }
 
@@ -34,7 +34,7 @@ pub type Tree {
   pub readonly touches: List<Int>,
 }
   claim is_balanced(@nodes, @amounts)
-  claim is_tree(@nodes) and @touches.size == @nodes.size
+  claim is_tree(@nodes) and is_in_order(@nodes) and @touches.size == @nodes.size
   claim every id, node in @nodes {
     every earlier in 0..id { @nodes[earlier].name != node.name }
   }
@@ -48,6 +48,17 @@ pub spec fn is_tree(nodes: [Node]) -> Bool {
       and are_distinct(node.members)
   }
 }
+
+// Nothing comes between a group and its member but other things in that group.
+pub spec fn is_in_order(nodes: [Node]) -> Bool {
+  opaque
+
+  every id in 0..nodes.size {
+    every between in group_id(nodes, id) + 1..id { group_id(nodes, between) >= group_id(nodes, id) }
+  }
+}
+
+pub spec fn group_id(nodes: [Node], id: Int) -> Int { nodes.get(id)?.group else -1 }
 
 // The slider is the outer one itself, or is in it at any depth.
 pub spec fn is_inside(nodes: [Node], id: Int, outer: Int) -> Bool {
@@ -126,7 +137,22 @@ fn add_nodes(edit nodes: List<Node>, slider: Slider, group: Id?) fails SetupErro
     nodes.is_empty()
   }
 
-  claim if succeeds { is_tree(nodes) and nodes.size > (old nodes).size }
+  proved require is_in_order(nodes)
+    and if group is some(parent) {
+      every later in parent + 1..nodes.size { group_id(nodes, later) >= parent }
+    }
+
+  claim if succeeds {
+    is_tree(nodes) and is_in_order(nodes) and nodes.size > (old nodes).size
+  }
+
+  claim if succeeds {
+    group_id(nodes, (old nodes).size) == (group else -1)
+      and every later in (old nodes).size + 1..nodes.size {
+        group_id(nodes, later) >= (old nodes).size
+      }
+  }
+
   claim if succeeds { is_copy_of(nodes, (old nodes).size, slider) }
   claim if succeeds {
     every at, node in old nodes {
@@ -160,6 +186,8 @@ fn add_nodes(edit nodes: List<Node>, slider: Slider, group: Id?) fails SetupErro
   for at, member in slider.members {
     invariant is_tree(nodes) and nodes.size > id and has_fields_of(nodes[id], slider)
     invariant nodes[id].members.size == at
+    invariant is_in_order(nodes) and group_id(nodes, id) == (group else -1)
+    invariant every later in id + 1..nodes.size { group_id(nodes, later) >= id }
 
     // The members that have been added are still true copies.
     invariant every done in 0..at {
@@ -264,7 +292,8 @@ fn checked_tree(
   take amounts: List<Amount>,
   take touches: List<Int>,
 ) -> Tree {
-  proved require is_tree(nodes) and is_balanced(nodes, amounts) and touches.size == nodes.size
+  proved require is_tree(nodes) and is_in_order(nodes)
+  proved require is_balanced(nodes, amounts) and touches.size == nodes.size
   proved require every id, node in nodes {
     every earlier in 0..id { nodes[earlier].name != node.name }
   }
