@@ -54,14 +54,19 @@ pub fn Tree.with_member(self, group: Id, place: Id, newcomer: Tree, amounts: [Am
 
 // A member of the group goes, with all that it contains. The amounts are by the ids of this tree.
 pub fn Tree.without_member(self, group: Id, id: Id, amounts: [Amount]) -> Tree {
+  proved require can_leave(self, group, id, amounts)
+  claim ends_at(@nodes, id, id + @nodes.size - result.nodes.size)
+  claim is_cut(self, group, id, id + @nodes.size - result.nodes.size, result.nodes)
+  claim result.amounts == amounts[..id] + amounts[id + @nodes.size - result.nodes.size..]
+  claim never panics
+
   end = @end_of(id)
   var kept = @nodes[..id] + @nodes[end..]
-  kept[group].members.retain(member => member != id)
-  checked_tree(
-    kept.map(node => renumbered(node, end, id - end)),
-    amounts[..id] + amounts[end..],
-    @touches[..id] + @touches[end..],
-  )
+  kept[group].members = @others(id)
+  nodes = kept.map(node => renumbered(node, end, id - end))
+  prove is_cut(self, group, id, end, nodes)
+  proof cutting_keeps_the_rules(self, group, id, end, amounts, nodes)
+  checked_tree(nodes, amounts[..id] + amounts[end..], @touches[..id] + @touches[end..])
 }
 
 // Adds the offset to each id in a node that's at least the first.

@@ -217,3 +217,121 @@ proof fn joining_keeps_the_rules(
       }
   }
 }
+
+pub spec fn can_leave(tree: Tree, group: Id, id: Id, amounts: [Amount]) -> Bool {
+  id < tree.nodes.size
+    and tree.nodes[id].group == group
+    and is_balanced_but_for(tree, group, amounts.get(id) else 0, amounts)
+}
+
+// The nodes are those of the tree, without a member of the group and all that it contains.
+pub spec fn is_cut(tree: Tree, group: Id, gone: Id, end: Int, nodes: [Node]) -> Bool {
+  ends_at(tree.nodes, gone, end)
+    and tree.nodes[gone].group == group
+    and nodes.size == tree.nodes.size - (end - gone)
+    and every id, node in tree.nodes {
+      if not (gone <= id < end) {
+        now = nodes[new_id(id, end, gone - end)]
+        members = if id == group { tree.other_ids(gone) } else { node.members }
+        has_same_settings(node, now)
+          and has_new_group(node, end, gone - end, now)
+          and are_renumbered(members, end, gone - end, now.members)
+      }
+    }
+}
+
+// No link crosses into the ids between a slider and its end, but that from its own group.
+proof fn stands_apart(tree: Tree, outer: Id, end: Int) {
+  require ends_at(tree.nodes, outer, end)
+  claim every id in 0..tree.nodes.size {
+    (outer <= group_id(tree.nodes, id) < end) == (outer < id < end)
+  }
+}
+
+pub proof fn inside_is_before_the_end(tree: Tree, outer: Id, end: Int, id: Int) {
+  require ends_at(tree.nodes, outer, end), 0 <= id < tree.nodes.size
+  claim is_inside(tree.nodes, id, outer) == (outer <= id < end)
+  decreases id
+
+  stands_apart(tree, outer, end)
+  if tree.nodes[id].group is some(group) { inside_is_before_the_end(tree, outer, end, group) }
+}
+
+proof fn stays_linked(tree: Tree, group: Id, gone: Id, end: Int, nodes: [Node], id: Int) {
+  require is_cut(tree, group, gone, end, nodes), 0 <= id < tree.nodes.size, not (gone <= id < end)
+  claim is_linked(nodes, new_id(id, end, gone - end))
+
+  stands_apart(tree, gone, end)
+  sorted_members(tree, group, gone, tree.other_ids(gone))
+  members = if id == group { tree.other_ids(gone) } else { tree.nodes[id].members }
+  prove every member in members {
+    group_id(tree.nodes, member) == id and not (gone <= member < end)
+  }
+}
+
+proof fn stays_allowed(
+  tree: Tree,
+  group: Id,
+  gone: Id,
+  end: Int,
+  amounts: [Amount],
+  nodes: [Node],
+  id: Int,
+) {
+  require can_leave(tree, group, gone, amounts), is_cut(tree, group, gone, end, nodes)
+  require 0 <= id < tree.nodes.size, not (gone <= id < end)
+  claim allows(nodes[new_id(id, end, gone - end)], amounts[id], amounts[..gone] + amounts[end..])
+
+  stands_apart(tree, gone, end)
+  total_without(tree.nodes[group].members, gone, amounts)
+  members = if id == group { tree.other_ids(gone) } else { tree.nodes[id].members }
+  prove every member in members {
+    group_id(tree.nodes, member) == id and not (gone <= member < end)
+  }
+
+  same_parts(
+    members,
+    amounts,
+    nodes[new_id(id, end, gone - end)].members,
+    amounts[..gone] + amounts[end..],
+  )
+}
+
+proof fn cutting_keeps_the_order(tree: Tree, group: Id, gone: Id, end: Int, nodes: [Node]) {
+  require is_cut(tree, group, gone, end, nodes)
+  claim is_in_order(nodes)
+
+  stands_apart(tree, gone, end)
+  prove every id in 0..nodes.size {
+    group_id(nodes, id)
+      == new_id(group_id(tree.nodes, new_id(id, gone, end - gone)), end, gone - end)
+  }
+}
+
+proof fn cutting_keeps_the_rules(
+  tree: Tree,
+  group: Id,
+  gone: Id,
+  end: Int,
+  amounts: [Amount],
+  nodes: [Node],
+) {
+  require can_leave(tree, group, gone, amounts), is_cut(tree, group, gone, end, nodes)
+  claim is_tree(nodes) and is_in_order(nodes)
+  claim is_balanced(nodes, amounts[..gone] + amounts[end..])
+  claim every id, node in nodes {
+    every earlier in 0..id { nodes[earlier].name != node.name }
+  }
+
+  after = amounts[..gone] + amounts[end..]
+  cutting_keeps_the_order(tree, group, gone, end, nodes)
+  prove every id in 0..nodes.size { is_linked(nodes, id) } by {
+    stays_linked(tree, group, gone, end, nodes, new_id(id, gone, end - gone))
+  }
+
+  prove every id, node in nodes { allows(node, after[id], after) } by {
+    stays_allowed(tree, group, gone, end, amounts, nodes, new_id(id, gone, end - gone))
+  }
+
+  prove every id, node in nodes { node.name == tree.nodes[new_id(id, gone, end - gone)].name }
+}
