@@ -5,12 +5,15 @@ pub module
 
 part laws
 
-import ./core/blockers
+import ./core/blockers { joint_room }
 import ./core/leeway { fair_moves_are_reachable, fair_totals_are_reachable }
-import ./core/members { added, removed }
+import ./core/members { added, falls_short, removed }
 import ./core/reach { all_stops, is_end, is_end_of_total, stop_of, stop_of_total }
 import ./core/rebalance { moved, resized }
-import ./core/rules { is_nearest_move, is_nearest_total }
+import ./core/rules {
+  can_make_up, has_place, is_free_to_go, is_fair_addition, is_fair_removal, is_nearest_move,
+  is_nearest_total,
+}
 import ./core/setup
 import ./core/tree { Id, Node, Tree, is_copy_of, only_unlocked_moved, too_many_touches, whole_id }
 
@@ -280,6 +283,22 @@ pub fn Board.highest_total(self) -> Stop {
 // give exactly its amount, as if it had been raised from zero there. It's a touch.
 pub fn Board.add(edit self, group: Str, newcomer: Slider, before: Str? = none)
     fails UsageError | MemberError | SetupError {
+  claim if fails { identical(self, old self) }
+  claim fails UsageError
+    == not ((old self).accepts(group) and if before is some(name) { (old self).accepts(name) })
+  claim if not fails UsageError and (old @tree).find(group) is some(id) {
+    next = if before is some(name) { (old @tree).find(name) } else { none }
+    if not has_place(old @tree, id, next) {
+      fails MemberError
+    } else if fails MemberError.no_room(most, _) {
+      falls_short(old @tree, (old @tree).nodes[id].members, :down, newcomer.amount, most)
+    } else {
+      fails SetupError or (succeeds and is_fair_addition(old @tree, id, newcomer, @tree))
+    }
+  }
+
+  claim never panics except ["deep recursion", joint_room, too_many_touches]
+
   id = @id_between_drags(group)
   next = if before is some(name) { @id_of(name) } else { none }
   @tree = added(@tree, id, next, newcomer)
@@ -288,6 +307,19 @@ pub fn Board.add(edit self, group: Str, newcomer: Slider, before: Str? = none)
 // Removes a slider, with everything in it. The others in its group receive exactly its amount, as
 // if it had been lowered to zero. It isn't a touch.
 pub fn Board.remove(edit self, name: Str) fails UsageError | MemberError {
+  claim if fails { identical(self, old self) }
+  claim fails UsageError == not (old self).accepts(name)
+  claim if not fails UsageError and (old @tree).find(name) is some(id) {
+    (others, amount) = ((old @tree).other_ids(id), (old @tree).amounts[id])
+    succeeds == (is_free_to_go(old @tree, id) and can_make_up(old @tree, others, amount))
+      and (if succeeds { is_fair_removal(old @tree, id, @tree) })
+      and if fails MemberError.no_room(most, _) {
+        falls_short(old @tree, others, :up, amount, most)
+      }
+  }
+
+  claim never panics except ["deep recursion", joint_room]
+
   @tree = removed(@tree, @id_between_drags(name))
 }
 

@@ -30,10 +30,14 @@ pub type Room { size: i128?, blockers: List<Blocker> = [] }
 
 // The room of each member of a group, for moving one way.
 pub fn member_rooms(tree: Tree, group: Id, direction: Direction) -> Map<Id, Room> {
+  require group < tree.nodes.size
+
   Map.of(tree.nodes[group].members, id => (id, room_of(tree, id, direction)))
 }
 
 fn room_of(tree: Tree, id: Id, direction: Direction) -> Room {
+  require id < tree.nodes.size
+
   node = tree.nodes[id]
 
   // Each room is rounded before they're compared, since different sizes may end on the same step.
@@ -62,7 +66,8 @@ fn room_to_limit(tree: Tree, id: Id, direction: Direction) -> Room {
   }
 }
 
-fn joint_room(rooms: Map<Id, Room>, except: Id?) -> Room {
+// The sum could only overflow with 2^64 sliders. That isn't proved, so claims on panics list this.
+pub fn joint_room(rooms: Map<Id, Room>, except: Id?) -> Room {
   var size: i128 = 0, blockers = List<Blocker>()
   for id, room in rooms {
     if id == except { continue }
@@ -148,6 +153,9 @@ pub fn explain_shortfall(
   distance: Distance,
   most: Distance,
 ) -> List<Blocker> {
+  proved require group < tree.nodes.size and every id in others { id < tree.nodes.size }
+  claim never panics except ["deep recursion", joint_room]
+
   room = joint_room(Map.of(others, id => (id, room_of(tree, id, direction))), except: none)
   size = min(room.size else distance, distance)
   var blockers = Set<Blocker>()
@@ -185,6 +193,8 @@ fn add_constraints(
   distance: i128,
   edit blockers: Set<Blocker>,
 ) {
+  require id < tree.nodes.size
+
   node = tree.nodes[id]
   room = room_to_limit(tree, id, direction).with_lock_of(node)
   if room.size is some(size) and size < distance { blockers.extend(room.blockers) }

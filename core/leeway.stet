@@ -4,9 +4,9 @@ part proofs/leeway
 
 import ./distances { Distance, Distances, is_sum_of_all, is_sum_with_all }
 import ./divisors { divides }
-import ./rules { is_fair_move, is_fair_total }
+import ./rules { can_make_up, is_fair_move, is_fair_share, is_fair_total }
 import ./tree {
-  Amount, Id, Tree, is_balanced, is_inside, siblings_are_apart, total_of, total_without, whole_id,
+  Amount, Id, Tree, allows, is_inside, siblings_are_apart, total_of, total_without, whole_id,
 }
 
 pub table Direction | sign: Int {

@@ -1,12 +1,26 @@
 // Adds a member to a group, or removes one. The others make up its amount, so the group's total
 // stays as it is.
 
-import ./blockers { Blocker, explain_shortfall }
+part proofs/members
+
+import ./blockers { Blocker, explain_shortfall, joint_room }
 import ./distances { Distance }
-import ./leeway { Direction, joint_leeway }
+import ./leeway {
+  Direction, all_can_stay, can_share, fair_shares_are_reachable, joint_leeway,
+  others_make_up_the_group,
+}
 import ./rebalance { shared_out }
+import ./rules {
+  can_make_up, has_name, has_place, is_free_to_go, is_fair_addition, is_fair_removal, is_fair_share,
+  is_in_group, is_kept,
+}
 import ./setup { SetupError, Slider }
-import ./tree { Amount, Id, Tree }
+import ./tree {
+  Amount, Id, Tree, Node, allows, are_siblings, can_join, ends_at, group_id,
+  inside_is_before_the_end, inside_is_under_members, is_balanced_but_for, is_copy_of, is_cut,
+  is_inside, is_joined, is_under, new_id, same_total, sorted_members, too_many_touches, total_of,
+  total_without, whole_id,
+}
 
 // A call that fails with one of these has changed nothing.
 pub type MemberError =
@@ -36,9 +50,40 @@ pub MemberError is Shown {
   }
 }
 
+// The sliders can move the most between them, but no more than that, as far as the distance.
+pub spec fn falls_short(
+  tree: Tree,
+  ids: [Id],
+  direction: Direction,
+  distance: Int,
+  most: Int,
+) -> Bool {
+  most < distance
+    and can_share(tree, ids, direction, most)
+    and every more in most + 1..=distance { not can_make_up(tree, ids, direction.sign * more) }
+}
+
 // The newcomer goes just before a member, or else last, and is touched.
 pub fn added(tree: Tree, group: Id, before: Id?, newcomer: Slider) -> Tree
     fails MemberError | SetupError {
+  proved require group < tree.nodes.size and (before else 0) < tree.nodes.size
+
+  spec members = tree.nodes[group].members
+
+  claim if succeeds { is_fair_addition(tree, group, newcomer, result) }
+  claim if succeeds { result.amounts[whole_id] == tree.amounts[whole_id] }
+  claim if fails MemberError.no_room(most, _) {
+    falls_short(tree, members, :down, newcomer.amount, most)
+  }
+
+  claim if has_place(tree, group, before) {
+    succeeds or fails SetupError or fails MemberError.no_room(_, _)
+  } else {
+    fails MemberError
+  }
+
+  claim never panics except ["deep recursion", joint_room, too_many_touches]
+
   node = tree.nodes[group]
   if node.members.is_empty() { fail MemberError.no_members(node.name) }
   if before is some(id) and tree.nodes[id].group != group {
@@ -50,26 +95,54 @@ pub fn added(tree: Tree, group: Id, before: Id?, newcomer: Slider) -> Tree
 
   place = before else tree.end_of(group)
   amounts = made_up(tree, group, node.members, place, :down, newcomer.amount)
+  proof only_members_moved(tree, group, node.members, -newcomer.amount, amounts)
   var grown = tree.with_member(group, place, branch, amounts)
   grown.touch(place)
+  proof addition_is_fair(tree, group, place, newcomer, branch, amounts, grown)
   grown
 }
 
 // The slider goes, with all that it contains. Limits and steps in it don't hold it back.
 pub fn removed(tree: Tree, id: Id) -> Tree fails MemberError {
+  proved require id < tree.nodes.size
+  claim succeeds
+    == (is_free_to_go(tree, id) and can_make_up(tree, tree.other_ids(id), tree.amounts[id]))
+  claim if succeeds { is_fair_removal(tree, id, result) }
+  claim if succeeds { result.amounts[whole_id] == tree.amounts[whole_id] }
+  claim if fails :no_room(most, _) {
+    falls_short(tree, tree.other_ids(id), :up, tree.amounts[id], most)
+  }
+
+  claim never panics except ["deep recursion", joint_room]
+
   name = tree.nodes[id].name
   group = tree.nodes[id].group else fail :is_the_whole(name)
   others = tree.others(id)
   if others.is_empty() { fail :only_member(name) }
-  for inner in id..tree.end_of(id) {
+  end = tree.end_of(id)
+  prove every inner in 0..tree.nodes.size {
+    is_inside(tree.nodes, inner, id) == (id <= inner < end)
+  } by {
+    inside_is_before_the_end(tree, id, end, inner)
+  }
+
+  for inner in id..end {
     if tree.nodes[inner].is_locked { fail :locked(tree.nodes[inner].name) }
   }
 
-  tree.without_member(group, id, made_up(tree, group, others, id, :up, tree.amounts[id]))
+  proof others_can_receive(tree, group, id)
+  amounts = made_up(tree, group, others, id, :up, tree.amounts[id])
+  proof only_others_moved(tree, group, id, amounts)
+  shrunk = tree.without_member(group, id, amounts)
+  proof removal_is_fair(tree, group, id, end, amounts, shrunk)
+  shrunk
 }
 
 // The first slider in the branch whose name is also in the tree.
 fn find_taken(tree: Tree, branch: Tree) -> Id? {
+  claim (result is none) == every node in branch.nodes { not has_name(tree, node.name) }
+  claim if result is some(id) { id < branch.nodes.size }
+
   names = Set.of(tree.nodes.map(node => node.name))
   branch.nodes.find_where(node => names.has(node.name))
 }
@@ -83,6 +156,26 @@ fn made_up(
   direction: Direction,
   distance: Distance,
 ) -> List<Amount> fails MemberError {
+  proved require group < tree.nodes.size and are_siblings(tree.nodes, others)
+  proved require direction is :down
+    or every id in others { tree.amounts[id] + distance <= Int.max_value() }
+  claim if succeeds {
+    is_fair_share(tree, others, direction.sign * distance, result)
+  }
+
+  claim if fails {
+    fails :no_room(most, _) and falls_short(tree, others, direction, distance, most)
+  }
+
+  claim never panics except ["deep recursion", joint_room]
+
+  proof all_can_stay(tree, others, direction)
+  prove every more in 0..=distance {
+    if can_make_up(tree, others, direction.sign * more) { can_share(tree, others, direction, more) }
+  } by {
+    fair_shares_are_reachable(tree, others, direction, more)
+  }
+
   most = joint_leeway(tree, others, direction, distance).farthest()
   if most < distance {
     fail :no_room(most, explain_shortfall(tree, group, others, direction, distance, most))

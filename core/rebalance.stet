@@ -10,7 +10,8 @@ import ./leeway {
 }
 import ./policy { Sharer, ids_of, sharers, wishes }
 import ./rules {
-  gap, goes_with, is_fair_move, is_fair_total, is_in_play, is_nearest_move, is_nearest_total,
+  gap, goes_with, is_fair_move, is_fair_share, is_fair_total, is_in_play, is_nearest_move,
+  is_nearest_total,
 }
 import ./setup { Policy }
 import ./tree {
@@ -94,9 +95,19 @@ pub fn shared_out(
   direction: Direction,
   distance: Distance,
 ) -> List<Amount> {
+  proved require group < tree.nodes.size and are_siblings(tree.nodes, ids)
+  proved require can_share(tree, ids, direction, distance)
+  proved require direction is :down
+    or every id in ids { tree.amounts[id] + distance <= Int.max_value() }
+  claim is_fair_share(tree, ids, direction.sign * distance, result)
+  claim never panics except ["deep recursion"]
+
   var amounts = copy tree.amounts
   among = sharers(tree, group, ids, place, direction, distance)
+  proof order_is_ignored(tree, ids, ids_of(among), direction, distance)
+  proof same_siblings(tree, ids, ids_of(among))
   share(tree, tree.nodes[group].policy, among, direction, distance, edit amounts)
+  proof share_is_fair(tree, ids, ids_of(among), direction.sign * distance, amounts)
   amounts
 }
 

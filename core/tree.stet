@@ -69,6 +69,16 @@ pub spec fn is_inside(nodes: [Node], id: Int, outer: Int) -> Bool {
     or (nodes.get(id)?.group is some(group) and group < id and is_inside(nodes, group, outer))
 }
 
+// The slider is inside one of the outer ones.
+pub spec fn is_under(nodes: [Node], id: Int, outers: [Id]) -> Bool {
+  any outer in outers { is_inside(nodes, id, outer) }
+}
+
+// The nodes differ at most in the ids of their group and members.
+pub spec fn has_same_settings(a: Node, b: Node) -> Bool {
+  identical(a, Node { ..b, group: a.group, members: a.members })
+}
+
 pub spec fn are_distinct(ids: [Id]) -> Bool {
   every j in 0..ids.size {
     every i in 0..j { ids[i] != ids[j] }

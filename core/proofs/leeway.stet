@@ -304,10 +304,11 @@ proof fn parts_add_up(tree: Tree, ids: [Id], direction: Direction, after: [Amoun
 
 // If a slider and all that it contains went one way and kept the rules, it could move that far.
 proof fn moved_so_can_move(tree: Tree, outer: Id, direction: Direction, after: [Amount]) {
-  require outer < tree.nodes.size, is_balanced(tree.nodes, after)
+  require outer < tree.nodes.size, after.size == tree.nodes.size
   require every id, node in tree.nodes {
     if is_inside(tree.nodes, id, outer) {
-      moved_by(direction, tree.amounts[id], after[id]) >= 0
+      allows(node, after[id], after)
+        and moved_by(direction, tree.amounts[id], after[id]) >= 0
         and (not node.is_locked or after[id] == tree.amounts[id])
     }
   }
@@ -403,4 +404,26 @@ pub proof fn fair_totals_are_reachable(tree: Tree) {
 
   can_stay(tree, whole_id, :up)
   can_stay(tree, whole_id, :down)
+}
+
+// Nor does can_share leave out any way for some sliders to make up a distance.
+pub proof fn fair_shares_are_reachable(tree: Tree, ids: [Id], direction: Direction, distance: Int) {
+  require distance >= 0, every id in ids { id < tree.nodes.size }
+  claim if can_make_up(tree, ids, direction.sign * distance) {
+    can_share(tree, ids, direction, distance)
+  }
+
+  prove every after: List<Amount> {
+    if is_fair_share(tree, ids, direction.sign * distance, after) {
+      can_share(tree, ids, direction, distance)
+    }
+  } by {
+    prove every id in ids {
+      can_move(tree, id, direction, moved_by(direction, tree.amounts[id], after[id]))
+    } by {
+      moved_so_can_move(tree, id, direction, after)
+    }
+
+    parts_add_up(tree, ids, direction, after)
+  }
 }

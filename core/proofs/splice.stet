@@ -6,10 +6,6 @@ pub spec fn new_id(id: Int, first: Int, offset: Int) -> Int {
   if id < first { id } else { id + offset }
 }
 
-pub spec fn has_same_settings(a: Node, b: Node) -> Bool {
-  identical(a, Node { ..b, group: a.group, members: a.members })
-}
-
 pub spec fn has_new_group(before: Node, first: Int, offset: Int, after: Node) -> Bool {
   (after.group else -1) == new_id(before.group else -1, first, offset)
 }

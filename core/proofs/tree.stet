@@ -10,11 +10,6 @@ pub proof fn total_without(ids: [Id], id: Id, amounts: [Amount]) {
   if not ids.is_empty() { total_without(ids[..ids.size - 1], id, amounts) }
 }
 
-// The slider is inside one of the outer ones.
-pub spec fn is_under(nodes: [Node], id: Int, outers: [Id]) -> Bool {
-  any outer in outers { is_inside(nodes, id, outer) }
-}
-
 pub spec fn are_siblings(nodes: [Node], ids: [Id]) -> Bool {
   are_distinct(ids)
     and (every id in ids { id < nodes.size })
