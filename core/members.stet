@@ -120,6 +120,8 @@ pub fn removed(tree: Tree, id: Id) -> Tree fails MemberError {
   others = tree.others(id)
   if others.is_empty() { fail :only_member(name) }
   end = tree.end_of(id)
+
+  // The ids up to the end are just those inside the slider.
   prove every inner in 0..tree.nodes.size {
     is_inside(tree.nodes, inner, id) == (id <= inner < end)
   } by {

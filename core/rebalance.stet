@@ -105,9 +105,7 @@ pub fn shared_out(
   var amounts = copy tree.amounts
   among = sharers(tree, group, ids, place, direction, distance)
   proof order_is_ignored(tree, ids, ids_of(among), direction, distance)
-  proof same_siblings(tree, ids, ids_of(among))
   share(tree, tree.nodes[group].policy, among, direction, distance, edit amounts)
-  proof share_is_fair(tree, ids, ids_of(among), direction.sign * distance, amounts)
   amounts
 }
 

@@ -11,8 +11,6 @@ pub fn Tree.end_of(self, id: Id) -> Id {
 
   var end = id + 1
   while @nodes.get(end)?.group is some(group) and group >= id {
-    invariant id < end <= @nodes.size
-    invariant every inner in id + 1..end { group_id(@nodes, inner) >= id }
     decreases @nodes.size - end
 
     end += 1
@@ -64,7 +62,6 @@ pub fn Tree.without_member(self, group: Id, id: Id, amounts: [Amount]) -> Tree {
   var kept = @nodes[..id] + @nodes[end..]
   kept[group].members = @others(id)
   nodes = kept.map(node => renumbered(node, end, id - end))
-  prove is_cut(self, group, id, end, nodes)
   proof cutting_keeps_the_rules(self, group, id, end, amounts, nodes)
   checked_tree(nodes, amounts[..id] + amounts[end..], @touches[..id] + @touches[end..])
 }

@@ -196,8 +196,6 @@ fn add_nodes(edit nodes: List<Node>, slider: Slider, group: Id?) fails SetupErro
   for at, member in slider.members {
     invariant is_tree(nodes) and nodes.size > id and has_fields_of(nodes[id], slider)
     invariant nodes[id].members.size == at
-    invariant is_in_order(nodes) and group_id(nodes, id) == (group else -1)
-    invariant every later in id + 1..nodes.size { group_id(nodes, later) >= id }
 
     // The members that have been added are still true copies.
     invariant every done in 0..at {

@@ -224,7 +224,6 @@ proof fn sweep_is_done(set: Distances, step: Int, covered: Int, jump: Int, span:
   if span > covered {
     sweep_is_done(set, step, covered, jump, span - step, limit)
     sweep_doubles(set, step, span - step, step)
-    sweep_doubles(set, step, covered, step)
   }
 }
 

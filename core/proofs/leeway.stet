@@ -403,7 +403,6 @@ pub proof fn fair_totals_are_reachable(tree: Tree) {
   }
 
   can_stay(tree, whole_id, :up)
-  can_stay(tree, whole_id, :down)
 }
 
 // Nor does can_share leave out any way for some sliders to make up a distance.

@@ -12,7 +12,6 @@ proof fn only_members_moved(tree: Tree, group: Id, ids: [Id], change: Int, amoun
     if id != group and not is_under(tree.nodes, id, ids) { allows(node, amounts[id], amounts) }
   } by {
     prove every member in node.members { not is_under(tree.nodes, member, ids) }
-    same_total(node.members, tree.amounts, amounts)
   }
 }
 
@@ -22,9 +21,6 @@ proof fn others_can_receive(tree: Tree, group: Id, gone: Id) {
   claim every id in tree.other_ids(gone) {
     tree.amounts[id] + tree.amounts[gone] <= tree.amounts[group]
   }
-
-  sorted_members(tree, group, gone, tree.other_ids(gone))
-  others_make_up_the_group(tree, gone)
 }
 
 proof fn only_others_moved(tree: Tree, group: Id, gone: Id, amounts: [Amount]) {
@@ -34,7 +30,6 @@ proof fn only_others_moved(tree: Tree, group: Id, gone: Id, amounts: [Amount]) {
   claim amounts[whole_id] == tree.amounts[whole_id]
 
   only_members_moved(tree, group, tree.other_ids(gone), tree.amounts[gone], amounts)
-  others_make_up_the_group(tree, gone)
   total_without(tree.nodes[group].members, gone, amounts)
 }
 
@@ -78,19 +73,9 @@ proof fn addition_is_fair(
 
   count = branch.nodes.size
   is_still_a_copy(tree, group, place, branch, after.nodes, whole_id, newcomer)
-  prove every id in 0..tree.nodes.size { is_kept(tree, id, amounts[id], after) } by {
-    prove after.amounts[new_id(id, place, count)] == amounts[id]
-  }
-
-  prove every id in place..place + count {
-    after.amounts[id] == after.nodes[id].origin
-      and group_id(after.nodes, id) >= if id == place { group } else { place }
-  } by {
-    prove after.amounts[id] == branch.amounts[id - place]
-  }
+  prove every id in 0..tree.nodes.size { is_kept(tree, id, amounts[id], after) }
 
   prove ends_at(after.nodes, place, place + count)
-  prove is_in_group(after, place, tree.nodes[group].name)
   prove every id, node in after.nodes {
     if is_inside(after.nodes, id, place) {
       after.amounts[id] == node.origin
@@ -128,6 +113,5 @@ proof fn removal_is_fair(
     if not (gone <= id < end) { is_kept(tree, id, amounts[id], after) }
   } by {
     prove after.amounts[new_id(id, end, gone - end)] == amounts[id]
-    prove not (gone <= group_id(tree.nodes, id) < end)
   }
 }

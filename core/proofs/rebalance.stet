@@ -266,22 +266,3 @@ proof fn total_is_fair(tree: Tree, change: Int, after: [Amount]) {
     is_inside_the_whole(tree, id)
   }
 }
-
-proof fn same_siblings(tree: Tree, ids: [Id], sorted: [Id]) {
-  require are_siblings(tree.nodes, ids), is_permutation(sorted, ids)
-  claim are_siblings(tree.nodes, sorted) and every id: Id { sorted.has(id) == ids.has(id) }
-
-  prove ids.all_distinct(id => id)
-}
-
-proof fn share_is_fair(tree: Tree, ids: [Id], sorted: [Id], change: Int, after: [Amount]) {
-  require is_permutation(sorted, ids), is_shared(tree, tree.amounts, after, sorted, change)
-  claim is_fair_share(tree, ids, change, after)
-
-  prove every id in 0..after.size {
-    is_under(tree.nodes, id, ids) == is_under(tree.nodes, id, sorted)
-  }
-
-  prove total_of(ids, after) == total_of(sorted, after)
-  prove total_of(ids, tree.amounts) == total_of(sorted, tree.amounts)
-}

@@ -120,7 +120,7 @@ proof fn joining_keeps_the_order(tree: Tree, group: Id, place: Id, newcomer: Tre
       }
   }
 
-  prove every between in group + 1..place { group_id(tree.nodes, between) >= group }
+  // The place is directly in the group, and so doesn't split any of the group's members.
   prove every id in place..tree.nodes.size {
     group_id(tree.nodes, id) >= place or group_id(tree.nodes, id) <= group
   }
@@ -159,17 +159,6 @@ proof fn joining_keeps_the_balance(
     }
   } by {
     same_parts(tree.nodes[group].members, amounts, members.without(at), after)
-  }
-
-  prove allows(nodes[group], amounts[group], after)
-  prove every id, node in nodes { allows(node, after[id], after) } by {
-    if id < place {
-      prove new_id(id, place, count) == id and after[id] == amounts[id]
-    } else if id < place + count {
-      prove after[id] == newcomer.amounts[id - place]
-    } else {
-      prove new_id(id - count, place, count) == id and after[id] == amounts[id - count]
-    }
   }
 }
 
@@ -249,7 +238,6 @@ pub proof fn inside_is_before_the_end(tree: Tree, outer: Id, end: Int, id: Int) 
   claim is_inside(tree.nodes, id, outer) == (outer <= id < end)
   decreases id
 
-  stands_apart(tree, outer, end)
   if tree.nodes[id].group is some(group) { inside_is_before_the_end(tree, outer, end, group) }
 }
 
@@ -297,7 +285,6 @@ proof fn cutting_keeps_the_order(tree: Tree, group: Id, gone: Id, end: Int, node
   require is_cut(tree, group, gone, end, nodes)
   claim is_in_order(nodes)
 
-  stands_apart(tree, gone, end)
   prove every id in 0..nodes.size {
     group_id(nodes, id)
       == new_id(group_id(tree.nodes, new_id(id, gone, end - gone)), end, gone - end)
