@@ -1,4 +1,4 @@
-import sliders { Board }
+import sliders { Board, Slider }
 import ./helpers { board_of, group, slider }
 
 fn expect_ends_are_reached(edit board: Board, name: Str) {
@@ -16,15 +16,39 @@ test "a thousand sliders in one group" {
   expect board.amount("0") == 600_000
 }
 
-test "groups two hundred deep" {
+fn deeply_nested() -> Slider {
   var nested = slider("core", 10, min: 1)
   for level in 0..200 {
     nested = group("g{level}", [nested, slider("s{level}", 10)], :proportional)
   }
 
-  var board = board_of([nested, slider("a", 0)])
+  nested
+}
+
+test "groups two hundred deep" {
+  var board = board_of([deeply_nested(), slider("a", 0)])
   expect_ends_are_reached(edit board, "a")
   expect board.amount("a") == 2009
+}
+
+test "a thousand sliders join one by one, and leave again" {
+  set_time_limit(120s)
+  var board = board_of([slider("first", 1_000_000)], :least_recent)
+  for at in 0..1000 {
+    board.add("all", slider("{at}", 600, step: at % 5 + 1), before: "first")
+  }
+
+  expect board.amount("first") == 400_000 and board.amounts().size == 1002
+  for at in 0..1000 { board.remove("{at}") }
+  expect board.readings() == board_of([slider("first", 1_000_000)]).readings()
+}
+
+test "a group two hundred deep joins, grows with the total and leaves" {
+  var board = board_of([slider("a", 4020)], :proportional)
+  board.add("all", deeply_nested())
+  expect board.set_total(8040) == 8040 and board.amount("core") == 20
+  board.remove("g199")
+  expect board.amounts().values() == [8040, 8040]
 }
 
 test "groups of prices with no common factor" {
