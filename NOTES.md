@@ -15,7 +15,7 @@
 9. Adding or removing moves nothing outside that group, and is refused for room only if the others really can't make up the amount.
 
 ## Other rules
-- A member can't outgrow its group. A group's total changes only when the group itself is moved, or gives way, or takes part of a change in a group around it.
+- A member can't outgrow its group. A group's total changes only when the group itself is moved, or gives way, or takes part of a change in a group around it. The whole's changes only when the total is changed.
 - Steps bind the sliders that give way, and not just the one that's held.
 - A board is never refused for being too hard to work out.
 - A target that's halfway between two reachable amounts takes the shorter move.
@@ -35,6 +35,6 @@
 - If a slider reaches its limit, that's named, and steps aren't blamed for what lies beyond it.
 - An empty neighbor isn't named as a blocker, so another slider's minimum of zero is never named. If a slider stops at 6 and not 7 because one neighbor gives fives and the other has just 1, only the fives and its own limit are named.
 - The ends of the total's range name blockers by these same rules. A whole with no maximum has the largest Int as its maximum.
-- A refusal for room names what keeps the others from making up more of the amount, by these same rules. It names the group's total only if the newcomer is larger than that.
+- A refusal for room names what keeps the others from making up more of the amount, by these same rules, but no limit that leaves room for all of it. It names the group's total only if the newcomer is larger than that.
 - A call with several faults is refused for the first of these: a drag, an unknown name, the place (no members, not a member, the whole, an only member), how the newcomer is written, a name that's taken, a lock, and room.
 - If what's to be removed holds several locked sliders, the refusal names the one that was written first.

@@ -29,6 +29,16 @@ fn main() {
 
   board.drag_to(200)  // Every amount is back as it was.
   board.end_drag()
+
+  // Income rises. Now food is 450, fun 150 and savings 300.
+  board.set_total(1300)
+  Console.print("The total can't go below {board.lowest_total().amount}")  // That's 550.
+
+  // The others give 150, which leaves food at 375, fun at 125 and savings at 250.
+  board.add("budget", Slider { name: "insurance", amount: 150, is_locked: true }, before: "fun")
+
+  // The others receive its 375, which takes fun to 250 and savings to 500.
+  board.remove("food")
 }
 ```
 
@@ -45,7 +55,7 @@ demo/main.stet is a longer program, which draws a nested budget as it's dragged.
 | `members` | These make it a group, and have to add up to `amount` | none |
 | `policy` | Which of its members give way | `:proportional` |
 
-The outermost slider is the whole, and never moves. Any other group is a slider too, and passes each change on to its members by its own policy. A slider trades only within its group, and the others only move the opposite way.
+The outermost slider is the whole, and only `set_total` moves it. Any other group is a slider too, and passes each change on to its members by its own policy. A slider trades only within its group, and the others only move the opposite way.
 
 | Policy | Who gives or receives |
 |-|-|
@@ -72,38 +82,55 @@ Sometimes only the small sliders can make up a move. If a dough's flour moves in
 | `begin_drag(name)`, `drag_to(target)` | The same, but every position is worked out from the drag's start. |
 | `end_drag()`, `cancel_drag()` | Let go, and keep or undo the drag. |
 | `set_locked(name, is_locked)` | Locks or unlocks a slider. |
+| `set_total(target)` | Moves the whole to the nearest amount that its members can make up, within its own lock, limits and step, and returns it. |
+| `lowest_total()`, `highest_total()` | The stops of `set_total`. During a drag, they're as if it ended now. With no maximum, the whole's is the largest Int. |
+| `add(group, newcomer, before: name)` | Adds a slider or a whole group, just before that member, or last if `before` is left out. The others in the group give exactly its amount, as if it had been raised from zero there. |
+| `remove(name)` | Removes a slider with everything in it. The others in its group receive exactly its amount, as if it had been lowered to zero. |
 | `amount(name)`, `amounts()`, `dragged()` | One amount, all of them by name, and the held slider's name. |
 | `reading(name)`, `readings()` | The amount, group and lock, and the `lowest` and `highest` stops. |
 
 A stop has an `amount` that the slider can reach, and the `blockers` that keep it from going farther. Print those, or match on `:locked(name)`, `:minimum(name, n)`, `:maximum(name, n)`, `:step(name, n)` and `:total(group, n)`.
 
-An unknown name fails with a `UsageError`. So does `drag_to` outside a drag, and `set`, `set_locked` or `begin_drag` during one.
+An unknown name fails with a `UsageError`. So does `drag_to` outside a drag, and `set`, `set_locked`, `begin_drag`, `set_total`, `add` or `remove` during one. A call that fails changes nothing.
+
+Adding and removing keep the group's total, so they work inside a locked group. A newcomer's own limits, step and lock bind only once it's there, and limits and steps don't hold back what's being removed. Adding is a touch, while removing and changing the total aren't. `add` fails with a `SetupError` if the newcomer is wrongly written or uses a name that's taken. Any other refusal is a `MemberError`:
+
+| Case | Why |
+|-|-|
+| `:no_members(name)` | Nothing can be added to a slider that isn't a group. |
+| `:not_a_member(name, group)` | The slider to go before isn't directly in that group. |
+| `:is_the_whole(name)`, `:only_member(name)` | Neither can be removed. |
+| `:locked(name)` | What's to be removed is this locked slider, or holds it. |
+| `:no_room(most, blockers)` | The others can't give or receive exactly the amount. This has the most that they can, short of it, and what rules it out. |
 
 ## Speed
-With everyday steps such as 1, 5, 25 and 100, the size of the amounts hardly matters. A move and `readings()` together take about a millisecond for 50 sliders. For 1,000 in one group, a move takes 2 ms and `readings()` 70 ms. `readings()` grows with the square of a group's size, and up to the cube of the nesting depth: 200 levels that each have a limit take 150 ms. A move grows with the square of the number of groups that give way in proportion, if their members' steps differ.
+With everyday steps such as 1, 5, 25 and 100, the size of the amounts hardly matters. A move and `readings()` together take about a millisecond for 50 sliders. For 1,000 in one group, a move takes 2 ms and `readings()` 70 ms. `readings()` grows with the square of a group's size, and up to the cube of the nesting depth: 200 levels that each have a limit take 150 ms. A move grows with the square of the number of groups that give way in proportion, if their members' steps differ. Changing the total, finding either of its stops, adding and removing each take about as long as a move, or less.
 
-Large steps with no common factor cost more, since making them add up exactly is the subset-sum problem, and the search has no limit on its time or memory. A dozen steps like 999 and 1,499 take 30 to 500 ms. Eight like 52,345 take over a second, and eight like 5,234,511 take 20 seconds. Sliders that give all or nothing are the worst, since each one can double the cost: 20 of them in the millions take half a second and 100 MB, and 26 in the hundreds of millions take over 5 GB. So limit the steps on a board that comes from someone you don't trust.
+Large steps with no common factor cost more, since making them add up exactly is the subset-sum problem, and the search has no limit on its time or memory. A dozen steps like 999 and 1,499 take 30 to 500 ms. Eight like 52,345 take over a second, and eight like 5,234,511 take 20 seconds. Sliders that give all or nothing are the worst, since each one can double the cost: 20 of them in the millions take half a second and 100 MB, and 26 in the hundreds of millions take over 5 GB. Raising the total is the same search, and `highest_total()` takes it as far as the whole's maximum, however small the amounts are. With no maximum, two steps like 999,983 take half a second. So limit the steps on a board that comes from someone you don't trust.
 
 ## What's proved
 These hold for every board, whatever its size, steps and policies.
 - A new board has exactly the names, amounts, limits, steps, locks, policies and members that you wrote.
-- After every event, every group adds up exactly to its total, and the whole hasn't changed.
-- Locked sliders never move. No slider leaves its limits or lands between its steps.
+- After every event, every group adds up exactly to its total, and only `set_total` changes the whole.
+- Locked sliders never move, and are never removed. No slider leaves its limits or lands between its steps.
 - When a slider moves, what's inside it moves only the same way, the others in its group move only the opposite way, and nothing else moves.
 - An edit or a drag lands on the amount nearest its target, of all that the rules above allow. Of two that are as near, it takes the shorter move. core/rules.stet has the exact words.
 - A slider can reach both ends of the range that it shows, and can go no farther. The amounts, locks, groups and held slider that you read are the board's own.
 - Wherever a drag goes, returning to its starting point restores every amount. So does canceling it. An edit or a lock never starts or ends a drag, and with nothing held, letting go moves nothing.
-- An event is refused only for the reasons above, and then changes nothing.
-- No event changes a limit, a step or a group's members. Only `set_locked` changes a lock, and it moves nothing.
-- `Board.new`, `amount` and `amounts` don't panic, and nor does any edit, drag or lock, unless groups are nested so deep that the stack runs out, or the board has been touched 2^63 times.
+- `set_total` lands on the nearest total in the same way, and every slider moves with it or stays. The total can reach both ends of the range that's shown, and can go no farther.
+- A newcomer joins its group exactly as you wrote it, and a slider that's removed goes with everything in it. The others in that group make up exactly its amount, all moving one way. Nothing outside the group moves, and nothing else comes or goes.
+- Adding or removing is refused for room only if the others really can't make up the amount, and the refusal has the most that they can.
+- An event is refused only for the reasons above, and then changes nothing. Whether a newcomer deserves its `SetupError` is only tested.
+- No event changes a slider's limits, step, policy or group. Only `set_locked` changes a lock, and it moves nothing.
+- `Board.new`, `amount` and `amounts` don't panic, and nor does any edit, drag, lock, change of the total, addition or removal, unless groups are nested so deep that the stack runs out, or the board has been touched 2^63 times. The proof for adding and removing leaves out one 128-bit sum of the sliders' room.
 
 The proofs rely on what Stet's standard library says of itself. They don't say that a call ends, or how much time or memory it takes. Totals, locks, limits and steps are also checked on every move, and that check is proved to pass.
 
 ## What's only tested
-- That `Board.new` accepts a valid `Slider`, and names what's wrong with any other.
-- That `amounts()` and `readings()` are in the order that the sliders were written, and which `UsageError` a refused call gets.
-- Who gives way and by how much, under each policy, and what counts as a touch. Two pieces of the rounding rule are proved: the arithmetic of exact shares, and the choice of the nearest total that adds up. Which sliders go first, how they divide their total, and that the board ends up with those parts are only tested.
+- That `Board.new` and `add` accept a valid `Slider`, and name what's wrong with any other.
+- That `amounts()` and `readings()` are in the order that the sliders were written, that a newcomer goes just before the member that you named, and which `UsageError` or `MemberError` a refused call gets.
+- Who gives way and by how much, under each policy, what counts as a touch, and that touches last through adding and removing. Two pieces of the rounding rule are proved: the arithmetic of exact shares, and the choice of the nearest total that adds up. Which sliders go first, how they divide their total, and that the board ends up with those parts are only tested.
 - Which blockers are named, and that they're enough to stop the slider.
-- That `reading` and `readings` don't panic.
+- That `reading`, `readings`, `lowest_total` and `highest_total` don't panic.
 
-tests/model.tests plays random events on random boards of up to 14 sliders, with steps of up to 7, or up to 40 on smaller boards. It compares amounts, ranges and blockers with the plain models in tests/plain_*.tests. Those follow the same rules as the code, so tests/fairness.tests checks proportional shares without them, including that those that go first take the nearest total. Boards with 40 sliders, huge amounts or huge steps are too much for those models, so there it checks that moves keep the rules and reach the ends of their ranges.
+tests/model.tests plays random events on random boards of up to 14 sliders, with steps of up to 7, or up to 40 on smaller boards. It compares amounts, ranges and blockers with the plain models in tests/plain_*.tests, and tests/changes.tests does the same for changing the total, adding and removing. The models follow the same rules as the code, so tests/fairness.tests checks proportional shares without them, including that those that go first take the nearest total. Boards with 40 sliders, huge amounts or huge steps are too much for those models, so there it checks that moves keep the rules and reach the ends of their ranges.

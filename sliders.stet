@@ -64,7 +64,7 @@ pub type Board { tree: Tree, drag: Drag? = none }
     drag.held < @tree.nodes.size and only_unlocked_moved(drag.start, @tree)
   }
 
-  // No event moves a locked slider.
+  // No event moves or removes a locked slider.
   claim every pub method {
     every id, node in old @tree.nodes {
       if node.is_locked {

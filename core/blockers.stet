@@ -1,4 +1,4 @@
-// Explains why a slider can't go any farther.
+// Explains why a slider or the total can't go any farther, or why an amount can't be made up.
 
 import ./distances { Distance }
 import ./leeway { Direction, distance_to_extreme, distance_to_limit }

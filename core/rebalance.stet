@@ -1,4 +1,5 @@
-// Moves one slider, and has the others in its group make up the difference exactly.
+// Moves one slider, and has the others in its group make up the difference exactly. The same
+// sharing serves a change of the total, and a slider that comes or goes.
 
 part proofs/rebalance
 
