@@ -62,6 +62,9 @@ pub fn Tree.without_member(self, group: Id, id: Id, amounts: [Amount]) -> Tree {
   var kept = @nodes[..id] + @nodes[end..]
   kept[group].members = @others(id)
   nodes = kept.map(node => renumbered(node, end, id - end))
+
+  // The lemma needs only this description of the new nodes.
+  prove is_cut(self, group, id, end, nodes)
   proof cutting_keeps_the_rules(self, group, id, end, amounts, nodes)
   checked_tree(nodes, amounts[..id] + amounts[end..], @touches[..id] + @touches[end..])
 }
