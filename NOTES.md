@@ -1,7 +1,7 @@
 # Notes
 
 ## Open questions about the spec
-- **When adding or removing is refused for room, is the group's total among the blockers?** Here only if the newcomer is larger than that total. The ticket's cases name just the others' locks, limits and steps, though a slider's own range names its group's total too.
+- **Should new limits on the whole change the total?** Here they don't, since only changing the total changes the whole (rule 1). Limits that the whole is outside are refused, with its own total as the blocker, so the caller changes the total first.
 
 ## Rules that must always hold
 1. Every group adds up exactly to its total after every call, and only changing the total changes the whole.
@@ -13,6 +13,8 @@
 7. What I'm told is blocking a slider is enough to stop it there.
 8. In a proportional group, the sliders that go first take the total nearest their exact share, of all those that add up and give sliders at zero no more.
 9. Adding or removing moves nothing outside that group, and is refused for room only if the others really can't make up the amount.
+10. Once a slider is given new limits, it has exactly those, and has moved no farther than it had to.
+11. When new limits are refused, nothing changes, and the old limits still stand.
 
 ## Other rules
 - A member can't outgrow its group. A group's total changes only when the group itself is moved, or gives way, or takes part of a change in a group around it. The whole's changes only when the total is changed.
@@ -25,7 +27,7 @@
 - If sliders at zero must receive part of a move, the others' exact shares are of what's left. If one at zero must get 2 of 47, the others share 45.
 - The cap on a share is reckoned once, from the whole move, like a group's step. A slider with a step of 20 has a cap of 80 in a move of 89, even when only 39 is left.
 - When a next-neighbor group's own total changes, its members take the change from first to last.
-- A typed edit or a finished drag is a touch, even if nothing moved, and touches the groups around the slider too. So is adding a slider, though its own members start untouched. Canceling, locking, giving way, changing the total and removing aren't touches.
+- A typed edit or a finished drag is a touch, even if nothing moved, and touches the groups around the slider too. So is adding a slider, though its own members start untouched. Canceling, locking, giving way, changing the total, removing and giving new limits aren't touches.
 - Sliders that were never touched count as touched longest ago, in the order they were written.
 - A newcomer's place counts as where it was written, for ties, neighbors and the order of readings.
 - Adding or removing leaves every other slider its lock, limits, touches and the amount that its steps count from.
@@ -35,6 +37,10 @@
 - If a slider reaches its limit, that's named, and steps aren't blamed for what lies beyond it.
 - An empty neighbor isn't named as a blocker, so another slider's minimum of zero is never named. If a slider stops at 6 and not 7 because one neighbor gives fives and the other has just 1, only the fives and its own limit are named.
 - The ends of the total's range name blockers by these same rules. A whole with no maximum has the largest Int as its maximum.
-- A refusal for room names what keeps the others from making up more of the amount, by these same rules, but no limit that leaves room for all of it. It names the group's total only if the newcomer is larger than that.
-- A call with several faults is refused for the first of these: a drag, an unknown name, the place (no members, not a member, the whole, an only member), how the newcomer is written, a name that's taken, a lock, and room.
+- When adding or removing is refused for room, the refusal names what keeps the others from making up more of the amount, by these same rules, but no limit that leaves room for all of it.
+- That refusal names the group's total only if the newcomer is larger than that total.
+- When a slider can't be brought within new limits, the refusal names what the end of its range would, so its group's total may be among them. Its old limits are never named, but the far one of the new limits can be: at 200 with a step of 50, the limits 210 and 240 are blocked by that step and the maximum of 240.
+- New limits don't change the amount that a slider's steps count from, and needn't be on a step.
+- A locked slider takes new limits only if it's already within them.
+- A call with several faults is refused for the first of these: a drag, an unknown name, the place (no members, not a member, the whole, an only member), how the newcomer is written, a name that's taken, a lock, and room. For new limits, it's a drag, an unknown name, a negative minimum, a minimum above the maximum, and being out of reach.
 - If what's to be removed holds several locked sliders, the refusal names the one that was written first.
