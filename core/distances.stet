@@ -130,6 +130,24 @@ pub spec fn is_as_near(a: Int, b: Int, target: Int) -> Bool {
   a_gap < b_gap or (a_gap == b_gap and a <= b)
 }
 
+// Returns the smallest number that's at least the target, or none if they all fall short of it.
+pub fn Distances.first_from(self, target: Distance) -> Distance? {
+  claim if result is some(found) { @has(found) and found >= target }
+  claim every n: Int {
+    if @has(n) and n >= target { result is some(found) and found <= n }
+  }
+
+  claim never panics
+
+  candidates = @runs.filter_map(run => {
+    if run.last < target { return none }
+    start = max(run.first, target)
+    start + (run.last - start) % @stride
+  })
+
+  candidates.min()
+}
+
 // The largest number, in a set that isn't empty.
 pub fn Distances.farthest(self) -> Distance {
   proved require any n: Int { @has(n) }

@@ -39,6 +39,7 @@ fn expect_agreement(recipe: Recipe) {
   (set, list) = (built(recipe), listed(recipe))
   for target in 0..=2 * small_limit {
     expect set.nearest(target) == list.min_by(n => (n - target).abs())
+    expect set.first_from(target) == list.first_where(n => n >= target)
   }
 
   farthest = list.last() else return
