@@ -7,6 +7,7 @@ part laws
 
 import ./core/blockers { joint_room }
 import ./core/leeway { fair_moves_are_reachable, fair_totals_are_reachable }
+import ./core/limits { limited }
 import ./core/members { added, falls_short, removed }
 import ./core/reach { all_stops, is_end, is_end_of_total, stop_of, stop_of_total }
 import ./core/rebalance { moved, resized }
@@ -21,6 +22,7 @@ pub type Slider = setup.Slider
 pub type Policy = setup.Policy
 pub type SetupError = setup.SetupError
 pub type MemberError = members.MemberError
+pub type LimitError = limits.LimitError
 pub type Stop = reach.Stop
 pub type Blocker = blockers.Blocker
 
@@ -78,8 +80,8 @@ pub type Board { tree: Tree, drag: Drag? = none }
     @tree.amounts[whole_id] == (old @tree.amounts)[whole_id]
   }
 
-  // Nothing else locks or unlocks a slider. What `add` and `remove` keep is in their own claims.
-  claim every pub method except [set_locked, add, remove] {
+  // Nothing else locks or unlocks a slider. The other three claim for themselves what they keep.
+  claim every pub method except [set_locked, set_limits, add, remove] {
     identical(@tree.nodes, old @tree.nodes)
   }
 
@@ -87,7 +89,7 @@ pub type Board { tree: Tree, drag: Drag? = none }
   claim every pub method except [begin_drag, end_drag, cancel_drag] { identical(@drag, old @drag) }
 
   // No other event changes a limit, a step or a group's members.
-  claim every pub method except [add, remove] {
+  claim every pub method except [set_limits, add, remove] {
     @tree.nodes.size == (old @tree.nodes).size and every id, node in old @tree.nodes {
       identical(node, Node { ..@tree.nodes[id], is_locked: node.is_locked })
     }
@@ -246,6 +248,15 @@ pub fn Board.set_locked(edit self, name: Str, is_locked: Bool) fails UsageError 
   claim never panics
 
   @tree.set_locked(@id_between_drags(name), is_locked)
+}
+
+// Replaces both of a slider's limits, and returns its amount. If it's outside them, it moves just
+// far enough to be within them, as in a typed edit, so the whole can't. It isn't a touch.
+pub fn Board.set_limits(edit self, name: Str, min: Int, max: Int?) -> ignorable Int
+    fails UsageError | LimitError {
+  id = @id_between_drags(name)
+  @tree = limited(@tree, id, min, max)
+  @tree.amounts[id]
 }
 
 // Moves the whole to the amount nearest the target that its members can make up, within its own

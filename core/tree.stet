@@ -321,6 +321,17 @@ pub fn Tree.set_locked(edit self, id: Id, is_locked: Bool) {
   @nodes[id].is_locked = is_locked
 }
 
+// The slider has to be within its new limits already.
+pub fn Tree.with_limits(self, id: Id, min: Amount, max: Int?) -> Tree {
+  proved require id < @nodes.size
+  proved require min <= @amounts[id] and if max is some(most) { @amounts[id] <= most }
+
+  var nodes = copy @nodes
+  nodes[id].min = min
+  nodes[id].max = max
+  checked_tree(nodes, copy @amounts, copy @touches)
+}
+
 // Touching a slider touches the groups around it too, so that work just done inside a group isn't
 // the first to be disturbed. That makes the whole's last touch the latest of all.
 pub fn Tree.touch(edit self, id: Id) {
