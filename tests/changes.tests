@@ -1,16 +1,17 @@
-// Changes the total of random boards, and adds and removes sliders, between ordinary edits. The
-// model adds and removes in the ticket's words, by moving a plain slider from zero or to it.
+// Changes the total and the limits of random boards, and adds and removes sliders, between ordinary
+// edits. The model adds and removes in the ticket's words, by moving a plain slider from zero or to
+// it.
 
 import random
-import sliders { Blocker, Board, MemberError, Slider }
+import sliders { Blocker, Board, LimitError, MemberError, Slider }
 import ./helpers { slider }
 import ./model {
-  Scale, expect_true_readings, is_true, random_steps, roomy_sketches, sketched, with_amounts_of,
-  with_only,
+  Scale, Sketch, expect_true_readings, is_true, random_steps, roomy_sketches, sketched,
+  with_amounts_of, with_only,
 }
-import ./plain_blockers { blockers_of_amount, blockers_of_total }
+import ./plain_blockers { blockers_at_end, blockers_of_amount, blockers_of_total }
 import ./plain_board {
-  allows, change_all, distances, flattened, group_of, named, others_of, reachable_totals,
+  allows, change_all, distances, flattened, group_of, named, others_of, reachable, reachable_totals,
 }
 import ./plain_policy { Touches, amounts_after, amounts_with_total }
 
@@ -84,6 +85,40 @@ fn Game.remove(edit self, name: Str) {
   }
 }
 
+fn Game.set_limits(edit self, name: Str, min: Int, max: Int?) {
+  if min < 0 {
+    expect @board.set_limits(name, min, max) fails :negative_minimum(name)
+    return
+  }
+
+  if min > (max else min) {
+    expect @board.set_limits(name, min, max) fails :minimum_above_maximum(name)
+    return
+  }
+
+  // Its old limits don't hold it back.
+  from = named(@model, name).amount
+  within =
+    reachable(with_limits(@model, name, 0, none), name).filter(to => min <= to <= (max else to))
+  to = within.min_by(to => (to - from).abs()) else {
+    _ = @board.set_limits(name, min, max) catch LimitError(refusal) {
+      return @expect_out_of_reach(refusal, name, min, max)
+    }
+
+    panic("it's refused")
+  }
+
+  expect @board.set_limits(name, min, max) == to
+  amounts = amounts_after(@model, @touches, name, to)
+  @model = with_limits(@model, name, min, max)
+  @expect_amounts(amounts)
+}
+
+fn with_limits(take whole: Slider, name: Str, min: Int, max: Int?) -> Slider {
+  change_all(edit whole, (edit each) => if each.name == name { each = Slider { ..each, min, max } })
+  whole
+}
+
 fn Game.change(edit self, name: Str, change: fn(edit Slider)) {
   change_all(edit @model, (edit each) => if each.name == name { change(edit each) })
 }
@@ -104,6 +139,26 @@ fn Game.expect_no_room(self, refusal: MemberError, group: Slider, mover: Slider,
   for members in [others, others.map(other => with_only(other, blockers))] {
     expect distances(members, sign, mover.amount).keys().max() == most
   }
+}
+
+fn Game.expect_out_of_reach(self, refusal: LimitError, name: Str, min: Int, max: Int?) {
+  :out_of_reach(farthest, blockers) = refusal else panic("it's refused as out of reach")
+  sign = if named(@model, name).amount < min { 1 } else { -1 }
+  free = reachable(with_limits(@model, name, 0, none), name)
+  short = free.filter(to => if sign > 0 { to < min } else { to > (max else to) })
+  expect short.max_by(to => sign * to) == farthest
+
+  asked = if sign > 0 {
+    with_limits(@model, name, 0, max)
+  } else {
+    with_limits(@model, name, min, none)
+  }
+
+  expect Set.of(blockers) == blockers_at_end(asked, name, sign)
+  expect_sound(blockers, asked)
+
+  // With nothing but the blockers in its way, the slider can still do no better.
+  expect reachable(with_only(asked, blockers), name).max_by(to => sign * to) == farthest
 }
 
 fn expect_sound(blockers: [Blocker], whole: Slider) {
@@ -127,13 +182,18 @@ test "the board follows the model through a long run of changes" (seed: u64) {
   var rng = random.new(seed)
   model = sketched(roomy_sketches(edit rng, 10), 0, 1)
   var game = Game { board: Board.new(model), model }
-  for _ in 0..30 {
+  for _ in 0..45 {
     all = flattened(game.model)
     picked = all[rng.below(all.size)]
-    match rng.below(6) {
+    match rng.below(9) {
       0 => game.set(picked.name, picked.amount + rng.below(31) - 15)
       1 => game.set_total(game.model.amount + rng.below(41) - 20)
       2 => game.remove(picked.name)
+      3..=5 => {
+        min = if rng.below(3) == 0 { 0 } else { picked.amount + rng.below(21) - 12 }
+        max = if rng.below(3) == 0 { none } else { picked.amount + rng.below(25) - 10 }
+        game.set_limits(picked.name, min, max)
+      }
       else => {
         group = if rng.below(4) == 0 {
           picked
@@ -150,6 +210,20 @@ test "the board follows the model through a long run of changes" (seed: u64) {
   }
 
   expect_true_readings(game.model, none, game.board)
+}
+
+// Narrow limits and larger steps, so that the limits often lie between two reachable amounts.
+test "with steps of up to 40, new limits match the model" (seed: u64) {
+  set_time_limit(120s)
+  var rng = random.new(seed)
+  sketches = roomy_sketches(edit rng, 7).map(sketch => Sketch { ..sketch, step: rng.below(13) })
+  model = sketched(sketches, 0, 7, random_steps(edit rng, 40))
+  for picked in flattened(model) {
+    var game = Game { board: Board.new(model), model }
+    min = (picked.amount + rng.below(81) - 50).abs()
+    game.set_limits(picked.name, min, min + rng.below(25))
+    expect game.board.readings() == Board.new(game.model).readings()
+  }
 }
 
 test "the total's range and its blockers match the model" (seed: u64) {

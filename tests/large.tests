@@ -51,6 +51,14 @@ test "a group two hundred deep joins, grows with the total and leaves" {
   expect board.amounts().values() == [8040, 8040]
 }
 
+test "new limits among a thousand sliders, and on a group two hundred deep" {
+  wide = List.filled_by(1000, at => slider("{at}", 600, step: at % 5 + 1))
+  var board = board_of(wide + [deeply_nested()], :proportional)
+  expect board.set_limits("4", 300_001, none) == 300_005
+  expect board.set_limits("g199", 0, 1) == 1 and board.amount("core") == 1
+  expect board.set_limits("g199", 0, 0) fails :out_of_reach(1, [:minimum("core", 1)])
+}
+
 test "groups of prices with no common factor" {
   groups = [[999, 1499, 350], [4999, 799, 1250], [899, 1099, 2499]].map(prices => {
     group("g{prices[0]}", prices.map(price => slider("{price}", price * 10, step: price)))
