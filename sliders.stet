@@ -5,18 +5,20 @@ pub module
 
 part laws
 
-import ./core/blockers { joint_room }
+import ./core/blockers { explain, joint_room, own_room }
 import ./core/leeway { fair_moves_are_reachable, fair_totals_are_reachable }
-import ./core/limits { limited }
+import ./core/limits { limited, stops_short }
 import ./core/members { added, falls_short, removed }
-import ./core/reach { all_stops, is_end, is_end_of_total, stop_of, stop_of_total }
+import ./core/reach { all_stops, is_end, is_end_of_total, stop_at, stop_of, stop_of_total }
 import ./core/rebalance { moved, resized }
 import ./core/rules {
   can_make_up, has_place, is_free_to_go, is_fair_addition, is_fair_removal, is_nearest_move,
-  is_nearest_total,
+  is_nearest_total, is_shortest_within,
 }
 import ./core/setup
-import ./core/tree { Id, Node, Tree, is_copy_of, only_unlocked_moved, too_many_touches, whole_id }
+import ./core/tree {
+  Id, Node, Tree, is_copy_of, nodes_with_limits, only_unlocked_moved, too_many_touches, whole_id,
+}
 
 pub type Slider = setup.Slider
 pub type Policy = setup.Policy
@@ -254,6 +256,34 @@ pub fn Board.set_locked(edit self, name: Str, is_locked: Bool) fails UsageError 
 // far enough to be within them, as in a typed edit, so the whole can't. It isn't a touch.
 pub fn Board.set_limits(edit self, name: Str, min: Int, max: Int?) -> ignorable Int
     fails UsageError | LimitError {
+  claim if fails { identical(self, old self) }
+  claim fails UsageError == not (old self).accepts(name)
+  claim if not fails UsageError and (old @tree).find(name) is some(id) {
+    if min < 0 {
+      fails LimitError.negative_minimum(_)
+    } else if max is some(most) and min > most {
+      fails LimitError.minimum_above_maximum(_)
+    } else if fails LimitError.out_of_reach(farthest, _) {
+      stops_short(old @tree, id, min, max, farthest)
+    } else {
+      succeeds
+        and identical(@tree.nodes, nodes_with_limits(old @tree.nodes, id, min, max))
+        and is_shortest_within(old @tree, id, min, max, @tree.amounts)
+        and result == @tree.amounts[id]
+    }
+  }
+
+  // Limits that the slider is already within are always taken, and disturb nothing.
+  claim if not fails UsageError and (old @tree).find(name) is some(id) {
+    amount = (old @tree).amounts[id]
+    if 0 <= min <= amount <= (max else amount) { succeeds and @tree.amounts == old @tree.amounts }
+  }
+
+  claim @tree.touches == old @tree.touches
+
+  // These four work out a refusal's stop, as they do a reading's, and are only tested not to panic.
+  claim never panics except ["deep recursion", stop_at, explain, own_room, joint_room]
+
   id = @id_between_drags(name)
   @tree = limited(@tree, id, min, max)
   @tree.amounts[id]

@@ -172,7 +172,7 @@ pub fn explain_shortfall(
 }
 
 // The room of the slider that's being asked about, whose minimum is named even if it's zero.
-fn own_room(tree: Tree, id: Id, direction: Direction) -> Room {
+pub fn own_room(tree: Tree, id: Id, direction: Direction) -> Room {
   node = tree.nodes[id]
   var room = room_of(tree, id, direction)
   if direction is :down

@@ -139,11 +139,20 @@ pub fn Distances.first_from(self, target: Distance) -> Distance? {
 
   claim never panics
 
-  candidates = @runs.filter_map(run => {
-    if run.last < target { return none }
+  var candidates = List<Distance>()
+  for at, run in @runs {
+    invariant every candidate in candidates { @has(candidate) and candidate >= target }
+    invariant every n: Int {
+      if runs_have(@runs[..at], @stride, n) and n >= target {
+        any candidate in candidates { candidate <= n }
+      }
+    }
+
+    if run.last < target { continue }
     start = max(run.first, target)
-    start + (run.last - start) % @stride
-  })
+    proof rounds_down(@stride, run.last - start)
+    candidates.push(start + (run.last - start) % @stride)
+  }
 
   candidates.min()
 }

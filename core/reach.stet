@@ -108,7 +108,7 @@ pub fn all_stops(tree: Tree, direction: Direction) -> List<Stop> {
   stops
 }
 
-fn stop_at(
+pub fn stop_at(
   tree: Tree,
   id: Id,
   direction: Direction,

@@ -31,7 +31,7 @@ pub fn moved(tree: Tree, id: Id, target: Int) -> Tree {
     }
   }
 
-  claim only_unlocked_moved(tree, result)
+  claim only_unlocked_moved(tree, result) and result.touches == tree.touches
   claim if target == tree.amounts[id] { identical(result, tree) }
   claim never panics except ["deep recursion"]
 

@@ -4,7 +4,7 @@
 import ./setup { Slider }
 import ./tree {
   Amount, Id, Tree, allows, has_same_settings, is_balanced, is_copy_of, is_inside, is_under,
-  total_of, whole_id,
+  nodes_with_limits, total_of, whole_id,
 }
 
 // The amounts are a fair move, and no other takes the held slider nearer the target. Of two that
@@ -30,7 +30,14 @@ pub spec fn gap(a: Int, b: Int) -> Int { max(a - b, b - a) }
 pub spec fn is_fair_move(tree: Tree, held: Id, amounts: [Amount]) -> Bool {
   require held < tree.nodes.size
 
-  if not is_balanced(tree.nodes, amounts) { return false }
+  is_balanced(tree.nodes, amounts) and is_trade(tree, held, amounts)
+}
+
+// The held slider has gone one way and the others in its group the other, and nothing else has
+// moved.
+pub spec fn is_trade(tree: Tree, held: Id, amounts: [Amount]) -> Bool {
+  require held < tree.nodes.size, amounts.size == tree.nodes.size
+
   change = amounts[held] - tree.amounts[held]
   every id, node in tree.nodes {
     own = amounts[id] - tree.amounts[id]
@@ -49,6 +56,30 @@ pub spec fn is_in_play(tree: Tree, held: Id, id: Int) -> Bool {
   require held < tree.nodes.size
 
   tree.nodes[held].group is some(group) and id != group and is_inside(tree.nodes, id, group)
+}
+
+// A move of the slider may leave these amounts, if it has these limits in place of its own.
+pub spec fn is_fair_within(tree: Tree, id: Id, min: Amount, max: Int?, amounts: [Amount]) -> Bool {
+  require id < tree.nodes.size
+
+  is_balanced(nodes_with_limits(tree.nodes, id, min, max), amounts) and is_trade(tree, id, amounts)
+}
+
+// The amounts are a fair move to within the limits, and no other is shorter.
+pub spec fn is_shortest_within(
+  tree: Tree,
+  id: Id,
+  min: Amount,
+  max: Int?,
+  amounts: [Amount],
+) -> Bool {
+  require id < tree.nodes.size
+
+  is_fair_within(tree, id, min, max, amounts) and every other: List<Amount> {
+    if is_fair_within(tree, id, min, max, other) {
+      gap(amounts[id], tree.amounts[id]) <= gap(other[id], tree.amounts[id])
+    }
+  }
 }
 
 // The amounts are a fair change of the total, and no other takes it nearer the target. Of two that

@@ -269,7 +269,7 @@ pub fn Tree.with_amounts(self, take amounts: List<Amount>) -> Tree {
   }
 
   claim result.amounts == old amounts
-  claim only_unlocked_moved(self, result)
+  claim only_unlocked_moved(self, result) and result.touches == @touches
   claim never panics
 
   if amounts[whole_id] != @amounts[whole_id] { panic("a move leaves the whole alone") }
@@ -325,11 +325,20 @@ pub fn Tree.set_locked(edit self, id: Id, is_locked: Bool) {
 pub fn Tree.with_limits(self, id: Id, min: Amount, max: Int?) -> Tree {
   proved require id < @nodes.size
   proved require min <= @amounts[id] and if max is some(most) { @amounts[id] <= most }
+  claim identical(result.nodes, nodes_with_limits(@nodes, id, min, max))
+  claim result.amounts == @amounts and result.touches == @touches
+  claim never panics
 
   var nodes = copy @nodes
   nodes[id].min = min
   nodes[id].max = max
   checked_tree(nodes, copy @amounts, copy @touches)
+}
+
+pub spec fn nodes_with_limits(nodes: [Node], id: Id, min: Amount, max: Int?) -> [Node] {
+  require id < nodes.size
+
+  nodes.with_item_at(id, Node { ..nodes[id], min, max })
 }
 
 // Touching a slider touches the groups around it too, so that work just done inside a group isn't

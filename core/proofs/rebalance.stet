@@ -240,7 +240,7 @@ proof fn trade_is_fair(
 }
 
 // So no amount overflows.
-proof fn no_one_outgrows_the_group(
+pub proof fn no_one_outgrows_the_group(
   tree: Tree,
   group: Id,
   held: Id,
