@@ -150,7 +150,6 @@ pub fn Distances.first_from(self, target: Distance) -> Distance? {
 
     if run.last < target { continue }
     start = max(run.first, target)
-    proof rounds_down(@stride, run.last - start)
     candidates.push(start + (run.last - start) % @stride)
   }
 

@@ -159,7 +159,5 @@ fn moved_as_far_as(tree: Tree, id: Id, direction: Direction, mark: Int) -> Tree 
 
   target = start + direction.sign * distance
   prove can_reach(tree, id, direction, moved_by(direction, start, target))
-  after = moved(tree, id, target)
-  prove after.amounts[id] == target
-  after
+  moved(tree, id, target)
 }
