@@ -39,6 +39,9 @@ fn main() {
 
   // The others receive its 375, which takes fun to 250 and savings to 500.
   board.remove("food")
+
+  // Fun is capped. Savings can only receive in fifties, so fun drops to 200.
+  board.set_limits("fun", 0, 220)
 }
 ```
 
@@ -82,6 +85,7 @@ Sometimes only the small sliders can make up a move. If a dough's flour moves in
 | `begin_drag(name)`, `drag_to(target)` | The same, but every position is worked out from the drag's start. |
 | `end_drag()`, `cancel_drag()` | Let go, and keep or undo the drag. |
 | `set_locked(name, is_locked)` | Locks or unlocks a slider. |
+| `set_limits(name, min, max)` | Replaces both of a slider's or group's limits, and returns its amount. `max` may be `none`. If it's outside them, it moves just far enough to be within them, and the others make up the difference as in a typed edit. |
 | `set_total(target)` | Moves the whole to the nearest amount that its members can make up, within its own lock, limits and step, and returns it. |
 | `lowest_total()`, `highest_total()` | The stops of `set_total`. During a drag, they're as if it ended now. With no maximum, the whole's is the largest Int. |
 | `add(group, newcomer, before: name)` | Adds a slider or a whole group, just before that member, or last if `before` is left out. The others in the group give exactly its amount, as if it had been raised from zero there. |
@@ -91,7 +95,7 @@ Sometimes only the small sliders can make up a move. If a dough's flour moves in
 
 A stop has an `amount` that the slider can reach, and the `blockers` that keep it from going farther. Print those, or match on `:locked(name)`, `:minimum(name, n)`, `:maximum(name, n)`, `:step(name, n)` and `:total(group, n)`.
 
-An unknown name fails with a `UsageError`. So does `drag_to` outside a drag, and `set`, `set_locked`, `begin_drag`, `set_total`, `add` or `remove` during one. A call that fails changes nothing.
+An unknown name fails with a `UsageError`. So does `drag_to` outside a drag, and `set`, `set_locked`, `set_limits`, `begin_drag`, `set_total`, `add` or `remove` during one. A call that fails changes nothing.
 
 Adding and removing keep the group's total, so they work inside a locked group. A newcomer's own limits, step and lock bind only once it's there, and limits and steps don't hold back what's being removed. Adding is a touch, while removing and changing the total aren't. `add` fails with a `SetupError` if the newcomer is wrongly written or uses a name that's taken. Any other refusal is a `MemberError`:
 
@@ -103,8 +107,16 @@ Adding and removing keep the group's total, so they work inside a locked group. 
 | `:locked(name)` | What's to be removed is this locked slider, or holds it. |
 | `:no_room(most, blockers)` | The others can't give or receive exactly the amount. This has the most that they can, short of it, and what rules it out. |
 
+When a slider is given new limits, its old ones don't hold it back, but its lock, step and members do. It isn't a touch. The whole takes only limits that it's already within, so call `set_total` first. A refusal leaves the old limits standing, and is a `LimitError`:
+
+| Case | Why |
+|-|-|
+| `:negative_minimum(name)` | The minimum is below 0. |
+| `:minimum_above_maximum(name)` | No amount is within the limits. |
+| `:out_of_reach(farthest, blockers)` | The slider can't be brought within them. This has the farthest amount that it can get to, short of them, and what blocks it there. |
+
 ## Speed
-With everyday steps such as 1, 5, 25 and 100, the size of the amounts hardly matters. A move and `readings()` together take about a millisecond for 50 sliders. For 1,000 in one group, a move takes 2 ms and `readings()` 70 ms. `readings()` grows with the square of a group's size, and up to the cube of the nesting depth: 200 levels that each have a limit take 150 ms. A move grows with the square of the number of groups that give way in proportion, if their members' steps differ. Changing the total, finding either of its stops, adding and removing each take about as long as a move, or less.
+With everyday steps such as 1, 5, 25 and 100, the size of the amounts hardly matters. A move and `readings()` together take about a millisecond for 50 sliders. For 1,000 in one group, a move takes 2 ms and `readings()` 70 ms. `readings()` grows with the square of a group's size, and up to the cube of the nesting depth: 200 levels that each have a limit take 150 ms. A move grows with the square of the number of groups that give way in proportion, if their members' steps differ. Changing the total, finding either of its stops, adding and removing each take about as long as a move, or less. New limits take up to twice as long.
 
 Large steps with no common factor cost more, since making them add up exactly is the subset-sum problem, and the search has no limit on its time or memory. A dozen steps like 999 and 1,499 take 30 to 500 ms. Eight like 52,345 take over a second, and eight like 5,234,511 take 20 seconds. Sliders that give all or nothing are the worst, since each one can double the cost: 20 of them in the millions take half a second and 100 MB, and 26 in the hundreds of millions take over 5 GB. Raising the total is the same search, and `highest_total()` takes it as far as the whole's maximum, however small the amounts are. With no maximum, two steps like 999,983 take half a second. So limit the steps on a board that comes from someone you don't trust.
 
@@ -120,9 +132,11 @@ These hold for every board, whatever its size, steps and policies.
 - `set_total` lands on the nearest total in the same way, and every slider moves with it or stays. The total can reach both ends of the range that's shown, and can go no farther.
 - A newcomer joins its group exactly as you wrote it, and a slider that's removed goes with everything in it. The others in that group make up exactly its amount, all moving one way. Nothing outside the group moves, and nothing else comes or goes.
 - Adding or removing is refused for room only if the others really can't make up the amount, and the refusal has the most that they can.
+- `set_limits` gives the slider exactly the limits that you gave, and makes the shortest move to within them that the rules above allow, whatever its old limits were. If it's already within them, nothing moves. It isn't a touch.
+- New limits are refused as out of reach only if no such move exists, and the refusal has the farthest amount that the slider can get to, short of them.
 - An event is refused only for the reasons above, and then changes nothing. Whether a newcomer deserves its `SetupError` is only tested.
-- No event changes a slider's limits, step, policy or group. Only `set_locked` changes a lock, and it moves nothing.
-- `Board.new`, `amount` and `amounts` don't panic, and nor does any edit, drag, lock, change of the total, addition or removal, unless groups are nested so deep that the stack runs out, or the board has been touched 2^63 times. The proof for adding and removing leaves out one 128-bit sum of the sliders' room.
+- No event changes a slider's step, policy or group. Only `set_limits` changes limits, and just those of the slider that you name. Only `set_locked` changes a lock, and it moves nothing.
+- `Board.new`, `amount` and `amounts` don't panic, and nor does any edit, drag, lock, change of the total or of limits, addition or removal, unless groups are nested so deep that the stack runs out, or the board has been touched 2^63 times. The proof for adding and removing leaves out one 128-bit sum of the sliders' room, and the one for new limits leaves out working out an `:out_of_reach` refusal's amount and blockers.
 
 The proofs rely on what Stet's standard library says of itself. They don't say that a call ends, or how much time or memory it takes. Totals, locks, limits and steps are also checked on every move, and that check is proved to pass.
 
@@ -131,6 +145,6 @@ The proofs rely on what Stet's standard library says of itself. They don't say t
 - That `amounts()` and `readings()` are in the order that the sliders were written, that a newcomer goes just before the member that you named, and which `UsageError` or `MemberError` a refused call gets.
 - Who gives way and by how much, under each policy, what counts as a touch, and that touches last through adding and removing. Two pieces of the rounding rule are proved: the arithmetic of exact shares, and the choice of the nearest total that adds up. Which sliders go first, how they divide their total, and that the board ends up with those parts are only tested.
 - Which blockers are named, and that they're enough to stop the slider.
-- That `reading`, `readings`, `lowest_total` and `highest_total` don't panic.
+- That `reading`, `readings`, `lowest_total` and `highest_total` don't panic, and nor does an `:out_of_reach` refusal.
 
-tests/model.tests plays random events on random boards of up to 14 sliders, with steps of up to 7, or up to 40 on smaller boards. It compares amounts, ranges and blockers with the plain models in tests/plain_*.tests, and tests/changes.tests does the same for changing the total, adding and removing. The models follow the same rules as the code, so tests/fairness.tests checks proportional shares without them, including that those that go first take the nearest total. Boards with 40 sliders, huge amounts or huge steps are too much for those models, so there it checks that moves keep the rules and reach the ends of their ranges.
+tests/model.tests plays random events on random boards of up to 14 sliders, with steps of up to 7, or up to 40 on smaller boards. It compares amounts, ranges and blockers with the plain models in tests/plain_*.tests, and tests/changes.tests does the same for changing the total, new limits, adding and removing. The models follow the same rules as the code, so tests/fairness.tests checks proportional shares without them, including that those that go first take the nearest total. Boards with 40 sliders, huge amounts or huge steps are too much for those models, so there it checks that moves keep the rules and reach the ends of their ranges.
