@@ -121,9 +121,9 @@ With everyday steps such as 1, 5, 25 and 100, the size of the amounts hardly mat
 Large steps with no common factor cost more, since making them add up exactly is the subset-sum problem, and the search has no limit on its time or memory. A dozen steps like 999 and 1,499 take 30 to 500 ms. Eight like 52,345 take over a second, and eight like 5,234,511 take 20 seconds. Sliders that give all or nothing are the worst, since each one can double the cost: 20 of them in the millions take half a second and 100 MB, and 26 in the hundreds of millions take over 5 GB. Raising the total is the same search, and `highest_total()` takes it as far as the whole's maximum, however small the amounts are. With no maximum, two steps like 999,983 take half a second. So limit the steps on a board that comes from someone you don't trust.
 
 ## What's proved
-These hold for every board, whatever its size, steps and policies.
+These hold for every board, whatever its size, steps and policies. In a drag, a move is measured from where the drag began, and not from its last position. So as you drag a slider up, a neighbor that has given way can jump back up, when one with a coarser step takes over.
 - A new board has exactly the names, amounts, limits, steps, locks, policies and members that you wrote.
-- After every event, every group adds up exactly to its total, and only `set_total` changes the whole.
+- After every call, every group adds up exactly to its total, and only `set_total` changes the whole.
 - Locked sliders never move, and are never removed. No slider leaves its limits or lands between its steps.
 - When a slider moves, what's inside it moves only the same way, the others in its group move only the opposite way, and nothing else moves.
 - An edit or a drag lands on the amount nearest its target, of all that the rules above allow. Of two that are as near, it takes the shorter move. core/rules.stet has the exact words.
@@ -131,20 +131,20 @@ These hold for every board, whatever its size, steps and policies.
 - Wherever a drag goes, returning to its starting point restores every amount. So does canceling it. An edit or a lock never starts or ends a drag, and with nothing held, letting go moves nothing.
 - `set_total` lands on the nearest total in the same way, and every slider moves with it or stays. The total can reach both ends of the range that's shown, and can go no farther.
 - A newcomer joins its group exactly as you wrote it, and a slider that's removed goes with everything in it. The others in that group make up exactly its amount, all moving one way. Nothing outside the group moves, and nothing else comes or goes.
-- Adding or removing is refused for room only if the others really can't make up the amount, and the refusal has the most that they can.
-- `set_limits` gives the slider exactly the limits that you gave, and makes the shortest move to within them that the rules above allow, whatever its old limits were. If it's already within them, nothing moves. It isn't a touch.
+- Adding or removing is refused for room only if the others really can't make up the amount, and the refusal has the most that they can make up, short of that amount.
+- `set_limits` gives the slider exactly the limits that you gave. If it's already within them, nothing moves. Otherwise it makes the shortest move into them that the rules above allow, ignoring its old limits. It isn't a touch.
 - New limits are refused as out of reach only if no such move exists, and the refusal has the farthest amount that the slider can get to, short of them.
-- An event is refused only for the reasons above, and then changes nothing. Whether a newcomer deserves its `SetupError` is only tested.
-- No event changes a slider's step, policy or group. Only `set_limits` changes limits, and just those of the slider that you name. Only `set_locked` changes a lock, and it moves nothing.
-- `Board.new`, `amount` and `amounts` don't panic, and nor does any edit, drag, lock, change of the total or of limits, addition or removal, unless groups are nested so deep that the stack runs out, or the board has been touched 2^63 times. The proof for adding and removing leaves out one 128-bit sum of the sliders' room, and the one for new limits leaves out working out an `:out_of_reach` refusal's amount and blockers.
+- A refused call changes nothing. A change is refused only for the reasons under Calls, except that it's only tested that a valid newcomer never gets a `SetupError`.
+- No call changes a slider's step, policy or group. Only `set_limits` changes limits, and just those of the slider that you name. Only `set_locked` changes a lock, and it moves nothing.
+- `Board.new`, `amount` and `amounts` don't panic, and nor does any edit, drag, lock, change of the total or of limits, addition or removal, unless groups are nested so deep that the stack runs out, or the board has been touched 2^63 times. This leaves out the code that explains a `:no_room` or `:out_of_reach` refusal.
 
-The proofs rely on what Stet's standard library says of itself. They don't say that a call ends, or how much time or memory it takes. Totals, locks, limits and steps are also checked on every move, and that check is proved to pass.
+The proofs rely on what Stet's standard library says of itself. They don't say that a call ends, or how much time or memory it takes, and with large steps it can take minutes, even on a small board. Totals, locks, limits and steps are also checked on every move, and that check is proved to pass.
 
 ## What's only tested
 - That `Board.new` and `add` accept a valid `Slider`, and name what's wrong with any other.
 - That `amounts()` and `readings()` are in the order that the sliders were written, that a newcomer goes just before the member that you named, and which `UsageError` or `MemberError` a refused call gets.
 - Who gives way and by how much, under each policy, what counts as a touch, and that touches last through adding and removing. Two pieces of the rounding rule are proved: the arithmetic of exact shares, and the choice of the nearest total that adds up. Which sliders go first, how they divide their total, and that the board ends up with those parts are only tested.
 - Which blockers are named, and that they're enough to stop the slider.
-- That `reading`, `readings`, `lowest_total` and `highest_total` don't panic, and nor does an `:out_of_reach` refusal.
+- That `reading`, `readings`, `lowest_total` and `highest_total` don't panic, and nor does explaining a `:no_room` or `:out_of_reach` refusal.
 
 tests/model.tests plays random events on random boards of up to 14 sliders, with steps of up to 7, or up to 40 on smaller boards. It compares amounts, ranges and blockers with the plain models in tests/plain_*.tests, and tests/changes.tests does the same for changing the total, new limits, adding and removing. The models follow the same rules as the code, so tests/fairness.tests checks proportional shares without them, including that those that go first take the nearest total. Boards with 40 sliders, huge amounts or huge steps are too much for those models, so there it checks that moves keep the rules and reach the ends of their ranges.
