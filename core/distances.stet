@@ -1,15 +1,10 @@
 // Sets of the distances that sliders can move.
 //
 // Sliders with steps of 3 and 5 can give 0, 3, 5, 6, 8, 9 and so on between them, but not 7, so a
-// range can't describe them. A set is kept as runs of evenly spaced numbers, which makes a total in
-// the billions about as cheap as one in the hundreds.
+// range can't describe them.
 
-part proofs/distances
-
-import ./divisors {
-  are_coprime, divides, divides_exactly, divides_multiple, divides_product, divides_sum,
-  divides_through, rounds_down, same_remainder,
-}
+import ./divisors { divides }
+import ./runs { Runs }
 
 pub type Distance = Int where it >= 0
 pub type Stride = Int where it >= 1
@@ -17,32 +12,15 @@ pub type Stride = Int where it >= 1
 // A distance that's counted in half units.
 pub type Halves = i128 where 0 <= it <= 2 * i128(Int.max_value())
 
-// The numbers from first to last, both included, that are a stride apart.
-type Run { first: Distance, last: Distance } where first <= last
+pub data Distances { runs: Runs }
 
-pub type Distances { stride: Stride, runs: List<Run> }
-  claim are_whole(@runs, @stride)
-
-pub spec fn Distances.has(self, n: Int) -> Bool { runs_have(@runs, @stride, n) }
-
-spec fn Run.has(self, stride: Int, n: Int) -> Bool {
-  @first <= n <= @last and divides(stride, n - @first)
-}
-
-spec fn runs_have(runs: [Run], stride: Int, n: Int) -> Bool {
-  any run in runs { run.has(stride, n) }
-}
-
-// Each run is a whole number of strides long.
-spec fn are_whole(runs: [Run], stride: Int) -> Bool {
-  every run in runs { divides(stride, run.last - run.first) }
-}
+pub spec fn Distances.has(self, n: Int) -> Bool { @runs.has(n) }
 
 // Returns 0, step, 2 * step and so on, as far as the limit.
 pub fn Distances.multiples(step: Stride, limit: Distance) -> Distances {
   claim every n: Int { result.has(n) == (0 <= n <= limit and divides(step, n)) }
 
-  Distances { stride: step, runs: [Run { first: 0, last: limit - limit % step }] }
+  Distances { runs: Runs.multiples(step, limit) }
 }
 
 pub fn Distances.only_zero() -> Distances {
@@ -51,109 +29,15 @@ pub fn Distances.only_zero() -> Distances {
   Distances.multiples(1, 0)
 }
 
-// Joins the runs that overlap or continue each other.
-fn Distances.merged(stride: Stride, take runs: List<Run>) -> Distances {
-  proved require are_whole(runs, stride)
-  claim result.stride == stride
-  claim every n: Int { result.has(n) == runs_have(old runs, stride, n) }
-  claim never panics
-
-  runs.sort_by(run => (run.first % stride, run.first))
-  var joined = List<Run>()
-  for at, run in runs {
-    invariant every n: Int {
-      runs_have(joined, stride, n) == runs_have(runs[..at], stride, n)
-    }
-
-    spec before = joined
-    if edit joined.last() is some(previous)
-        and previous.first % stride == run.first % stride
-        and run.first - previous.last <= stride {
-      proof joins(before, stride, run)
-      previous.last = max(previous.last, run.last)
-    } else {
-      joined.push(run)
-    }
-  }
-
-  Distances { stride, runs: joined }
-}
-
-// Returns the number that's closest to the target, or the smaller if two are as close. Returns none
-// if the set is empty.
-pub fn Distances.nearest(self, target: Distance) -> Distance? {
-  claim if result is some(found) { @has(found) }
+// Keeps the multiples of the step, as far as the limit.
+pub fn Distances.in_steps_of(self, step: Stride, limit: Distance) -> Distances {
   claim every n: Int {
-    if @has(n) { result is some(found) and is_as_near(found, n, target) }
+    result.has(n) == (@has(n) and n <= limit and divides(step, n))
   }
 
   claim never panics
 
-  var candidates = List<Distance>()
-  for at, run in @runs {
-    invariant every candidate in candidates { @has(candidate) }
-    invariant every n: Int {
-      if runs_have(@runs[..at], @stride, n) {
-        any candidate in candidates { is_as_near(candidate, n, target) }
-      }
-    }
-
-    inside = target.clamp(run.first, run.last)
-    below = inside - (inside - run.first) % @stride
-
-    candidates.push(below)
-    if below < run.last { candidates.push(below + @stride) }
-  }
-
-  candidates.min_by(candidate => ((candidate - target).abs(), candidate))
-}
-
-// The same, for a target that may be halfway between two whole numbers.
-pub fn Distances.nearest_halves(self, target: Halves) -> Distance? {
-  claim if result is some(found) { @has(found) }
-  claim every n: Int {
-    if @has(n) {
-      result is some(found) and is_as_near(2 * found, 2 * n, target)
-    }
-  }
-
-  claim never panics
-
-  lower = try @nearest(Int(target / 2))
-  upper = try @nearest(Int((target + 1) / 2))
-  if i128(lower) + upper < target { upper } else { lower }
-}
-
-// The first number is closer to the target than the second, or is as close and no larger.
-pub spec fn is_as_near(a: Int, b: Int, target: Int) -> Bool {
-  (a_gap, b_gap) = (max(a - target, target - a), max(b - target, target - b))
-  a_gap < b_gap or (a_gap == b_gap and a <= b)
-}
-
-// Returns the smallest number that's at least the target, or none if they all fall short of it.
-pub fn Distances.first_from(self, target: Distance) -> Distance? {
-  claim if result is some(found) { @has(found) and found >= target }
-  claim every n: Int {
-    if @has(n) and n >= target { result is some(found) and found <= n }
-  }
-
-  claim never panics
-
-  var candidates = List<Distance>()
-  for at, run in @runs {
-    invariant every candidate in candidates { @has(candidate) and candidate >= target }
-    invariant every n: Int {
-      if runs_have(@runs[..at], @stride, n) and n >= target {
-        any candidate in candidates { candidate <= n }
-      }
-    }
-
-    if run.last < target { continue }
-    start = max(run.first, target)
-    candidates.push(start + (run.last - start) % @stride)
-  }
-
-  candidates.min()
+  Distances { runs: Runs.multiples(step, limit).intersection(@runs) }
 }
 
 // The largest number, in a set that isn't empty.
@@ -165,7 +49,7 @@ pub fn Distances.farthest(self) -> Distance {
 
   claim never panics
 
-  @runs.max_by(run => run.last)?.last else panic("the set isn't empty")
+  @runs.farthest()
 }
 
 // The largest step that every number is a multiple of, or 1 if there's no number but 0.
@@ -176,34 +60,14 @@ pub fn Distances.grain(self) -> Stride {
 
   claim never panics
 
-  var divisor = 0
-  for at, run in @runs {
-    invariant divisor >= 0 and every n: Int {
-      if runs_have(@runs[..at], @stride, n) { n == 0 or divides(divisor, n) }
-    }
-
-    spec before = divisor
-    divisor = divisor.gcd(run.first)
-    spec halfway = divisor
-    if run.last > run.first { divisor = divisor.gcd(@stride) }
-    proof finer_grain(run, @stride, before, halfway, divisor)
-  }
-
-  max(divisor, 1)
+  @runs.grain()
 }
 
 // Whether some multiple of the grain is missing, short of the largest number.
 pub fn Distances.has_gaps(self) -> Bool {
   claim never panics
 
-  // A set's runs are merged before it leaves this module, so no number is counted twice.
-  var count: i128 = 0, largest = 0
-  for run in @runs {
-    count += i128((run.last - run.first) / @stride) + 1
-    largest = max(largest, run.last)
-  }
-
-  count <= largest / @grain()
+  @runs.has_gaps()
 }
 
 // The number is the sum of one from each set.
@@ -230,11 +94,7 @@ pub fn Distances.plus(self, other: Distances, limit: Distance) -> Distances {
   claim every n: Int { result.has(n) == (n <= limit and is_sum(self, other, n)) }
   claim never panics
 
-  if cost_of_sum(self, other) <= cost_of_sum(other, self) {
-    sum_of(self, other, limit)
-  } else {
-    sum_of(other, self, limit)
-  }
+  Distances { runs: @runs.plus(other.runs, limit) }
 }
 
 pub fn Distances.plus_all(self, others: [Distances], limit: Distance) -> Distances {
@@ -254,235 +114,19 @@ pub fn Distances.plus_all(self, others: [Distances], limit: Distance) -> Distanc
   sums
 }
 
-// The result has the stride of the base.
-fn sum_of(base: Distances, other: Distances, limit: Distance) -> Distances {
-  claim every n: Int { result.has(n) == (n <= limit and is_sum(base, other, n)) }
-  claim never panics
-
-  var runs = List<Run>(), merged_size = base.runs.size
-  for at, run in other.runs {
-    invariant every n: Int {
-      runs_have(runs, base.stride, n)
-        == (n <= limit and is_sum_with_runs(base, other.runs[..at], other.stride, n))
-    }
-
-    // Most new runs overlap old ones, so merging on the way keeps memory near the answer's size.
-    if runs.size > 4 * merged_size {
-      runs = Distances.merged(base.stride, runs).runs
-      merged_size = runs.size
-    }
-
-    shifted = base.shifted(run.first, limit)
-    sums = shifted.swept(other.stride, run.last - run.first, limit)
-    runs.extend(sums.runs)
+proof fn one_more_term(base: Distances, terms: [Distances], sums: Distances, limit: Distance) {
+  require terms.size > 0
+  require every n in 0..=limit {
+    sums.has(n) == is_sum_with_all(base, terms[..terms.size - 1], n)
   }
 
-  Distances.merged(base.stride, runs)
+  claim every n in 0..=limit {
+    is_sum(sums, terms[terms.size - 1], n) == is_sum_with_all(base, terms, n)
+  }
+
+  sums_commute(sums, terms[terms.size - 1])
 }
 
-// Estimates how many runs sum_of makes. A short run is copied for every number in the other set.
-// The copies of a long run join up, and leave at most one run for each remainder of the stride.
-fn cost_of_sum(base: Distances, other: Distances) -> i128 {
-  claim never panics
-
-  divisor = base.stride.gcd(other.stride)
-  long = base.runs.count(run => (run.last - run.first) / base.stride >= other.stride / divisor - 1)
-  short = base.runs.size - long
-  var cost: i128 = 0
-  for run in other.runs {
-    copies = i128((run.last - run.first) / other.stride) + 1
-    joined = min(long * min(copies, base.stride / divisor), max(base.stride, long))
-
-    // This is only an estimate, so one that's too large to hold can stay at the top.
-    cost = cost.checked_add(short * copies + joined) else i128.max_value()
-  }
-
-  cost
-}
-
-// Adds the offset to every number, and drops those that pass the limit.
-fn Distances.shifted(self, offset: Distance, limit: Distance) -> Distances {
-  claim result.stride == @stride
-  claim every n: Int { result.has(n) == (n <= limit and @has(n - offset)) }
-  claim never panics
-
-  runs =
-    @up_to(limit - offset).map(run => Run { first: run.first + offset, last: run.last + offset })
-  Distances { stride: @stride, runs }
-}
-
-// Adds each of 0, step, 2 * step … span to every number, in a set that's already within the limit.
-fn Distances.swept(take self, step: Stride, span: Distance, limit: Distance) -> Distances {
-  proved require divides(step, span) and every n: Int {
-    if @has(n) { n <= limit }
-  }
-
-  claim never panics
-
-  claim result.stride == old @stride
-  claim every n: Int {
-    result.has(n) == (n <= limit and is_swept(old self, step, span, n))
-  }
-
-  spec start = self
-  stride = @stride
-  if step % stride == 0 and @runs.all(run => run.last - run.first >= step - stride) {
-    // The usual case: each copy of a run continues the one before, so the run just grows.
-    proof runs_grow(start, step, span, limit)
-    for at, edit run in @runs {
-      invariant every i in 0..@runs.size {
-        @runs[i].first == start.runs[i].first
-          and @runs[i].last
-            == if i < at {
-              grown_last(start.runs[i], stride, span, limit)
-            } else {
-              start.runs[i].last
-            }
-      }
-
-      run.last += min(span, limit - run.last) / stride * stride
-    }
-
-    return self
-  }
-
-  // Each pass doubles the number of offsets that have been added.
-  var sums = self, covered = 0
-  while covered < span {
-    invariant sums.stride == stride and 0 <= covered <= span and divides(step, covered)
-    invariant every n: Int {
-      sums.has(n) == (n <= limit and is_swept(start, step, covered, n))
-    }
-
-    decreases span - covered
-
-    jump = min(covered + step, span - covered)
-    copies = sums.shifted(jump, limit)
-    proof sweep_doubles(start, step, covered, jump)
-    doubled = Distances.merged(stride, copies.runs + sums.runs)
-
-    // If this pass added nothing, no later one will. That saves dozens when the limit is huge.
-    if doubled.runs == sums.runs {
-      proof sweep_is_done(start, step, covered, jump, span, limit)
-      break
-    }
-
-    sums = doubled
-    covered += jump
-  }
-
-  sums
-}
-
-// Returns what's left of the total after each number that fits in it.
-pub fn Distances.subtracted_from(self, total: Distance) -> Distances {
-  claim every n: Int { result.has(n) == (0 <= n <= total and @has(total - n)) }
-  claim never panics
-
-  runs = @up_to(total).map(run => Run { first: total - run.last, last: total - run.first })
-  Distances { stride: @stride, runs }
-}
-
-fn Distances.up_to(self, limit: Int) -> List<Run> {
-  claim are_whole(result, @stride) and every run in result { run.last <= limit }
-  claim every n: Int { runs_have(result, @stride, n) == (n <= limit and @has(n)) }
-  claim never panics
-
-  @runs.filter_map(run => {
-    if run.first > limit { return none }
-    end = min(run.last, limit)
-    proof rounds_down(@stride, end - run.first)
-    Run { first: run.first, last: end - (end - run.first) % @stride }
-  })
-}
-
-// Two runs meet at most once in each common multiple of their strides. The Chinese remainder
-// theorem says where.
-pub fn Distances.intersection(self, other: Distances) -> Distances {
-  claim every n: Int { result.has(n) == (@has(n) and other.has(n)) }
-  claim never panics
-
-  divisor = @stride.gcd(other.stride)
-  cycle = other.stride / divisor
-  period = i128(@stride) * cycle
-  inverse = modular_inverse(@stride / divisor, cycle)
-  spec strides = Strides { ours: @stride, theirs: other.stride, divisor, cycle, period, inverse }
-  proof strides_agree(strides)
-  var runs = List<Run>()
-  for at, ours in @runs {
-    invariant are_whole(runs, period)
-    invariant every n: Int {
-      runs_have(runs, period, n) == (runs_have(@runs[..at], @stride, n) and other.has(n))
-    }
-
-    spec earlier = runs
-    for place, theirs in other.runs {
-      invariant are_whole(runs, period)
-      invariant every n: Int {
-        runs_have(runs, period, n)
-          == (runs_have(earlier, period, n)
-            or (ours.has(@stride, n) and runs_have(other.runs[..place], other.stride, n)))
-      }
-
-      low = max(ours.first, theirs.first)
-      high = min(ours.last, theirs.last)
-      gap = theirs.first - ours.first
-      proof runs_miss(strides, ours, theirs)
-      if low > high or gap % divisor != 0 { continue }
-
-      proof product_fits(inverse, gap / divisor)
-      meeting = ours.first + (inverse * (gap / divisor)).floor_mod(cycle) * @stride
-      first = low + (meeting - low).floor_mod(period)
-      last = high - (high - meeting).floor_mod(period)
-      proof runs_meet(strides, ours, theirs, meeting, first, last)
-      if first <= last {
-        proof one_more_run(runs, period, Run { first, last })
-        runs.push(Run { first: Int(first), last: Int(last) })
-      }
-    }
-  }
-
-  // If the period is too long for an Int, every run is a single number, and any stride will do.
-  proof if period > Int.max_value() { single_numbers(runs, period) }
-  Distances.merged(Int.of(period) else 1, runs)
-}
-
-// Euclid's extended algorithm, for two numbers with no common factor.
-fn modular_inverse(number: Distance, modulus: Distance) -> i128 {
-  claim -max(modulus, 1) <= result <= max(modulus, 1)
-  claim if modulus > 0 and are_coprime(number, modulus) { divides(modulus, result * number - 1) }
-  claim never panics
-
-  var remainder = number, next_remainder = modulus
-  var factor: i128 = 1, next_factor: i128 = 0
-  while next_remainder > 0 {
-    invariant if modulus > 0 {
-      divides(modulus, factor * number - remainder)
-        and divides(modulus, next_factor * number - next_remainder)
-    }
-
-    invariant if are_coprime(number, modulus) { are_coprime(remainder, next_remainder) }
-
-    // The factors take turns to be negative, and never outgrow the modulus.
-    invariant (factor >= 0
-        and next_factor <= 0
-        and factor * next_remainder - next_factor * remainder == modulus)
-      or (factor <= 0
-        and next_factor >= 0
-        and next_factor * remainder - factor * next_remainder == modulus)
-    invariant -max(modulus, 1) <= factor <= max(modulus, 1) and -modulus <= next_factor <= modulus
-    decreases next_remainder
-
-    quotient = remainder / next_remainder
-    proof euclid_step(number, modulus, remainder, next_remainder, factor, next_factor)
-    (remainder, next_remainder) = (next_remainder, remainder % next_remainder)
-    (factor, next_factor) = (next_factor, factor - quotient * next_factor)
-  }
-
-  prove if are_coprime(number, modulus) { remainder == 1 } by {
-    prove divides(remainder, remainder) == divides(remainder, 0)
-    prove divides(2, 0)
-  }
-
-  factor
+proof fn sums_commute(a: Distances, b: Distances) {
+  claim every n: Int { is_sum(a, b, n) == is_sum(b, a, n) }
 }

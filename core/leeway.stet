@@ -2,6 +2,7 @@
 
 part proofs/leeway
 
+import ./choices { Choices }
 import ./distances { Distance, Distances, is_sum_of_all, is_sum_with_all }
 import ./divisors { divides }
 import ./rules { can_make_up, is_fair_move, is_fair_share, is_fair_total }
@@ -81,11 +82,10 @@ pub fn leeway(tree: Tree, id: Id, direction: Direction, limit: Distance) -> Dist
   if node.is_locked { return Distances.only_zero() }
 
   room = min(distance_to_limit(tree, id, direction) else limit, limit)
-  own = Distances.multiples(node.step, room)
-  if node.members.is_empty() { return own }
+  if node.members.is_empty() { return Distances.multiples(node.step, room) }
 
   // allow(may-not-terminate): each call goes one level down the tree.
-  own.intersection(joint_leeway(tree, node.members, direction, room))
+  joint_leeway(tree, node.members, direction, room).in_steps_of(node.step, room)
 }
 
 pub spec fn is_leeway(
@@ -195,14 +195,14 @@ pub fn leeway_terms(
 
 // The distances that a slider can move, and that the others in its group can make up exactly. They
 // always include 0.
-pub fn reachable(tree: Tree, id: Id, direction: Direction) -> Distances {
+pub fn reachable(tree: Tree, id: Id, direction: Direction) -> Choices {
   require id < tree.nodes.size
   claim every n: Int { result.has(n) == can_reach(tree, id, direction, n) }
   claim never panics except ["deep recursion"]
 
   proof can_stay(tree, id, direction)
-  group = tree.nodes[id].group else return Distances.only_zero()
+  group = tree.nodes[id].group else return Choices.among(Distances.only_zero())
   proof stays_in_group(tree, id, direction)
   own = leeway(tree, id, direction, tree.amounts[group])
-  own.intersection(joint_leeway(tree, tree.others(id), direction.opposite(), own.farthest()))
+  Choices.in_both(own, joint_leeway(tree, tree.others(id), direction.opposite(), own.farthest()))
 }

@@ -1,6 +1,7 @@
 // Who gives way in a group, and by how much they ideally would.
 
-import ./distances { Distance, Distances, Halves, is_as_near }
+import ./choices { Choices, is_as_near }
+import ./distances { Distance, Distances, Halves }
 import ./exact_shares { exact_share }
 import ./leeway {
   Direction, can_share, is_joint_leeway, is_leeway, joint_leeway, leeway, leeway_after_each,
@@ -150,7 +151,7 @@ fn nearest_total(
 
   proof shares_join(tree, ids_of(among[..count]), ids_of(among[count..]), direction, distance)
   own = joint_leeway(tree, among[..count].map(sharer => sharer.id), direction, distance)
-  possible = own.intersection(rest.subtracted_from(distance))
+  possible = Choices.parts_of(distance, own, rest)
   possible.nearest_halves(wish) else panic("the distance is in the sliders' joint leeway")
 }
 

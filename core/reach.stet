@@ -3,6 +3,7 @@
 part proofs/reach
 
 import ./blockers { Blocker, Room, explain, explain_total, member_rooms }
+import ./choices { Choices }
 import ./distances { Distance, Distances, is_sum_of_all, is_sum_with_all }
 import ./leeway {
   Direction, can_move, can_reach, can_share, distance_to_extreme, fair_moves_are_reachable,
@@ -100,7 +101,7 @@ pub fn all_stops(tree: Tree, direction: Direction) -> List<Stop> {
       }
 
       id = node.members[at]
-      distance = own[at].intersection(others).farthest()
+      distance = Choices.in_both(own[at], others).farthest()
       stops[id] = stop_at(tree, id, direction, distance, rooms)
     }
   }

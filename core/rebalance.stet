@@ -3,6 +3,7 @@
 
 part proofs/rebalance
 
+import ./choices { Choices }
 import ./distances { Distance }
 import ./leeway {
   Direction, can_move, can_reach, can_share, can_stay, distance_to_extreme, leeway,
@@ -77,7 +78,7 @@ pub fn resized(tree: Tree, target: Int) -> Tree {
 
   // Staying put is nearer than going more than twice as far, so the search can end there.
   limit = Int(min(2 * i128(wanted), distance_to_extreme(tree, direction)))
-  distance = leeway(tree, whole_id, direction, limit).nearest(wanted)
+  distance = Choices.among(leeway(tree, whole_id, direction, limit)).nearest(wanted)
     else panic("the whole can always stay put")
 
   var amounts = copy tree.amounts
@@ -166,7 +167,7 @@ fn share(
 
     // What's left is in the joint leeway of this sharer and the later ones, so some part fits.
     proof first_and_rest(tree, ids[at..], direction)
-    possible = sharer.leeway.intersection(later[at].subtracted_from(left))
+    possible = Choices.parts_of(left, sharer.leeway, later[at])
     part = possible.nearest(wished[at]) else panic("the distance is in the sliders' joint leeway")
     spec before = amounts
     proof next_is_unmoved(tree, ids, at, old amounts, before, direction.sign * (distance - left))

@@ -1,6 +1,6 @@
-// Lemmas about sets of distances.
+// Lemmas about runs.
 
-part of distances
+part of runs
 
 proof fn one_more_run(runs: [Run], stride: Int, run: Run) {
   claim every n: Int {
@@ -171,35 +171,22 @@ proof fn single_numbers(runs: [Run], period: Int) {
   claim every n: Int { runs_have(runs, 1, n) == runs_have(runs, period, n) }
 }
 
-proof fn sums_commute(a: Distances, b: Distances) {
+proof fn sums_commute(a: Runs, b: Runs) {
   claim every n: Int { is_sum(a, b, n) == is_sum(b, a, n) }
 }
 
-proof fn one_more_term(base: Distances, terms: [Distances], sums: Distances, limit: Distance) {
-  require terms.size > 0
-  require every n in 0..=limit {
-    sums.has(n) == is_sum_with_all(base, terms[..terms.size - 1], n)
-  }
-
-  claim every n in 0..=limit {
-    is_sum(sums, terms[terms.size - 1], n) == is_sum_with_all(base, terms, n)
-  }
-
-  sums_commute(sums, terms[terms.size - 1])
-}
-
-spec fn is_sum_with_runs(base: Distances, runs: [Run], stride: Int, n: Int) -> Bool {
+spec fn is_sum_with_runs(base: Runs, runs: [Run], stride: Int, n: Int) -> Bool {
   any part: Int { base.has(part) and runs_have(runs, stride, n - part) }
 }
 
 // The number is one in the set, plus a multiple of the step that's no more than the span.
-spec fn is_swept(set: Distances, step: Int, span: Int, n: Int) -> Bool {
+spec fn is_swept(set: Runs, step: Int, span: Int, n: Int) -> Bool {
   any part: Int {
     set.has(part) and 0 <= n - part <= span and divides(step, n - part)
   }
 }
 
-proof fn sweep_doubles(set: Distances, step: Int, covered: Int, jump: Int) {
+proof fn sweep_doubles(set: Runs, step: Int, covered: Int, jump: Int) {
   require 0 <= covered, 0 <= jump <= covered + step, divides(step, covered), divides(step, jump)
   claim every n: Int {
     is_swept(set, step, covered + jump, n)
@@ -207,7 +194,7 @@ proof fn sweep_doubles(set: Distances, step: Int, covered: Int, jump: Int) {
   }
 }
 
-proof fn sweep_is_done(set: Distances, step: Int, covered: Int, jump: Int, span: Int, limit: Int) {
+proof fn sweep_is_done(set: Runs, step: Int, covered: Int, jump: Int, span: Int, limit: Int) {
   require 0 <= covered <= span, step <= jump, divides(step, covered), divides(step, span)
   require every n: Int {
     if n <= limit and is_swept(set, step, covered + jump, n) { is_swept(set, step, covered, n) }
@@ -235,7 +222,7 @@ spec fn grown_has(run: Run, stride: Stride, span: Int, limit: Int, n: Int) -> Bo
   run.first <= n <= grown_last(run, stride, span, limit) and divides(stride, n - run.first)
 }
 
-proof fn run_grows(set: Distances, run: Run, step: Stride, span: Distance, limit: Distance) {
+proof fn run_grows(set: Runs, run: Run, step: Stride, span: Distance, limit: Distance) {
   spec stride = set.stride
 
   require set.runs.has(run), run.last <= limit, run.last - run.first >= step - stride
@@ -261,7 +248,7 @@ proof fn run_grows(set: Distances, run: Run, step: Stride, span: Distance, limit
 }
 
 // Where each copy of a run continues the one before, sweeping only makes the runs longer.
-proof fn runs_grow(set: Distances, step: Stride, span: Distance, limit: Distance) {
+proof fn runs_grow(set: Runs, step: Stride, span: Distance, limit: Distance) {
   spec stride = set.stride
 
   require every n: Int {

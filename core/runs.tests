@@ -10,9 +10,9 @@ type Recipe =
   | intersection(Recipe, Recipe)
   | subtracted_from(Recipe, Small)
 
-fn built(recipe: Recipe) -> Distances {
+fn built(recipe: Recipe) -> Runs {
   match recipe {
-    :multiples(step, limit) => Distances.multiples(step, limit)
+    :multiples(step, limit) => Runs.multiples(step, limit)
     :plus(a, b, limit) => built(a).plus(built(b), limit)
     :intersection(a, b) => built(a).intersection(built(b))
     :subtracted_from(a, total) => built(a).subtracted_from(total)
@@ -68,16 +68,16 @@ test "so do sets with many gaps" (a: [(SmallStep, SmallStep); 2], b: [(SmallStep
 
 test "huge sets stay small, whichever comes first" {
   most = Int.max_value()
-  (fine, coarse) = (Distances.multiples(1, 5), Distances.multiples(1000, most))
+  (fine, coarse) = (Runs.multiples(1, 5), Runs.multiples(1000, most))
   sums = if each(true, false) { fine.plus(coarse, most) } else { coarse.plus(fine, most) }
   expect sums.runs.size == 6
   expect sums.nearest(7_000_000_000_400) == 7_000_000_000_005
-  expect sums.plus(Distances.multiples(1, most), most).runs.size == 1
+  expect sums.plus(Runs.multiples(1, most), most).runs.size == 1
 }
 
 test "strides whose common multiple overflows still meet" {
   most = Int.max_value()
   (a, b) = (4_000_000_007, 5_000_000_029)
-  rest = Distances.multiples(b, most).subtracted_from(3 * a + 900 * b)
-  expect Distances.multiples(a, most).intersection(rest).runs == [Run { first: 3 * a, last: 3 * a }]
+  rest = Runs.multiples(b, most).subtracted_from(3 * a + 900 * b)
+  expect Runs.multiples(a, most).intersection(rest).runs == [Run { first: 3 * a, last: 3 * a }]
 }

@@ -1,0 +1,90 @@
+// The distances that a move can be chosen from, once other sliders have had their say. Unlike
+// Distances, these are only searched, and never added to each other.
+
+import ./distances { Distance, Distances, Halves }
+import ./runs { Runs }
+
+pub type Choices { runs: Runs }
+
+pub spec fn Choices.has(self, n: Int) -> Bool { @runs.has(n) }
+
+pub fn Choices.among(set: Distances) -> Choices {
+  claim every n: Int { result.has(n) == set.has(n) }
+  claim never panics
+
+  Choices { runs: set.runs }
+}
+
+pub fn Choices.in_both(a: Distances, b: Distances) -> Choices {
+  claim every n: Int { result.has(n) == (a.has(n) and b.has(n)) }
+  claim never panics
+
+  Choices { runs: a.runs.intersection(b.runs) }
+}
+
+// The numbers in one set that leave a remainder of the total which is in the other.
+pub fn Choices.parts_of(total: Distance, own: Distances, rest: Distances) -> Choices {
+  claim every n: Int { result.has(n) == (own.has(n) and rest.has(total - n)) }
+  claim never panics
+
+  Choices { runs: own.runs.intersection(rest.runs.subtracted_from(total)) }
+}
+
+// Returns the number that's closest to the target, or the smaller if two are as close. Returns none
+// if the set is empty.
+pub fn Choices.nearest(self, target: Distance) -> Distance? {
+  claim if result is some(found) { @has(found) }
+  claim every n: Int {
+    if @has(n) { result is some(found) and is_as_near(found, n, target) }
+  }
+
+  claim never panics
+
+  @runs.nearest(target)
+}
+
+// The same, for a target that may be halfway between two whole numbers.
+pub fn Choices.nearest_halves(self, target: Halves) -> Distance? {
+  claim if result is some(found) { @has(found) }
+  claim every n: Int {
+    if @has(n) {
+      result is some(found) and is_as_near(2 * found, 2 * n, target)
+    }
+  }
+
+  claim never panics
+
+  lower = try @nearest(Int(target / 2))
+  upper = try @nearest(Int((target + 1) / 2))
+  if i128(lower) + upper < target { upper } else { lower }
+}
+
+// The first number is closer to the target than the second, or is as close and no larger.
+pub spec fn is_as_near(a: Int, b: Int, target: Int) -> Bool {
+  (a_gap, b_gap) = (max(a - target, target - a), max(b - target, target - b))
+  a_gap < b_gap or (a_gap == b_gap and a <= b)
+}
+
+// Returns the smallest number that's at least the target, or none if they all fall short of it.
+pub fn Choices.first_from(self, target: Distance) -> Distance? {
+  claim if result is some(found) { @has(found) and found >= target }
+  claim every n: Int {
+    if @has(n) and n >= target { result is some(found) and found <= n }
+  }
+
+  claim never panics
+
+  @runs.first_from(target)
+}
+
+// The largest number, in a set that isn't empty.
+pub fn Choices.farthest(self) -> Distance {
+  proved require any n: Int { @has(n) }
+  claim @has(result) and every n: Int {
+    if @has(n) { n <= result }
+  }
+
+  claim never panics
+
+  @nearest(Int.max_value()) else panic("the set isn't empty")
+}
