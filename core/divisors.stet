@@ -69,6 +69,18 @@ pub proof fn same_remainder(divisor: Int, a: Int, b: Int) {
   }
 }
 
+// What's left over, which unlike `%` is never negative.
+pub spec fn floor_remainder(n: Int, divisor: Int) -> Int {
+  require divisor > 0
+  claim 0 <= result < divisor
+  claim divides(divisor, n - result) by {
+    divides_product(divisor, n / divisor)
+    divides_product(divisor, n / divisor - 1)
+  }
+
+  if n % divisor < 0 { n % divisor + divisor } else { n % divisor }
+}
+
 pub spec fn are_coprime(a: Int, b: Int) -> Bool {
   every divisor: Int {
     if divides(divisor, a) and divides(divisor, b) { divisor == 1 }

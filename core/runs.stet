@@ -7,7 +7,7 @@ import ./choices { is_as_near }
 import ./distances { Distance, Stride }
 import ./divisors {
   are_coprime, divides, divides_exactly, divides_multiple, divides_product, divides_sum,
-  divides_through, rounds_down, same_remainder,
+  divides_through, floor_remainder, rounds_down, same_remainder,
 }
 
 // The numbers from first to last, both included, that are a stride apart.

@@ -110,17 +110,6 @@ proof fn runs_miss(strides: Strides, ours: Run, theirs: Run) {
   }
 }
 
-spec fn floor_remainder(n: Int, divisor: Int) -> Int {
-  require divisor > 0
-  claim 0 <= result < divisor
-  claim divides(divisor, n - result) by {
-    divides_product(divisor, n / divisor)
-    divides_product(divisor, n / divisor - 1)
-  }
-
-  if n % divisor < 0 { n % divisor + divisor } else { n % divisor }
-}
-
 proof fn is_a_meeting(strides: Strides, gap: Int, steps: Int) {
   require strides.agree(), gap % strides.divisor == 0
   require divides(strides.cycle, strides.inverse * (gap / strides.divisor) - steps)

@@ -1,0 +1,33 @@
+// Round steps, such as those of bytes, cents or seconds, in which each divides every larger one.
+
+import ./distances { Stride }
+import ./divisors { divides }
+
+pub type Ladder { steps: List<Stride> }
+  claim every a in @steps {
+    every b in @steps {
+      if a <= b { divides(a, b) }
+    }
+  }
+
+pub spec fn Ladder.has(self, step: Int) -> Bool {
+  any each in @steps { each == step }
+}
+
+// Returns none unless each step divides every larger one. Every ladder has the step 1.
+pub fn Ladder.of(steps: [Stride]) -> Ladder? {
+  claim if result is some(ladder) {
+    ladder.has(1) and every step in steps { ladder.has(step) }
+  }
+
+  claim never panics
+
+  var distinct: List<Stride> = [1]
+  for step in steps {
+    if distinct.has(step) { continue }
+    if distinct.any(other => max(step, other) % min(step, other) != 0) { return none }
+    distinct.push(step)
+  }
+
+  Ladder { steps: distinct }
+}
