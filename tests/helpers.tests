@@ -1,3 +1,4 @@
+import tasks
 import sliders { Board, Policy, Slider }
 
 pub fn slider(name: Str, amount: Int, min: Int = 0, max: Int? = none, step: Int = 1) -> Slider {
@@ -31,3 +32,9 @@ pub fn tens() -> Board {
 
 // Every amount but the whole's, in the order that the sliders were written.
 pub fn amounts(board: Board) -> List<Int> { board.amounts().values()[1..] }
+
+// Fails the test if the work takes a tenth of a second, or 100 MB. A test counts that time in steps
+// of work, so it's the same on any machine.
+pub fn quickly<E: Copy>(work: concurrent fn() fails E) {
+  tasks.isolated(limits: tasks.Limits { cpu: :total(100ms), memory: 100_000_000 }, work)
+}
