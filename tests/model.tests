@@ -188,7 +188,7 @@ test "with huge amounts, moves are fair and end where the ranges say" (
   expect_ends_are_reached(sketched(sketches, 0, scale))
 }
 
-fn expect_ends_are_reached(whole: Slider) {
+pub fn expect_ends_are_reached(whole: Slider) {
   var board = Board.new(whole)
   for reading in board.readings() {
     (low, high) = (reading.lowest.amount, reading.highest.amount)
@@ -284,7 +284,25 @@ test "with steps of up to 40, moves and readings match the model" (seed: u64) {
   set_time_limit(120s)
   var rng = random.new(seed)
   sketches = roomy_sketches(edit rng, 7).map(sketch => Sketch { ..sketch, step: rng.below(13) })
-  whole = sketched(sketches, 0, 7, random_steps(edit rng, 40))
+  expect_model_is_matched(edit rng, sketched(sketches, 0, 7, random_steps(edit rng, 40)))
+}
+
+test "with steps that each divide the next, moves and readings match the model" (seed: u64) {
+  set_time_limit(120s)
+  var rng = random.new(seed)
+  sketches = roomy_sketches(edit rng, 9).map(sketch => Sketch {
+    ..sketch,
+    below: if rng.below(2) == 0 { rng.below(13) } else { none },
+    above: if rng.below(2) == 0 { rng.below(13) } else { none },
+    step: rng.below(13),
+  })
+
+  round = [[1, 1, 3, 12], [1, 2, 6, 18], [1, 4, 8, 24]][rng.below(3)]
+  step_sizes = List.filled_by(steps.size, at => round[at % 4])
+  expect_model_is_matched(edit rng, sketched(sketches, 0, 1 + rng.below(7), step_sizes))
+}
+
+fn expect_model_is_matched(edit rng: random.Rng, whole: Slider) {
   var board = Board.new(whole)
   expect_true_readings(whole, none, board)
   for slider in flattened(whole) {
