@@ -2,24 +2,38 @@
 // Distances, these are only searched, and never added to each other.
 
 import ./distances { Distance, Distances, Halves }
+import ./patterns { Patterns }
 import ./runs { Runs }
 
-pub type Choices { runs: Runs }
+pub type Choices = runs(Runs) | patterns(Patterns)
 
-pub spec fn Choices.has(self, n: Int) -> Bool { @runs.has(n) }
+pub spec fn Choices.has(self, n: Int) -> Bool {
+  match self {
+    :runs(set) => set.has(n)
+    :patterns(set) => set.has(n)
+  }
+}
 
 pub fn Choices.among(set: Distances) -> Choices {
   claim every n: Int { result.has(n) == set.has(n) }
   claim never panics
 
-  Choices { runs: set.runs }
+  match set {
+    :runs(runs) => :runs(runs)
+    :purses(purses) => :patterns(Patterns.of(purses))
+  }
 }
 
 pub fn Choices.in_both(a: Distances, b: Distances) -> Choices {
   claim every n: Int { result.has(n) == (a.has(n) and b.has(n)) }
   claim never panics
 
-  Choices { runs: a.runs.intersection(b.runs) }
+  match (a, b) {
+    (:runs(ours), :runs(theirs)) => :runs(ours.intersection(theirs))
+    (:purses(ours), :purses(theirs)) =>
+      :patterns(Patterns.of(ours).intersection(Patterns.of(theirs)))
+    else => panic("a board keeps all its sets one way")
+  }
 }
 
 // The numbers in one set that leave a remainder of the total which is in the other.
@@ -27,7 +41,13 @@ pub fn Choices.parts_of(total: Distance, own: Distances, rest: Distances) -> Cho
   claim every n: Int { result.has(n) == (own.has(n) and rest.has(total - n)) }
   claim never panics
 
-  Choices { runs: own.runs.intersection(rest.runs.subtracted_from(total)) }
+  match (own, rest) {
+    (:runs(ours), :runs(theirs)) => :runs(ours.intersection(theirs.subtracted_from(total)))
+    (:purses(ours), :purses(theirs)) => {
+      :patterns(Patterns.of(ours).intersection(Patterns.of(theirs).subtracted_from(total)))
+    }
+    else => panic("a board keeps all its sets one way")
+  }
 }
 
 // Returns the number that's closest to the target, or the smaller if two are as close. Returns none
@@ -40,7 +60,10 @@ pub fn Choices.nearest(self, target: Distance) -> Distance? {
 
   claim never panics
 
-  @runs.nearest(target)
+  match self {
+    :runs(set) => set.nearest(target)
+    :patterns(set) => set.nearest(target)
+  }
 }
 
 // The same, for a target that may be halfway between two whole numbers.
@@ -74,7 +97,10 @@ pub fn Choices.first_from(self, target: Distance) -> Distance? {
 
   claim never panics
 
-  @runs.first_from(target)
+  match self {
+    :runs(set) => set.first_from(target)
+    :patterns(set) => set.first_from(target)
+  }
 }
 
 // The largest number, in a set that isn't empty.

@@ -4,6 +4,8 @@
 // range can't describe them.
 
 import ./divisors { divides }
+import ./ladder { Ladder }
+import ./purses { Purses }
 import ./runs { Runs }
 
 pub type Distance = Int where it >= 0
@@ -12,21 +14,29 @@ pub type Stride = Int where it >= 1
 // A distance that's counted in half units.
 pub type Halves = i128 where 0 <= it <= 2 * i128(Int.max_value())
 
-pub data Distances { runs: Runs }
+// Runs work for any steps, but there can be billions of them if the steps differ greatly in size.
+// So a board whose steps are on a ladder keeps all its sets as purses.
+pub type Distances = runs(Runs) | purses(Purses)
 
-pub spec fn Distances.has(self, n: Int) -> Bool { @runs.has(n) }
-
-// Returns 0, step, 2 * step and so on, as far as the limit.
-pub fn Distances.multiples(step: Stride, limit: Distance) -> Distances {
-  claim every n: Int { result.has(n) == (0 <= n <= limit and divides(step, n)) }
-
-  Distances { runs: Runs.multiples(step, limit) }
+pub spec fn Distances.has(self, n: Int) -> Bool {
+  match self {
+    :runs(set) => set.has(n)
+    :purses(set) => set.has(n)
+  }
 }
 
-pub fn Distances.only_zero() -> Distances {
+// Returns 0, step, 2 * step and so on, as far as the limit.
+pub fn Distances.multiples(ladder: Ladder?, step: Stride, limit: Distance) -> Distances {
+  claim every n: Int { result.has(n) == (0 <= n <= limit and divides(step, n)) }
+
+  steps = ladder else return :runs(Runs.multiples(step, limit))
+  :purses(Purses.multiples(steps, step, limit))
+}
+
+pub fn Distances.only_zero(ladder: Ladder?) -> Distances {
   claim every n: Int { result.has(n) == (n == 0) }
 
-  Distances.multiples(1, 0)
+  Distances.multiples(ladder, 1, 0)
 }
 
 // Keeps the multiples of the step, as far as the limit.
@@ -37,7 +47,10 @@ pub fn Distances.in_steps_of(self, step: Stride, limit: Distance) -> Distances {
 
   claim never panics
 
-  Distances { runs: Runs.multiples(step, limit).intersection(@runs) }
+  match self {
+    :runs(set) => :runs(Runs.multiples(step, limit).intersection(set))
+    :purses(set) => :purses(set.in_steps_of(step, limit))
+  }
 }
 
 // The largest number, in a set that isn't empty.
@@ -49,7 +62,10 @@ pub fn Distances.farthest(self) -> Distance {
 
   claim never panics
 
-  @runs.farthest()
+  match self {
+    :runs(set) => set.farthest()
+    :purses(set) => set.farthest()
+  }
 }
 
 // The largest step that every number is a multiple of, or 1 if there's no number but 0.
@@ -60,14 +76,20 @@ pub fn Distances.grain(self) -> Stride {
 
   claim never panics
 
-  @runs.grain()
+  match self {
+    :runs(set) => set.grain()
+    :purses(set) => set.grain()
+  }
 }
 
 // Whether some multiple of the grain is missing, short of the largest number.
 pub fn Distances.has_gaps(self) -> Bool {
   claim never panics
 
-  @runs.has_gaps()
+  match self {
+    :runs(set) => set.has_gaps()
+    :purses(set) => set.has_gaps()
+  }
 }
 
 // The number is the sum of one from each set.
@@ -94,7 +116,11 @@ pub fn Distances.plus(self, other: Distances, limit: Distance) -> Distances {
   claim every n: Int { result.has(n) == (n <= limit and is_sum(self, other, n)) }
   claim never panics
 
-  Distances { runs: @runs.plus(other.runs, limit) }
+  match (self, other) {
+    (:runs(ours), :runs(theirs)) => :runs(ours.plus(theirs, limit))
+    (:purses(ours), :purses(theirs)) => :purses(ours.plus(theirs, limit))
+    else => panic("a board keeps all its sets one way")
+  }
 }
 
 pub fn Distances.plus_all(self, others: [Distances], limit: Distance) -> Distances {

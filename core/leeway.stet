@@ -79,10 +79,10 @@ pub fn leeway(tree: Tree, id: Id, direction: Direction, limit: Distance) -> Dist
   claim never panics except ["deep recursion"]
 
   node = tree.nodes[id]
-  if node.is_locked { return Distances.only_zero() }
+  if node.is_locked { return Distances.only_zero(tree.ladder) }
 
   room = min(distance_to_limit(tree, id, direction) else limit, limit)
-  if node.members.is_empty() { return Distances.multiples(node.step, room) }
+  if node.members.is_empty() { return Distances.multiples(tree.ladder, node.step, room) }
 
   // allow(may-not-terminate): each call goes one level down the tree.
   joint_leeway(tree, node.members, direction, room).in_steps_of(node.step, room)
@@ -119,7 +119,7 @@ pub fn joint_leeway(tree: Tree, ids: [Id], direction: Direction, limit: Distance
 
   claim never panics except ["deep recursion"]
 
-  Distances.only_zero().plus_all(leeway_terms(tree, ids, direction, limit), limit)
+  Distances.only_zero(tree.ladder).plus_all(leeway_terms(tree, ids, direction, limit), limit)
 }
 
 // For each slider, the joint leeway of those after it.
@@ -134,7 +134,7 @@ pub fn leeway_after_each(
   claim every at, set in result { is_joint_leeway(set, tree, ids[at + 1..], direction, limit) }
   claim never panics except ["deep recursion"]
 
-  var later = List.filled(ids.size, Distances.only_zero())
+  var later = List.filled(ids.size, Distances.only_zero(tree.ladder))
   for at in reverse 1..ids.size {
     invariant every done in max(at - 1, 0)..ids.size {
       is_joint_leeway(later[done], tree, ids[done + 1..], direction, limit)
@@ -201,7 +201,7 @@ pub fn reachable(tree: Tree, id: Id, direction: Direction) -> Choices {
   claim never panics except ["deep recursion"]
 
   proof can_stay(tree, id, direction)
-  group = tree.nodes[id].group else return Choices.among(Distances.only_zero())
+  group = tree.nodes[id].group else return Choices.among(Distances.only_zero(tree.ladder))
   proof stays_in_group(tree, id, direction)
   own = leeway(tree, id, direction, tree.amounts[group])
   Choices.in_both(own, joint_leeway(tree, tree.others(id), direction.opposite(), own.farthest()))

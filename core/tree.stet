@@ -3,6 +3,8 @@
 
 part splice, proofs/splice, proofs/tree
 
+import ./distances { Stride }
+import ./ladder { Ladder }
 import ./setup { Policy, SetupError, Slider }
 
 pub type Amount = Int where it >= 0
@@ -32,6 +34,8 @@ pub type Tree {
   pub readonly amounts: List<Amount>,
   // The number of each slider's last touch, counting from 1, or 0 if it has had none.
   pub readonly touches: List<Int>,
+  // The sliders' steps, if each divides every larger one.
+  pub readonly ladder: Ladder?,
 }
   claim is_balanced(@nodes, @amounts)
   claim is_tree(@nodes) and is_in_order(@nodes) and @touches.size == @nodes.size
@@ -136,8 +140,10 @@ pub fn Tree.new(whole: Slider) -> Tree fails SetupError {
 
   amounts = nodes.map(node => node.origin)
   if find_unbalanced(nodes, amounts) is some(id) { fail :wrong_total(nodes[id].name) }
-  Tree { nodes, amounts, touches: List.filled(nodes.size, 0) }
+  Tree { ladder: ladder_of(nodes), nodes, amounts, touches: List.filled(nodes.size, 0) }
 }
+
+fn ladder_of(nodes: [Node]) -> Ladder? { Ladder.of(nodes.map(node => Stride(node.step))) }
 
 // Adds a slider and all that it contains.
 fn add_nodes(edit nodes: List<Node>, slider: Slider, group: Id?) fails SetupError {
@@ -311,7 +317,7 @@ fn checked_tree(
   claim never panics
 
   if find_unbalanced(nodes, amounts) is not none { panic("a change keeps the sliders balanced") }
-  Tree { nodes, amounts, touches }
+  Tree { ladder: ladder_of(nodes), nodes, amounts, touches }
 }
 
 pub fn Tree.set_locked(edit self, id: Id, is_locked: Bool) {

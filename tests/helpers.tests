@@ -1,5 +1,5 @@
-import tasks
 import sliders { Board, Policy, Slider }
+import tasks
 
 pub fn slider(name: Str, amount: Int, min: Int = 0, max: Int? = none, step: Int = 1) -> Slider {
   Slider { name, amount, min, max, step }

@@ -55,12 +55,14 @@ fn any_slider(edit rng: random.Rng, name: Str, count: Int, steps: [Int], is_flat
   }
 }
 
+fn total_after(take board: Board, target: Int) -> Int { board.set_total(target) }
+
 fn try_every_call(whole: Slider, change: Int) {
   quickly(() => {
-    var board = Board.new(whole)
+    board = Board.new(whole)
     (lowest, highest) = (board.lowest_total().amount, board.highest_total().amount)
-    expect lowest <= board.set_total(whole.amount + change) <= highest
-    expect board.set_total(0) == lowest and board.set_total(Int.max_value()) == highest
+    expect lowest <= total_after(board, whole.amount + change) <= highest
+    expect total_after(board, 0) == lowest and total_after(board, Int.max_value()) == highest
   })
 
   quickly(() => expect_ends_are_reached(whole))
