@@ -125,8 +125,12 @@ pub fn Purse.cut_at(self, limit: Distance) -> List<Purse> {
 
 // If this is true, it pays all that the other does, as far as the limit.
 pub fn Purse.covers(self, other: Purse, limit: Distance) -> Bool {
-  min(other.value(), limit) <= @value()
-    and @rolls.all(roll => other.largest_remainder(roll.step) <= roll.finer)
+  min(other.value(), limit) <= @value() and @has_remainders_of(other)
+}
+
+// Nothing that the other pays would fall in a gap between this one's coins.
+pub fn Purse.has_remainders_of(self, other: Purse) -> Bool {
+  @rolls.all(roll => other.largest_remainder(roll.step) <= roll.finer)
 }
 
 // The most that's left over when an amount that it pays is divided by the step.

@@ -40,13 +40,13 @@ pub fn Purses.in_steps_of(self, step: Stride, limit: Distance) -> Purses {
 
 // Returns every sum of a number from each set, as far as the limit.
 pub fn Purses.plus(self, other: Purses, limit: Distance) -> Purses {
-  var sums = Purses { purses: [], limit, ladder: @ladder }
+  var sums = List<Purse>()
   others = other.as_far_as(limit)
   for ours in @as_far_as(limit) {
-    for theirs in others { sums.include(ours.plus(theirs)) }
+    for theirs in others { sums.push(ours.plus(theirs)) }
   }
 
-  sums
+  Purses { purses: without_covered(sums, limit), limit, ladder: @ladder }
 }
 
 // Purses that pay just what's in the set, for anyone who looks no farther than the end.
@@ -59,11 +59,24 @@ fn Purses.pieces(self) -> List<Purse> { @purses.flat_map(purse => purse.cut_at(@
 
 // Most sums are covered by others. If those were kept, each group with a limit could multiply the
 // number of purses.
-fn Purses.include(edit self, take purse: Purse) {
-  limit = @limit
-  if @purses.any(kept => kept.covers(purse, limit)) { return }
-  @purses.retain(kept => not purse.covers(kept, limit))
-  @purses.push(purse)
+fn without_covered(take purses: List<Purse>, limit: Distance) -> List<Purse> {
+  // Comparing every pair would be slow on a wide board. With the richest first, only remainders
+  // matter, so a purse is set aside once another has all of its remainders.
+  purses.sort_by(purse => -purse.value())
+  var rivals = List<Purse>(), set_aside = List<Purse>()
+  for purse in take purses {
+    if rivals.any(rival => rival.covers(purse, limit)) { continue }
+
+    for at in reverse 0..rivals.size {
+      if not purse.has_remainders_of(rivals[at]) { continue }
+      rival = rivals.swap_remove(at)
+      if not purse.covers(rival, limit) { set_aside.push(rival) }
+    }
+
+    rivals.push(purse)
+  }
+
+  set_aside + rivals
 }
 
 // The largest number.

@@ -1,4 +1,5 @@
 import random
+import ../tests/helpers { quickly }
 import ./samples { Sample, any_sample, ladder_of }
 
 test "a set holds the same numbers as a plain list" (seed: u64) {
@@ -24,4 +25,14 @@ test "groups whose limits cut them in two don't double the purses" {
   }
 
   expect sums.purses.size == 41 and sums.farthest() == 40 * 1_000_000_050
+}
+
+test "hundreds of purses that don't cover each other aren't all compared" {
+  quickly(() => {
+    (ladder, far) = (ladder_of([1_000_000]), Int.max_value())
+    both = Purses.multiples(ladder, 1, 10).plus(Purses.multiples(ladder, 1_000_000, far), 1_000_005)
+    var sums = both
+    for _ in 1..300 { sums = sums.plus(both, far) }
+    expect sums.purses.size == 300 + 1
+  })
 }

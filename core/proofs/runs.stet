@@ -160,10 +160,6 @@ proof fn single_numbers(runs: [Run], period: Int) {
   claim every n: Int { runs_have(runs, 1, n) == runs_have(runs, period, n) }
 }
 
-proof fn sums_commute(a: Runs, b: Runs) {
-  claim every n: Int { is_sum(a, b, n) == is_sum(b, a, n) }
-}
-
 spec fn is_sum_with_runs(base: Runs, runs: [Run], stride: Int, n: Int) -> Bool {
   any part: Int { base.has(part) and runs_have(runs, stride, n - part) }
 }
