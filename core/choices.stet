@@ -2,15 +2,15 @@
 // Distances, these are only searched, and never added to each other.
 
 import ./distances { Distance, Distances, Halves }
-import ./patterns { Patterns }
+import ./patterns { Overlap }
 import ./runs { Runs }
 
-pub type Choices = runs(Runs) | patterns(Patterns)
+pub type Choices = runs(Runs) | overlap(Overlap)
 
 pub spec fn Choices.has(self, n: Int) -> Bool {
   match self {
     :runs(set) => set.has(n)
-    :patterns(set) => set.has(n)
+    :overlap(set) => set.has(n)
   }
 }
 
@@ -20,7 +20,7 @@ pub fn Choices.among(set: Distances) -> Choices {
 
   match set {
     :runs(runs) => :runs(runs)
-    :purses(purses) => :patterns(Patterns.of(purses))
+    :purses(purses) => :overlap(Overlap.of(purses, purses))
   }
 }
 
@@ -30,8 +30,7 @@ pub fn Choices.in_both(a: Distances, b: Distances) -> Choices {
 
   match (a, b) {
     (:runs(ours), :runs(theirs)) => :runs(ours.intersection(theirs))
-    (:purses(ours), :purses(theirs)) =>
-      :patterns(Patterns.of(ours).intersection(Patterns.of(theirs)))
+    (:purses(ours), :purses(theirs)) => :overlap(Overlap.of(ours, theirs))
     else => panic("a board keeps all its sets one way")
   }
 }
@@ -43,9 +42,7 @@ pub fn Choices.parts_of(total: Distance, own: Distances, rest: Distances) -> Cho
 
   match (own, rest) {
     (:runs(ours), :runs(theirs)) => :runs(ours.intersection(theirs.subtracted_from(total)))
-    (:purses(ours), :purses(theirs)) => {
-      :patterns(Patterns.of(ours).intersection(Patterns.of(theirs).subtracted_from(total)))
-    }
+    (:purses(ours), :purses(theirs)) => :overlap(Overlap.parts_of(total, ours, theirs))
     else => panic("a board keeps all its sets one way")
   }
 }
@@ -62,7 +59,7 @@ pub fn Choices.nearest(self, target: Distance) -> Distance? {
 
   match self {
     :runs(set) => set.nearest(target)
-    :patterns(set) => set.nearest(target)
+    :overlap(set) => set.nearest(target)
   }
 }
 
@@ -99,7 +96,7 @@ pub fn Choices.first_from(self, target: Distance) -> Distance? {
 
   match self {
     :runs(set) => set.first_from(target)
-    :patterns(set) => set.first_from(target)
+    :overlap(set) => set.first_from(target)
   }
 }
 

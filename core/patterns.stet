@@ -15,11 +15,14 @@ data Window { period: Stride, start: Distance, width: Distance }
 type Pattern { low: Distance, high: Distance, windows: List<Window> }
   claim are_nested(@windows)
 
-// The numbers that are in any of some patterns.
-pub type Patterns { patterns: List<Pattern> }
+// The numbers that two sets share, where each is whatever's in any of some patterns. The sets are
+// kept apart, since a search can skip most pairs of their patterns.
+pub type Overlap { ours: List<Pattern>, theirs: List<Pattern> }
 
-pub spec fn Patterns.has(self, n: Int) -> Bool {
-  any pattern in @patterns { pattern.has(n) }
+pub spec fn Overlap.has(self, n: Int) -> Bool { is_in_any(@ours, n) and is_in_any(@theirs, n) }
+
+spec fn is_in_any(patterns: [Pattern], n: Int) -> Bool {
+  any pattern in patterns { pattern.has(n) }
 }
 
 spec fn Pattern.has(self, n: Int) -> Bool { @low <= n <= @high and is_in_all(@windows, n) }
@@ -37,19 +40,26 @@ spec fn are_nested(windows: [Window]) -> Bool {
   }
 }
 
-pub fn Patterns.of(set: Purses) -> Patterns {
-  patterns = set.purses.map(purse => Pattern {
+pub fn Overlap.of(a: Purses, b: Purses) -> Overlap {
+  Overlap { ours: patterns_of(a), theirs: patterns_of(b) }
+}
+
+// The numbers in one set that leave a remainder of the total which is in the other.
+pub fn Overlap.parts_of(total: Distance, own: Purses, rest: Purses) -> Overlap {
+  Overlap { ours: patterns_of(own), theirs: all_subtracted_from(patterns_of(rest), total) }
+}
+
+fn patterns_of(set: Purses) -> List<Pattern> {
+  set.purses.map(purse => Pattern {
     low: 0,
     high: Int(min(purse.value(), set.limit)),
     windows: purse.rolls.map(roll => Window { period: roll.step, start: 0, width: roll.finer }),
   })
-
-  Patterns { patterns }
 }
 
 // Returns what's left of the total after each number that fits in it.
-pub fn Patterns.subtracted_from(self, total: Distance) -> Patterns {
-  Patterns { patterns: @patterns.filter_map(pattern => pattern.subtracted_from(total)) }
+fn all_subtracted_from(patterns: [Pattern], total: Distance) -> List<Pattern> {
+  patterns.filter_map(pattern => pattern.subtracted_from(total))
 }
 
 fn Pattern.subtracted_from(self, total: Distance) -> Pattern? {
@@ -62,15 +72,6 @@ fn Pattern.subtracted_from(self, total: Distance) -> Pattern? {
   Pattern { low: total - min(@high, total), high: total - @low, windows }
 }
 
-pub fn Patterns.intersection(self, other: Patterns) -> Patterns {
-  var patterns = List<Pattern>()
-  for ours in @patterns {
-    for theirs in other.patterns { patterns.push(ours.intersection(theirs)) }
-  }
-
-  Patterns { patterns }
-}
-
 fn Pattern.intersection(self, other: Pattern) -> Pattern {
   var windows = @windows + other.windows
   windows.sort_by(window => window.period)
@@ -79,15 +80,39 @@ fn Pattern.intersection(self, other: Pattern) -> Pattern {
 
 // Returns the number that's closest to the target, or the smaller if two are as close. Returns none
 // if the set is empty.
-pub fn Patterns.nearest(self, target: Distance) -> Distance? {
-  shortfall = @subtracted_from(target).first_from(0) else return @first_from(target)
-  if @first_from(target) is some(above) and above - target < shortfall { return above }
-  target - shortfall
+pub fn Overlap.nearest(self, target: Distance) -> Distance? {
+  above = @first_from(target)
+  if above == target { return target }
+
+  mirrored = Overlap {
+    ours: all_subtracted_from(@ours, target),
+    theirs: all_subtracted_from(@theirs, target),
+  }
+
+  shortfall = mirrored.first_from(0) else return above
+  if above is some(found) and found - target < shortfall { found } else { target - shortfall }
 }
 
 // Returns the smallest number that's at least the target, or none if they all fall short of it.
-pub fn Patterns.first_from(self, target: Distance) -> Distance? {
-  @patterns.filter_map(pattern => pattern.first_from(target)).min()
+pub fn Overlap.first_from(self, target: Distance) -> Distance? {
+  (our_rest, their_rest) = (all_from(@ours, target), all_from(@theirs, target))
+  var best: Distance? = none
+  for ours in our_rest {
+    for theirs in their_rest {
+      // The first number that two patterns share is no sooner than the first of either.
+      if best is some(least) and least <= max(ours.low, theirs.low) { continue }
+      if ours.intersection(theirs).first_from(target) is some(first) {
+        best = min(best else first, first)
+      }
+    }
+  }
+
+  best
+}
+
+// Starts each pattern at its first number that's at least the target, and drops those with none.
+fn all_from(patterns: [Pattern], target: Distance) -> List<Pattern> {
+  patterns.filter_map(pattern => Pattern { ..pattern, low: try pattern.first_from(target) })
 }
 
 fn Pattern.first_from(self, target: Distance) -> Distance? {

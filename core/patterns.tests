@@ -1,7 +1,7 @@
 import random
 import ./samples { any_sample, ladder_of, most }
 
-fn expect_agreement(set: Patterns, list: [Int]) {
+fn expect_agreement(set: Overlap, list: [Int]) {
   for target in 0..=most + 1 {
     expect set.nearest(target) == list.min_by(n => (n - target).abs())
     expect set.first_from(target) == list.first_where(n => n >= target)
@@ -12,20 +12,19 @@ test "searches agree with a plain list" (seed: u64) {
   set_time_limit(120s)
   var rng = random.new(seed)
   (a, b) = (any_sample(edit rng, 3), any_sample(edit rng, 3))
-  (ours, theirs) = (Patterns.of(a.set), Patterns.of(b.set))
-  expect_agreement(ours, a.list)
-  expect_agreement(ours.intersection(theirs), a.list.filter(n => b.list.has(n)))
+  expect_agreement(Overlap.of(a.set, a.set), a.list)
+  expect_agreement(Overlap.of(a.set, b.set), a.list.filter(n => b.list.has(n)))
   for _ in 0..4 {
     total = rng.below(most + 1)
     parts = a.list.filter(n => b.list.has(total - n))
-    expect_agreement(ours.intersection(theirs.subtracted_from(total)), parts)
+    expect_agreement(Overlap.parts_of(total, a.set, b.set), parts)
   }
 }
 
 test "sets that take turns, as far as an Int goes, are seen not to meet" {
   (ladder, far) = (ladder_of([1000]), Int.max_value())
-  set = Patterns.of(Purses.multiples(ladder, 1, 300).plus(Purses.multiples(ladder, 1000, far), far))
-  expect set.intersection(set.subtracted_from(far)).nearest(far / 2) is none
-  expect set.intersection(set.subtracted_from(far - 207)).nearest(far) == far - 507
-  expect set.first_from(far - 506) is none
+  set = Purses.multiples(ladder, 1, 300).plus(Purses.multiples(ladder, 1000, far), far)
+  expect Overlap.parts_of(far, set, set).nearest(far / 2) is none
+  expect Overlap.parts_of(far - 207, set, set).nearest(far) == far - 507
+  expect Overlap.of(set, set).first_from(far - 506) is none
 }
