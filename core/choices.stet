@@ -25,6 +25,7 @@ pub fn Choices.among(set: Distances) -> Choices {
 }
 
 pub fn Choices.in_both(a: Distances, b: Distances) -> Choices {
+  proved require a.goes_with(b)
   claim every n: Int { result.has(n) == (a.has(n) and b.has(n)) }
   claim never panics
 
@@ -37,6 +38,7 @@ pub fn Choices.in_both(a: Distances, b: Distances) -> Choices {
 
 // The numbers in one set that leave a remainder of the total which is in the other.
 pub fn Choices.parts_of(total: Distance, own: Distances, rest: Distances) -> Choices {
+  proved require own.goes_with(rest)
   claim every n: Int { result.has(n) == (own.has(n) and rest.has(total - n)) }
   claim never panics
 

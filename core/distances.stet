@@ -25,8 +25,29 @@ pub spec fn Distances.has(self, n: Int) -> Bool {
   }
 }
 
+// Only sets on the same ladder, or on none, can be combined.
+pub spec fn Distances.is_on(self, ladder: Ladder?) -> Bool {
+  match self {
+    :runs(_) => ladder is none
+    :purses(set) => ladder is some(steps) and set.ladder == steps
+  }
+}
+
+pub spec fn Distances.goes_with(self, other: Distances) -> Bool {
+  match self {
+    :runs(_) => other.is_on(none)
+    :purses(set) => other.is_on(set.ladder)
+  }
+}
+
+pub spec fn are_on(sets: [Distances], ladder: Ladder?) -> Bool {
+  every set in sets { set.is_on(ladder) }
+}
+
 // Returns 0, step, 2 * step and so on, as far as the limit.
 pub fn Distances.multiples(ladder: Ladder?, step: Stride, limit: Distance) -> Distances {
+  proved require if ladder is some(steps) { steps.has(step) }
+  claim result.is_on(ladder)
   claim every n: Int { result.has(n) == (0 <= n <= limit and divides(step, n)) }
 
   steps = ladder else return :runs(Runs.multiples(step, limit))
@@ -34,6 +55,7 @@ pub fn Distances.multiples(ladder: Ladder?, step: Stride, limit: Distance) -> Di
 }
 
 pub fn Distances.only_zero(ladder: Ladder?) -> Distances {
+  claim result.is_on(ladder)
   claim every n: Int { result.has(n) == (n == 0) }
 
   Distances.multiples(ladder, 1, 0)
@@ -41,6 +63,8 @@ pub fn Distances.only_zero(ladder: Ladder?) -> Distances {
 
 // Keeps the multiples of the step, as far as the limit.
 pub fn Distances.in_steps_of(self, step: Stride, limit: Distance) -> Distances {
+  proved require if self is :purses(set) { set.ladder.has(step) }
+  claim result.goes_with(self)
   claim every n: Int {
     result.has(n) == (@has(n) and n <= limit and divides(step, n))
   }
@@ -113,6 +137,8 @@ pub spec fn is_sum_with_all(base: Distances, others: [Distances], n: Int) -> Boo
 
 // Returns every sum of a number from each set, as far as the limit.
 pub fn Distances.plus(self, other: Distances, limit: Distance) -> Distances {
+  proved require @goes_with(other)
+  claim result.goes_with(self)
   claim every n: Int { result.has(n) == (n <= limit and is_sum(self, other, n)) }
   claim never panics
 
@@ -124,6 +150,8 @@ pub fn Distances.plus(self, other: Distances, limit: Distance) -> Distances {
 }
 
 pub fn Distances.plus_all(self, others: [Distances], limit: Distance) -> Distances {
+  proved require every other in others { @goes_with(other) }
+  claim result.goes_with(self)
   claim every n in 0..=limit { result.has(n) == is_sum_with_all(self, others, n) }
   claim every n: Int {
     if result.has(n) { n <= limit or @has(n) }
@@ -133,6 +161,8 @@ pub fn Distances.plus_all(self, others: [Distances], limit: Distance) -> Distanc
 
   var sums = copy self
   for at, other in others {
+    invariant sums.goes_with(self)
+
     proof one_more_term(self, others[..at + 1], sums, limit)
     sums = sums.plus(other, limit)
   }

@@ -1,14 +1,18 @@
 // Round steps, such as those of bytes, cents or seconds, in which each divides every larger one.
 
 import ./distances { Stride }
-import ./divisors { divides }
+import ./divisors { divides, divides_exactly }
 
 pub type Ladder { steps: List<Stride> }
-  claim every a in @steps {
-    every b in @steps {
+  claim is_ladder(@steps) and @steps.has(1)
+
+spec fn is_ladder(steps: [Stride]) -> Bool {
+  every a in steps {
+    every b in steps {
       if a <= b { divides(a, b) }
     }
   }
+}
 
 pub spec fn Ladder.has(self, step: Int) -> Bool {
   any each in @steps { each == step }
@@ -23,11 +27,24 @@ pub fn Ladder.of(steps: [Stride]) -> Ladder? {
   claim never panics
 
   var distinct: List<Stride> = [1]
-  for step in steps {
+  for at, step in steps {
+    invariant is_ladder(distinct)
+      and distinct.has(1)
+      and every done in steps[..at] { distinct.has(done) }
+
     if distinct.has(step) { continue }
     if distinct.any(other => max(step, other) % min(step, other) != 0) { return none }
+    prove every other in distinct { divides(min(step, other), max(step, other)) } by {
+      divides_exactly(min(step, other), max(step, other))
+    }
+
     distinct.push(step)
   }
 
   Ladder { steps: distinct }
+}
+
+pub proof fn smaller_divides(ladder: Ladder, a: Int, b: Int) {
+  about ladder.has(a), ladder.has(b)
+  claim if ladder.has(a) and ladder.has(b) and a <= b { divides(a, b) }
 }

@@ -3,7 +3,7 @@
 part proofs/leeway
 
 import ./choices { Choices }
-import ./distances { Distance, Distances, is_sum_of_all, is_sum_with_all }
+import ./distances { Distance, Distances, are_on, is_sum_of_all, is_sum_with_all }
 import ./divisors { divides }
 import ./rules { can_make_up, is_fair_move, is_fair_share, is_fair_total }
 import ./tree {
@@ -95,7 +95,7 @@ pub spec fn is_leeway(
   direction: Direction,
   limit: Int,
 ) -> Bool {
-  every n: Int {
+  set.is_on(tree.ladder) and every n: Int {
     set.has(n) == (n <= limit and can_move(tree, id, direction, n))
   }
 }
@@ -107,12 +107,14 @@ pub spec fn is_joint_leeway(
   direction: Direction,
   limit: Distance,
 ) -> Bool {
-  every n in 0..=limit { set.has(n) == can_share(tree, ids, direction, n) }
+  set.is_on(tree.ladder)
+    and every n in 0..=limit { set.has(n) == can_share(tree, ids, direction, n) }
 }
 
 // The distances, up to the limit, that some sliders can move between them, all in one direction.
 pub fn joint_leeway(tree: Tree, ids: [Id], direction: Direction, limit: Distance) -> Distances {
   proved require every id in ids { id < tree.nodes.size }
+  claim result.is_on(tree.ladder)
   claim every n: Int {
     result.has(n) == (n <= limit and can_share(tree, ids, direction, n))
   }
@@ -159,6 +161,7 @@ pub fn leeway_terms(
   limit: Distance,
 ) -> List<Distances> {
   proved require every id in ids { id < tree.nodes.size }
+  claim are_on(result, tree.ladder)
   claim every n in 0..=limit {
     is_sum_of_all(result, n) == can_share(tree, ids, direction, n)
   }
@@ -169,6 +172,7 @@ pub fn leeway_terms(
 
   // allow(may-not-terminate): each slider is visited once.
   while pending.pop() is some(id) {
+    invariant are_on(terms, tree.ladder)
     invariant every each in pending { each < tree.nodes.size }
     invariant every n in 0..=limit {
       is_split(terms, tree, pending, direction, n) == can_share(tree, ids, direction, n)

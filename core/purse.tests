@@ -1,3 +1,5 @@
+import ./samples { ladder_of }
+
 const steps = [1, 3, 12, 24, 120]
 
 type Rung = Int where 0 <= it < 5
@@ -5,10 +7,13 @@ type Count = Int where 0 <= it <= 4
 type Limit = Int where 0 <= it <= 300
 type Coins = [(Rung, Count); 4]
 
+// Only proofs look at a purse's ladder.
+fn roll_of(step: Int, limit: Int) -> Purse { Purse.of(proof_only(ladder_of(steps)), step, limit) }
+
 fn purse_of(coins: Coins) -> Purse {
-  var purse = Purse.of(1, 0)
+  var purse = roll_of(1, 0)
   for (rung, count) in coins {
-    purse = purse.plus(Purse.of(steps[rung], steps[rung] * count))
+    purse = purse.plus(roll_of(steps[rung], steps[rung] * count))
   }
 
   purse
@@ -52,6 +57,6 @@ test "a purse covers another just if it pays all that the other does" (a: Coins,
 
 test "coins that are worth more than an Int holds" {
   most = Int.max_value()
-  purse = Purse.of(1000, most).plus(Purse.of(1000, most)).plus(Purse.of(1, 900))
+  purse = roll_of(1000, most).plus(roll_of(1000, most)).plus(roll_of(1, 900))
   expect purse.rolls.size == 2 and purse.pays(most) and not purse.pays(most - 808)
 }

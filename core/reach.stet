@@ -127,7 +127,11 @@ fn sums_without_each(
   base: Distances,
   limit: Distance,
 ) -> List<Distances> {
-  claim result.size == terms.size
+  proved require every sets in terms {
+    every set in sets { base.goes_with(set) }
+  }
+
+  claim result.size == terms.size and every sums in result { sums.goes_with(base) }
   claim every at, sums in result { are_sums(sums, base, joined(terms.without(at)), limit) }
   decreases terms.size
 

@@ -38,6 +38,7 @@ pub type Tree {
   pub readonly ladder: Ladder?,
 }
   claim is_balanced(@nodes, @amounts)
+  claim is_ladder_of(@ladder, @nodes)
   claim is_tree(@nodes) and is_in_order(@nodes) and @touches.size == @nodes.size
   claim every id, node in @nodes {
     every earlier in 0..id { @nodes[earlier].name != node.name }
@@ -143,7 +144,20 @@ pub fn Tree.new(whole: Slider) -> Tree fails SetupError {
   Tree { ladder: ladder_of(nodes), nodes, amounts, touches: List.filled(nodes.size, 0) }
 }
 
-fn ladder_of(nodes: [Node]) -> Ladder? { Ladder.of(nodes.map(node => Stride(node.step))) }
+spec fn is_ladder_of(ladder: Ladder?, nodes: [Node]) -> Bool {
+  if ladder is some(steps) {
+    every node in nodes { steps.has(node.step) }
+  } else {
+    true
+  }
+}
+
+fn ladder_of(nodes: [Node]) -> Ladder? {
+  claim is_ladder_of(result, nodes)
+  claim never panics
+
+  Ladder.of(nodes.map(node => Stride(node.step)))
+}
 
 // Adds a slider and all that it contains.
 fn add_nodes(edit nodes: List<Node>, slider: Slider, group: Id?) fails SetupError {
