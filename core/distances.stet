@@ -161,8 +161,6 @@ pub fn Distances.plus_all(self, others: [Distances], limit: Distance) -> Distanc
 
   var sums = copy self
   for at, other in others {
-    invariant sums.goes_with(self)
-
     proof one_more_term(self, others[..at + 1], sums, limit)
     sums = sums.plus(other, limit)
   }

@@ -60,15 +60,6 @@ proof fn two_multiples_make_a_third(divisor: Int, a: Int, b: Int, c: Int) {
   }
 }
 
-pub proof fn same_remainder(divisor: Int, a: Int, b: Int) {
-  require divisor > 0, a >= 0, b >= 0
-  claim (a % divisor == b % divisor) == divides(divisor, a - b)
-
-  prove divides(divisor, a - b) == divides(divisor, a % divisor - b % divisor) by {
-    divides_sum(divisor, a - a % divisor, b - b % divisor)
-  }
-}
-
 // What's left over, which unlike `%` is never negative.
 pub spec fn floor_remainder(n: Int, divisor: Int) -> Int {
   opaque
@@ -83,32 +74,13 @@ pub spec fn floor_remainder(n: Int, divisor: Int) -> Int {
   if n % divisor < 0 { n % divisor + divisor } else { n % divisor }
 }
 
-pub proof fn remainder_exactly(n: Int, divisor: Int) {
-  require divisor > 0
-  claim floor_remainder(n, divisor) == n.floor_mod(divisor)
-  claim if n >= 0 {
-    floor_remainder(n, divisor) == n % divisor and n % divisor <= n
-  }
-}
-
-pub proof fn remainder_is(n: Int, divisor: Int, rest: Int) {
-  require divisor > 0
-  claim if 0 <= rest < divisor and divides(divisor, n - rest) {
-    floor_remainder(n, divisor) == rest
-  }
-}
-
 pub proof fn remainders_repeat(a: Int, b: Int, small: Int, large: Int) {
   require small > 0, large > 0
   claim if divides(small, large) and divides(large, a - b) {
     floor_remainder(a, small) == floor_remainder(b, small)
   }
 
-  divides_through(small, large, a - b)
-  if divides(small, a - b) {
-    divides_sum(small, a - b, b - floor_remainder(b, small))
-    remainder_is(a, small, floor_remainder(b, small))
-  }
+  if divides(small, a - b) { divides_sum(small, a - b, b - floor_remainder(b, small)) }
 }
 
 pub spec fn are_coprime(a: Int, b: Int) -> Bool {

@@ -1,7 +1,7 @@
 // Round steps, such as those of bytes, cents or seconds, in which each divides every larger one.
 
 import ./distances { Stride }
-import ./divisors { divides, divides_exactly }
+import ./divisors { divides }
 
 pub type Ladder { steps: List<Stride> }
   claim is_ladder(@steps) and @steps.has(1)
@@ -27,16 +27,9 @@ pub fn Ladder.of(steps: [Stride]) -> Ladder? {
   claim never panics
 
   var distinct: List<Stride> = [1]
-  for at, step in steps {
-    invariant is_ladder(distinct)
-      and distinct.has(1)
-      and every done in steps[..at] { distinct.has(done) }
-
+  for step in steps {
     if distinct.has(step) { continue }
     if distinct.any(other => max(step, other) % min(step, other) != 0) { return none }
-    prove every other in distinct { divides(min(step, other), max(step, other)) } by {
-      divides_exactly(min(step, other), max(step, other))
-    }
 
     distinct.push(step)
   }
@@ -44,7 +37,7 @@ pub fn Ladder.of(steps: [Stride]) -> Ladder? {
   Ladder { steps: distinct }
 }
 
-pub proof fn smaller_divides(ladder: Ladder, a: Int, b: Int) {
+proof fn smaller_divides(ladder: Ladder, a: Int, b: Int) {
   about ladder.has(a), ladder.has(b)
   claim if ladder.has(a) and ladder.has(b) and a <= b { divides(a, b) }
 }

@@ -172,7 +172,6 @@ pub fn leeway_terms(
 
   // allow(may-not-terminate): each slider is visited once.
   while pending.pop() is some(id) {
-    invariant are_on(terms, tree.ladder)
     invariant every each in pending { each < tree.nodes.size }
     invariant every n in 0..=limit {
       is_split(terms, tree, pending, direction, n) == can_share(tree, ids, direction, n)

@@ -124,8 +124,6 @@ pub fn removed(tree: Tree, id: Id) -> Tree fails MemberError {
   // The ids up to the end are just those inside the slider.
   prove every inner in 0..tree.nodes.size {
     is_inside(tree.nodes, inner, id) == (id <= inner < end)
-  } by {
-    inside_is_before_the_end(tree, id, end, inner)
   }
 
   for inner in id..end {

@@ -7,9 +7,7 @@ part proofs/patterns
 
 import ./choices { is_as_near }
 import ./distances { Distance, Stride }
-import ./divisors {
-  divides, divides_sum, floor_remainder, remainder_exactly, remainder_is, remainders_repeat,
-}
+import ./divisors { divides, divides_sum, floor_remainder, remainders_repeat }
 import ./ladder { Ladder }
 import ./purse { Purse }
 import ./purses { Purses }
@@ -186,7 +184,6 @@ pub fn Overlap.first_from(self, target: Distance) -> Distance? {
   (our_rest, their_rest) = (all_from(@ours, target), all_from(@theirs, target))
   var best: Distance? = none
   for at, ours in our_rest {
-    invariant if best is some(found) { @has(found) and found >= target }
     invariant every n: Int {
       if is_in_any(our_rest[..at], n) and is_in_any(their_rest, n) {
         best is some(found) and found <= n
@@ -195,7 +192,6 @@ pub fn Overlap.first_from(self, target: Distance) -> Distance? {
 
     spec earlier = best
     for place, theirs in their_rest {
-      invariant if best is some(found) { @has(found) and found >= target }
       invariant if earlier is some(before) { best is some(found) and found <= before }
       invariant every n: Int {
         if ours.has(n) and is_in_any(their_rest[..place], n) { best is some(found) and found <= n }
@@ -285,7 +281,7 @@ fn first_in_all(windows: [Window], from: Distance) -> i128 {
 
   var first: i128 = from
   for at, window in windows {
-    invariant from <= first <= from + at * Int.max_value()
+    // No number that's been passed over is in all the windows so far.
     invariant is_first(windows[..at], from, first)
 
     offset = (first - window.start).floor_mod(window.period)

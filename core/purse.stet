@@ -6,11 +6,8 @@
 part proofs/purse
 
 import ./distances { Distance, Stride }
-import ./divisors {
-  divides, divides_product, divides_sum, divides_through, floor_remainder, remainder_exactly,
-  remainder_is, remainders_repeat, rounds_down,
-}
-import ./ladder { Ladder, smaller_divides }
+import ./divisors { divides, divides_through, floor_remainder, remainders_repeat, rounds_down }
+import ./ladder { Ladder }
 
 // Coins of one size, which are worth the span in all. The purse's finer coins are worth less than
 // one of these. If they weren't, they'd leave no gap, and these would have joined their roll.
@@ -70,9 +67,6 @@ pub fn Purse.of(ladder: ProofOnly<Ladder>, step: Stride, limit: Distance) -> Pur
   claim every n: Int { result.has(n) == (0 <= n <= limit and divides(step, n)) }
   claim never panics
 
-  proof rounds_down(step, limit)
-  prove rolls_have([], 0)
-
   Purse.empty(ladder).with_coins(step, limit - limit % step)
 }
 
@@ -101,10 +95,6 @@ pub fn Purse.finest_step(self) -> Stride? {
 pub fn Purse.pays(self, n: Distance) -> Bool {
   claim result == @has(n)
   claim never panics
-
-  prove every roll in @rolls { floor_remainder(n, roll.step) == n % roll.step } by {
-    remainder_exactly(n, roll.step)
-  }
 
   n <= @value() and @rolls.all(roll => n % roll.step <= roll.finer)
 }
@@ -150,6 +140,8 @@ pub fn Purse.plus(self, other: Purse) -> Purse {
     invariant 0 <= ours <= @rolls.size and 0 <= theirs <= other.rolls.size and sum.ladder == @ladder
     invariant if ours < @rolls.size { sum.is_within(@rolls[ours].step) }
     invariant if theirs < other.rolls.size { sum.is_within(other.rolls[theirs].step) }
+
+    // The sum has the coins of the rolls that have been taken so far.
     invariant every n: Int {
       sum.has(n) == is_paid_by_both(@rolls[..ours], other.rolls[..theirs], n)
     }
@@ -162,9 +154,7 @@ pub fn Purse.plus(self, other: Purse) -> Purse {
       sum = sum.with_coins(@rolls[ours].step, @rolls[ours].span)
       ours += 1
     } else {
-      proof either_order(@rolls[..ours], other.rolls[..theirs])
       proof one_more_roll(other.rolls, theirs, @rolls[..ours], sum.rolls)
-      proof either_order(@rolls[..ours], other.rolls[..theirs + 1])
       sum = sum.with_coins(other.rolls[theirs].step, other.rolls[theirs].span)
       theirs += 1
     }
@@ -182,11 +172,7 @@ pub fn Purse.in_steps_of(self, step: Stride) -> Purse {
 
   var changed = Purse.empty(@ladder)
   for at, roll in @rolls {
-    invariant changed.ladder == @ladder
     invariant if at < @rolls.size { changed.is_within(max(step, @rolls[at].step)) }
-    invariant every n: Int {
-      changed.has(n) == (rolls_have(@rolls[..at], n) and divides(step, n))
-    }
 
     changed = if roll.step < step {
       proof finer_coins_change(@rolls, at, step)

@@ -71,7 +71,6 @@ pub fn Purses.plus(self, other: Purses, limit: Distance) -> Purses {
 
     spec earlier = sums
     for place, theirs in their_purses {
-      invariant are_on(sums, @ladder)
       invariant every n: Int {
         any_pays(sums, n)
           == (any_pays(earlier, n)
@@ -105,7 +104,6 @@ fn Purses.pieces(self) -> List<Purse> {
 
   var pieces = List<Purse>()
   for at, purse in @purses {
-    invariant are_on(pieces, @ladder) and every piece in pieces { piece.value() <= @limit }
     invariant every n: Int {
       any_pays(pieces, n) == (n <= @limit and any_pays(@purses[..at], n))
     }
@@ -147,7 +145,6 @@ fn without_covered(
     if rivals.any(rival => rival.covers(purse, limit)) { continue }
 
     for at in reverse 0..rivals.size {
-      invariant at <= rivals.size and are_on(rivals, ladder) and are_on(set_aside, ladder)
       invariant every n: Int {
         if n <= limit {
           (purse.has(n) or any_pays(rivals, n) or any_pays(set_aside, n))

@@ -7,7 +7,7 @@ import ./choices { is_as_near }
 import ./distances { Distance, Stride }
 import ./divisors {
   are_coprime, divides, divides_exactly, divides_multiple, divides_product, divides_sum,
-  divides_through, floor_remainder, rounds_down, same_remainder,
+  divides_through, floor_remainder, rounds_down,
 }
 
 // The numbers from first to last, both included, that are a stride apart.
@@ -369,10 +369,7 @@ pub fn Runs.intersection(self, other: Runs) -> Runs {
       first = low + (meeting - low).floor_mod(period)
       last = high - (high - meeting).floor_mod(period)
       proof runs_meet(strides, ours, theirs, meeting, first, last)
-      if first <= last {
-        proof one_more_run(runs, period, Run { first, last })
-        runs.push(Run { first: Int(first), last: Int(last) })
-      }
+      if first <= last { runs.push(Run { first: Int(first), last: Int(last) }) }
     }
   }
 

@@ -162,8 +162,6 @@ proof fn becomes_a_term(
     is_split(terms + [term], tree, ids, direction, n)
       == is_split(terms, tree, ids + [id], direction, n)
   }
-
-  prove (terms + [term])[..terms.size] == terms and (ids + [id])[..ids.size] == ids
 }
 
 // A group with no constraint of its own can move just as its members can.

@@ -11,9 +11,7 @@ proof fn mirrors(window: Window, total: Distance, start: Distance) {
       floor_remainder(n - start, window.period),
       floor_remainder(total - n - window.start, window.period),
     )
-    remainder_exactly(total - window.start - window.width, window.period)
     divides_sum(window.period, n - start - ours, total - n - window.start - theirs)
-    prove divides(window.period, window.width - ours - theirs)
   }
 }
 
@@ -37,14 +35,7 @@ proof fn jumps(windows: [Window], at: Size, from: Int, first: Int, offset: Int) 
 
   claim is_first(windows[..at + 1], from, next)
 
-  remainder_exactly(first - window.start, window.period)
-  if offset > window.width {
-    remainder_is(next - window.start, window.period, 0)
-    repeats(windows[..at], window.period, next, window.start)
-    prove every n in first..next { not window.has(n) } by {
-      remainder_is(n - window.start, window.period, offset + n - first)
-    }
-  }
+  if offset > window.width { repeats(windows[..at], window.period, next, window.start) }
 }
 
 // No number in all the earlier windows comes sooner in a period of this one than the first does.
@@ -64,11 +55,8 @@ proof fn trims(done: [Window], window: Window, first: Int) {
   } by {
     offset = floor_remainder(n - window.start, window.period)
     repeats(done, window.period, n, window.start + offset)
-    prove offset >= wait
     divides_sum(window.period, n - window.start - offset, first - start)
-    remainder_is(n - start, window.period, offset - wait)
   }
 
-  remainder_exactly(first, window.period)
   repeats(done, window.period, first, start)
 }

@@ -27,7 +27,6 @@ proof fn splits(rolls: [Roll], at: Int, n: Int) {
     == (0 <= n - rest <= rolls[at].span and rolls_have(rolls[..at], rest))
 
   finer_repeat(rolls, at, n, rest)
-  remainder_is(rest, rolls[at].step, rest)
 }
 
 proof fn pays_with_last(rolls: [Roll], at: Int) {
@@ -37,8 +36,6 @@ proof fn pays_with_last(rolls: [Roll], at: Int) {
 
   claim every n: Int {
     if rolls_have(rolls[..at + 1], n) { is_paid_with(rolls[..at], roll.step, roll.span, n) }
-  } by {
-    splits(rolls, at, n)
   }
 
   claim every n: Int, part: Int {
@@ -48,7 +45,6 @@ proof fn pays_with_last(rolls: [Roll], at: Int) {
       rolls_have(rolls[..at + 1], n)
     }
   } by {
-    remainder_is(n, roll.step, part)
     splits(rolls, at, n)
   }
 }
@@ -60,9 +56,6 @@ proof fn coins_follow(before: [Roll], after: [Roll], step: Stride, span: Distanc
   require after == before + [Roll { step, span, finer: value_of(before) }]
   claim are_tidy(after)
   claim every n: Int { rolls_have(after, n) == is_paid_with(before, step, span, n) }
-
-  prove are_tidy(after)
-  prove after[..before.size] == before and after[..before.size + 1] == after
 
   pays_with_last(after, before.size)
 }
@@ -87,10 +80,8 @@ proof fn coins_join(before: [Roll], after: [Roll], step: Stride, span: Distance)
     splits(after, at, n)
     whole = n - floor_remainder(n, last.step)
     coins = min(span, whole - floor_remainder(whole, step))
-    divides_through(last.step, step, coins)
     remainders_repeat(n, n - coins, last.step, step)
     splits(before, at, n - coins)
-    prove rolls_have(before, n - coins) and 0 <= coins <= span and divides(step, coins)
   }
 
   claim every n: Int, part: Int {
@@ -103,12 +94,7 @@ proof fn coins_join(before: [Roll], after: [Roll], step: Stride, span: Distance)
     splits(after, at, n)
   }
 
-  prove are_tidy(after)
   prove after[..at] == before[..at] and after[..at + 1] == after and before[..at + 1] == before
-}
-
-proof fn either_order(a: [Roll], b: [Roll]) {
-  claim every n: Int { is_paid_by_both(a, b, n) == is_paid_by_both(b, a, n) }
 }
 
 proof fn one_more_roll(rolls: [Roll], at: Size, others: [Roll], sum: [Roll]) {
@@ -129,20 +115,8 @@ proof fn one_more_roll(rolls: [Roll], at: Size, others: [Roll], sum: [Roll]) {
       is_paid_with(sum, roll.step, roll.span, n)
     }
   } by {
-    splits(rolls, at, ours)
     rest = floor_remainder(ours, roll.step)
     prove rolls_have(sum, rest + n - ours)
-  }
-
-  prove every n: Int, part: Int, ours: Int {
-    if rolls_have(rolls[..at], ours)
-        and rolls_have(others, part - ours)
-        and 0 <= n - part <= roll.span
-        and divides(roll.step, n - part) {
-      is_paid_by_both(rolls[..at + 1], others, n)
-    }
-  } by {
-    prove rolls_have(rolls[..at + 1], ours + n - part)
   }
 }
 
@@ -152,9 +126,6 @@ proof fn finer_coins_change(rolls: [Roll], at: Size, step: Stride) {
     if divides(step, n) { rolls_have(rolls[..at + 1], n) == (0 <= n <= rolls[at].span) }
   } by {
     divides_through(rolls[at].step, step, n)
-    remainder_is(n, rolls[at].step, 0)
-    pays_nothing(rolls[..at])
-    splits(rolls, at, n)
   }
 }
 
@@ -166,16 +137,7 @@ proof fn pays_all(rolls: [Roll], count: Int) {
   if count > 0 {
     roll = rolls[count - 1]
     pays_all(rolls, count - 1)
-    remainder_is(roll.finer + roll.span, roll.step, roll.finer)
     splits(rolls, count - 1, roll.finer + roll.span)
-  }
-}
-
-proof fn pays_nothing(rolls: [Roll]) {
-  claim rolls_have(rolls, 0)
-
-  prove every roll in rolls { floor_remainder(0, roll.step) == 0 } by {
-    remainder_is(0, roll.step, 0)
   }
 }
 
@@ -243,11 +205,9 @@ proof fn cuts(rolls: [Roll], at: Size, limit: Distance, room: Int, whole_steps: 
   }
 
   if at + 1 < rolls.size {
-    remainder_exactly(limit, rolls[at + 1].step)
     remainders_repeat(limit, room, roll.step, rolls[at + 1].step)
   }
 
-  remainder_exactly(room, roll.step)
   pays_with_last(rolls, at)
 }
 
@@ -264,17 +224,11 @@ proof fn remainders_are_limited(purse: Purse, count: Size, step: Stride) {
     }
   } by {
     rest = room_below(purse.rolls, count, n)
-    if purse.rolls.get(count) is some(next) {
-      smaller_divides(purse.ladder, step, next.step)
-      remainders_repeat(n, rest, step, next.step)
-    }
+    if purse.rolls.get(count) is some(next) { remainders_repeat(n, rest, step, next.step) }
 
-    remainder_exactly(rest, step)
     if purse.rolls[..count].last() is some(roll) {
-      smaller_divides(purse.ladder, roll.step, step)
       left = floor_remainder(n, step)
       remainders_repeat(n, left, roll.step, step)
-      prove divides(roll.step, left - floor_remainder(left, roll.step))
     }
   }
 }

@@ -33,14 +33,11 @@ proof fn sums_split(a: [Distances], b: [Distances], n: Int) {
 
   if b.last() is some(last) {
     rest = b[..b.size - 1]
-    prove (a + b)[..(a + b).size - 1] == a + rest
     prove every part: Int {
       if last.has(part) and is_sum_of_all(a + rest, n - part) { is_sum_of_both(a, b, n) }
     } by {
       sums_split(a, rest, n - part)
     }
-  } else {
-    prove a + b == a and is_sum_of_all(b, 0)
   }
 }
 

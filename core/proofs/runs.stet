@@ -2,12 +2,6 @@
 
 part of runs
 
-proof fn one_more_run(runs: [Run], stride: Int, run: Run) {
-  claim every n: Int {
-    runs_have(runs + [run], stride, n) == (runs_have(runs, stride, n) or run.has(stride, n))
-  }
-}
-
 // A run that overlaps or continues the last one can be joined to it.
 proof fn joins(runs: [Run], stride: Int, run: Run) {
   require stride > 0, runs.size > 0
@@ -24,8 +18,6 @@ proof fn joins(runs: [Run], stride: Int, run: Run) {
     runs_have(runs.with_item_at(runs.size - 1, longer), stride, n)
       == (runs_have(runs, stride, n) or run.has(stride, n))
   }
-
-  same_remainder(stride, run.first, previous.first)
 }
 
 proof fn euclid_step(number: Int, modulus: Int, a: Int, b: Int, a_factor: Int, b_factor: Int) {
@@ -92,7 +84,6 @@ proof fn common_multiple(strides: Strides, n: Int) {
   divides_through(theirs, period, n)
   if divides(ours, n) and divides(theirs, n) {
     times = n / ours
-    divides_exactly(ours, n)
     scales(cycle, times * share, divisor)
     divides_multiple(cycle, times * share, inverse)
     divides_multiple(cycle, inverse * share - 1, times)
@@ -115,10 +106,6 @@ proof fn is_a_meeting(strides: Strides, gap: Int, steps: Int) {
   require divides(strides.cycle, strides.inverse * (gap / strides.divisor) - steps)
   claim divides(strides.ours, steps * strides.ours)
   claim divides(strides.theirs, steps * strides.ours - gap)
-
-  Strides { ours, divisor, cycle, inverse, .. } = strides
-  (share, apart) = (ours / divisor, gap / divisor)
-  scales(cycle, steps * share - apart, divisor)
 }
 
 proof fn runs_meet(strides: Strides, ours: Run, theirs: Run, meeting: Int, first: Int, last: Int) {
@@ -246,8 +233,6 @@ proof fn runs_grow(set: Runs, step: Stride, span: Distance, limit: Distance) {
   claim every run in set.runs {
     divides(stride, grown_last(run, stride, span, limit) - run.first)
       and run.last <= grown_last(run, stride, span, limit) <= limit
-  } by {
-    run_grows(set, run, step, span, limit)
   }
 
   claim every run in set.runs {
@@ -264,7 +249,6 @@ proof fn runs_grow(set: Runs, step: Stride, span: Distance, limit: Distance) {
     }
   }
 
-  divides_exactly(stride, step)
   prove every run in set.runs { set.has(run.last) }
   prove every run in set.runs {
     every part: Int, n: Int {
@@ -293,12 +277,7 @@ proof fn finer_grain(
     if divides(before, n) or run.has(stride, n) { n == 0 or divides(after, n) }
   } by {
     if after > 0 {
-      if halfway > 0 {
-        divides_through(after, halfway, before)
-        divides_through(after, halfway, run.first)
-      }
-
-      divides_through(after, stride, n - run.first)
+      if halfway > 0 { divides_through(after, halfway, before) }
     }
   }
 }

@@ -51,8 +51,6 @@ pub proof fn sorted_members(tree: Tree, group: Id, held: Id?, ids: [Id]) {
 
   claim are_siblings(tree.nodes, ids)
   claim every id: Id { ids.has(id) == (members.has(id) and id != held) }
-
-  prove members.filter(id => id != held).all_distinct(id => id)
 }
 
 pub proof fn same_total(ids: [Id], a: [Amount], b: [Amount]) {
