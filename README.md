@@ -77,6 +77,11 @@ One rule holds for giving and receiving, at every depth.
 
 Sometimes only the small sliders can make up a move. If a dough's flour moves in steps of 25, then 20 more water has to come from its salt and yeast, even if that leaves none. A minimum or a lock protects such a slider, and the water then lands on the nearest amount that the others can make up.
 
+### What to watch for
+- **Inside a group, a small slider can be emptied, or one at zero can receive,** though sliders outside could have made up the move. That's because the group's part is settled first. A minimum, a maximum of zero or a lock protects it.
+- **Lowering the total and raising it again can lose the mix.** To preview totals, work each from a copy of the board, as in `var preview = copy board`.
+- **A run of small typed edits goes mostly to the largest neighbor,** since each is rounded by itself. Make a run of arrow keys one drag.
+
 ## Calls
 | Call | What it does |
 |-|-|
