@@ -121,9 +121,17 @@ When a slider is given new limits, its old ones don't hold it back, but its lock
 | `:out_of_reach(farthest, blockers)` | The slider can't be brought within them. This has the farthest amount that it can get to, short of them, and what blocks it there. |
 
 ## Speed
-With everyday steps such as 1, 5, 25 and 100, the size of the amounts hardly matters. A move and `readings()` together take about a millisecond for 50 sliders. For 1,000 in one group, a move takes 2 ms and `readings()` 70 ms. `readings()` grows with the square of a group's size, and up to the cube of the nesting depth: 200 levels that each have a limit take 150 ms. A move grows with the square of the number of groups that give way in proportion, if their members' steps differ. Changing the total, finding either of its stops, adding and removing each take about as long as a move, or less. New limits take up to twice as long.
+Steps are *round* if each one on the board divides every larger one, as with 1, 5, 25 and 100, or with 1, 4 KiB, 1 MiB and 1 GiB. Then the size of the steps, amounts and limits hardly matters, and nor does the sliders' order. On 250,000 random boards of up to a dozen such sliders, flat and nested, no call took 5 ms.
 
-Large steps with no common factor cost more, since making them add up exactly is the subset-sum problem, and the search has no limit on its time or memory. A dozen steps like 999 and 1,499 take 30 to 500 ms. Eight like 52,345 take over a second, and eight like 5,234,511 take 20 seconds. Sliders that give all or nothing are the worst, since each one can double the cost: 20 of them in the millions take half a second and 100 MB, and 26 in the hundreds of millions take over 5 GB. Raising the total is the same search, and `highest_total()` takes it as far as the whole's maximum, however small the amounts are. With no maximum, two steps like 999,983 take half a second. So limit the steps on a board that comes from someone you don't trust.
+With round steps, a move and `readings()` together take about a millisecond for 50 sliders. For 1,000 in one group, a move takes 2 ms and `readings()` 70 ms. `readings()` grows with the square of a group's size, and up to the cube of the nesting depth: 200 levels that each have a limit take 150 ms. A move grows with the square of the number of groups that give way in proportion, if their members' steps differ. Changing the total, finding either of its stops, adding and removing each take about as long as a move, or less. New limits take up to twice as long.
+
+Two kinds of board can be slow. Neither is refused, and their answers are still exact.
+
+**Round steps, in dozens of groups with limits of their own.** This costs most where the small sliders, even all together, can't fill a large step. Say that each group holds a GiB, a few MiB and a few bytes, in those three steps, and has a minimum of 1. With 30 such groups, a move takes 7 ms and `readings()` 30 ms. With 100, they take 0.4 s and 4 s, and with 200, 6 s and 70 s, in up to 440 MB. Without the groups' minimums, each takes under 3 ms. So on such a board, put limits on the sliders and not on their groups.
+
+**Large steps that aren't all round.** One step that doesn't fit is enough, anywhere on the board, even if it's locked or shares a factor with the others. Take 100 GiB with a step of 1 GiB, beside 100 MiB with a maximum of 500 MiB. Add a slider that can rise by one step of 1,000, and `highest_total()` takes 53 s and 20 GB. With a step of 1,024, it takes under a millisecond. So choose steps that divide each other, such as 50,000 and not 250,000 beside 100,000, or else count in a larger unit so that the steps are small.
+
+Large steps with no common factor are costly even by themselves, since making them add up exactly is the subset-sum problem, and the search has no limit on its time or memory. A dozen steps like 999 and 1,499 take 30 to 500 ms. Eight like 52,345 take over a second, and eight like 5,234,511 take 20 seconds. Sliders that give all or nothing are the worst, since each one can double the cost: 20 of them in the millions take half a second and 100 MB, and 26 in the hundreds of millions take over 5 GB. Raising the total is the same search, and `highest_total()` takes it as far as the whole's maximum, however small the amounts are. With no maximum, two steps like 999,983 take half a second. So limit the steps on a board that comes from someone you don't trust.
 
 ## What's proved
 These hold for every board, whatever its size, steps and policies. In a drag, a move is measured from where the drag began, and not from its last position. So as you drag a slider up, a neighbor that has given way can jump back up, when one with a coarser step takes over.
@@ -143,13 +151,14 @@ These hold for every board, whatever its size, steps and policies. In a drag, a 
 - No call changes a slider's step, policy or group. Only `set_limits` changes limits, and just those of the slider that you name. Only `set_locked` changes a lock, and it moves nothing.
 - `Board.new`, `amount` and `amounts` don't panic, and nor does any edit, drag, lock, change of the total or of limits, addition or removal, unless groups are nested so deep that the stack runs out, or the board has been touched 2^63 times. This leaves out the code that explains a `:no_room` or `:out_of_reach` refusal.
 
-The proofs rely on what Stet's standard library says of itself. They don't say that a call ends, or how much time or memory it takes, and with large steps it can take minutes, even on a small board. Totals, locks, limits and steps are also checked on every move, and that check is proved to pass.
+The proofs rely on what Stet's standard library says of itself. They don't say that a call ends, or how much time or memory it takes, and with large steps that aren't round it can take minutes, even on a small board. Totals, locks, limits and steps are also checked on every move, and that check is proved to pass.
 
 ## What's only tested
 - That `Board.new` and `add` accept a valid `Slider`, and name what's wrong with any other.
 - That `amounts()` and `readings()` are in the order that the sliders were written, that a newcomer goes just before the member that you named, and which `UsageError` or `MemberError` a refused call gets.
 - Who gives way and by how much, under each policy, what counts as a touch, and that touches last through adding and removing. Two pieces of the rounding rule are proved: the arithmetic of exact shares, and the choice of the nearest total that adds up. Which sliders go first, how they divide their total, and that the board ends up with those parts are only tested.
+- That calls are quick with round steps. tests/round_steps.tests and tests/round_boards.tests hold them to a tenth of a second and 100 MB.
 - Which blockers are named, and that they're enough to stop the slider.
 - That `reading`, `readings`, `lowest_total` and `highest_total` don't panic, and nor does explaining a `:no_room` or `:out_of_reach` refusal.
 
-tests/model.tests plays random events on random boards of up to 14 sliders, with steps of up to 7, or up to 40 on smaller boards. It compares amounts, ranges and blockers with the plain models in tests/plain_*.tests, and tests/changes.tests does the same for changing the total, new limits, adding and removing. The models follow the same rules as the code, so tests/fairness.tests checks proportional shares without them, including that those that go first take the nearest total. Boards with 40 sliders, huge amounts or huge steps are too much for those models, so there it checks that moves keep the rules and reach the ends of their ranges.
+tests/model.tests plays random events on random boards of up to 14 sliders, with steps of up to 7, or on smaller boards with steps of up to 40 or round ones. It compares amounts, ranges and blockers with the plain models in tests/plain_*.tests, and tests/changes.tests does the same for changing the total, new limits, adding and removing. The models follow the same rules as the code, so tests/fairness.tests checks proportional shares without them, including that those that go first take the nearest total. Boards with 40 sliders, huge amounts or huge steps are too much for those models, so there it checks that moves keep the rules and reach the ends of their ranges.
