@@ -39,6 +39,13 @@ test "a lock doesn't hide what would stop the slider there anyway" {
     == "5: g is locked, b can't go below 5, all has to add up to 10"
 }
 
+test "a slider's own minimum of zero is named first, and any other minimum after its lock" {
+  expect lowest([locked(slider("a", 3, step: 5)), slider("b", 5)])
+    == "3: a can't go below 0, a is locked, a moves in steps of 5"
+  expect lowest([locked(slider("a", 3, min: 1, step: 5)), slider("b", 5)])
+    == "3: a is locked, a can't go below 1, a moves in steps of 5"
+}
+
 test "a group's limit and its members' are both named if they end on the same step" {
   stepped = Slider { ..group("a", [slider("b", 0, max: 13)]), max: 12, step: 5 }
   expect highest([stepped, slider("c", 20)])

@@ -32,6 +32,12 @@ test "a faulty slider is refused by name" {
   expect alone(Slider { ..a, members: [Slider { name: "a1", amount: 11 }] }) fails :wrong_total("a")
 }
 
+test "a wrong setting anywhere comes before a repeated name, and that before a wrong total" {
+  (a, b) = (Slider { name: "a", amount: 1 }, Slider { name: "b", amount: 1, step: 0 })
+  expect alone(Slider { name: "g", amount: 10, members: [a, a, b] }) fails :step_below_one("b")
+  expect alone(Slider { name: "g", amount: 10, members: [a, a] }) fails :duplicate_name("a")
+}
+
 test "members whose sum overflows are refused" {
   members = ["a", "b", "c"].map(name => Slider { name, amount: Int.max_value() })
   expect Board.new(Slider { name: "all", amount: 1, members }) fails :wrong_total("all")
