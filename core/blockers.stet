@@ -1,6 +1,6 @@
 // Explains why a slider or the total can't go any farther, or why an amount can't be made up.
 
-import ./distances { Distance }
+import ./sets/distances { Distance }
 import ./leeway { Direction, distance_to_extreme, distance_to_limit }
 import ./tree { Id, Node, Tree, whole_id }
 

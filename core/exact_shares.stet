@@ -3,7 +3,7 @@
 //
 // Either all the parties have weight, or none has and they count as equals.
 
-import ./distances { Distance, Halves }
+import ./sets/distances { Distance, Halves }
 import ./proportion { Party }
 
 // Each party's share is its weight times this fraction, or its capacity if that's less.

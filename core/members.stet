@@ -4,7 +4,7 @@
 part proofs/members
 
 import ./blockers { Blocker, explain_shortfall, joint_room }
-import ./distances { Distance }
+import ./sets/distances { Distance }
 import ./leeway {
   Direction, all_can_stay, can_share, fair_shares_are_reachable, joint_leeway,
   others_make_up_the_group,

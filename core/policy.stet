@@ -1,7 +1,7 @@
 // Who gives way in a group, and by how much they ideally would.
 
-import ./choices { Choices, is_as_near }
-import ./distances { Distance, Distances, Halves }
+import ./sets/choices { Choices, is_as_near }
+import ./sets/distances { Distance, Distances, Halves }
 import ./exact_shares { exact_share }
 import ./leeway {
   Direction, can_share, is_joint_leeway, is_leeway, joint_leeway, leeway, leeway_after_each,

@@ -4,8 +4,8 @@
 // its share. Rounding by largest remainders would be simpler, but there a party's part can shrink
 // as the distance grows, so sliders would twitch backward during a smooth drag.
 
-import ./distances { Distance, Stride }
-import ./divisors { divides, divides_exactly, divides_product }
+import ./sets/distances { Distance, Stride }
+import ./sets/divisors { divides, divides_exactly, divides_product }
 
 pub data Party { weight: Distance, step: Stride, capacity: Distance } where capacity % step == 0
 

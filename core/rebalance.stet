@@ -3,8 +3,8 @@
 
 part proofs/rebalance
 
-import ./choices { Choices }
-import ./distances { Distance }
+import ./sets/choices { Choices }
+import ./sets/distances { Distance }
 import ./leeway {
   Direction, can_move, can_reach, can_share, can_stay, distance_to_extreme, leeway,
   fair_moves_are_reachable, fair_totals_are_reachable, first_and_rest, gives_at_most_all, is_leeway,

@@ -3,8 +3,8 @@
 
 part splice, proofs/splice, proofs/tree
 
-import ./distances { Stride }
-import ./ladder { Ladder }
+import ./sets/distances { Stride }
+import ./sets/round/ladder { Ladder }
 import ./setup { Policy, SetupError, Slider }
 
 pub type Amount = Int where it >= 0

@@ -5,9 +5,9 @@
 
 part proofs/patterns
 
-import ./choices { is_as_near }
-import ./distances { Distance, Stride }
-import ./divisors { divides, divides_sum, floor_remainder, remainders_repeat }
+import ../choices { is_as_near }
+import ../distances { Distance, Stride }
+import ../divisors { divides, divides_sum, floor_remainder, remainders_repeat }
 import ./ladder { Ladder }
 import ./purse { Purse }
 import ./purses { Purses }

@@ -5,8 +5,8 @@
 
 part proofs/purse
 
-import ./distances { Distance, Stride }
-import ./divisors { divides, divides_through, floor_remainder, remainders_repeat, rounds_down }
+import ../distances { Distance, Stride }
+import ../divisors { divides, divides_through, floor_remainder, remainders_repeat, rounds_down }
 import ./ladder { Ladder }
 
 // Coins of one size, which are worth the span in all. The purse's finer coins are worth less than

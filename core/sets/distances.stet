@@ -4,8 +4,8 @@
 // range can't describe them.
 
 import ./divisors { divides }
-import ./ladder { Ladder }
-import ./purses { Purses }
+import ./round/ladder { Ladder }
+import ./round/purses { Purses }
 import ./runs { Runs }
 
 pub type Distance = Int where it >= 0

@@ -3,8 +3,8 @@
 // One purse is enough until a group's limit cuts it into pieces. So the cost depends on how many
 // steps and limits there are, and not on how large they are.
 
-import ./distances { Distance, Stride }
-import ./divisors { divides, divides_through }
+import ../distances { Distance, Stride }
+import ../divisors { divides, divides_through }
 import ./ladder { Ladder }
 import ./purse { Purse, any_pays }
 

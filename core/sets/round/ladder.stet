@@ -1,7 +1,7 @@
 // Round steps, such as those of bytes, cents or seconds, in which each divides every larger one.
 
-import ./distances { Stride }
-import ./divisors { divides }
+import ../distances { Stride }
+import ../divisors { divides }
 
 pub type Ladder { steps: List<Stride> }
   claim is_ladder(@steps) and @steps.has(1)

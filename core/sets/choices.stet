@@ -2,7 +2,7 @@
 // Distances, these are only searched, and never added to each other.
 
 import ./distances { Distance, Distances, Halves }
-import ./patterns { Overlap }
+import ./round/patterns { Overlap }
 import ./runs { Runs }
 
 pub type Choices = runs(Runs) | overlap(Overlap)

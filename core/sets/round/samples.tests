@@ -1,7 +1,7 @@
 // Random sets of distances on a ladder.
 
 import random
-import ./distances { Stride }
+import ../distances { Stride }
 import ./ladder { Ladder }
 import ./purses { Purses }
 

@@ -1,5 +1,5 @@
 import random
-import ../tests/helpers { quickly }
+import ../../../tests/helpers { quickly }
 import ./samples { Sample, any_sample, ladder_of }
 
 test "a set holds the same numbers as a plain list" (seed: u64) {
