@@ -1,7 +1,7 @@
 // Explains why a slider or the total can't go any farther, or why an amount can't be made up.
 
-import ./sets/distances { Distance }
 import ./leeway { Direction, distance_to_extreme, distance_to_limit }
+import ./sets/numbers { Distance }
 import ./tree { Id, Node, Tree, whole_id }
 
 // Each case holds a slider's name, and then the number that's in the way.

@@ -3,8 +3,8 @@
 //
 // Either all the parties have weight, or none has and they count as equals.
 
-import ./sets/distances { Distance, Halves }
 import ./proportion { Party }
+import ./sets/numbers { Distance, Halves }
 
 // Each party's share is its weight times this fraction, or its capacity if that's less.
 data Rate { distance: Distance, weight: i128 } where weight >= 1

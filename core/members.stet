@@ -4,7 +4,6 @@
 part proofs/members
 
 import ./blockers { Blocker, explain_shortfall, joint_room }
-import ./sets/distances { Distance }
 import ./leeway {
   Direction, all_can_stay, can_share, fair_shares_are_reachable, joint_leeway,
   others_make_up_the_group,
@@ -14,6 +13,7 @@ import ./rules {
   can_make_up, has_name, has_place, is_free_to_go, is_fair_addition, is_fair_removal, is_fair_share,
   is_in_group, is_kept,
 }
+import ./sets/numbers { Distance }
 import ./setup { SetupError, Slider }
 import ./tree {
   Amount, Id, Tree, Node, allows, are_siblings, can_join, ends_at, group_id,

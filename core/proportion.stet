@@ -4,10 +4,10 @@
 // its share. Rounding by largest remainders would be simpler, but there a party's part can shrink
 // as the distance grows, so sliders would twitch backward during a smooth drag.
 
-import ./sets/distances { Distance, Stride }
 import ./sets/divisors { divides, divides_exactly, divides_product }
+import ./sets/numbers { Distance, Step }
 
-pub data Party { weight: Distance, step: Stride, capacity: Distance } where capacity % step == 0
+pub data Party { weight: Distance, step: Step, capacity: Distance } where capacity % step == 0
 
 // Returns each party's part. They add up to the distance, unless nobody has a step left that fits.
 pub fn apportion(parties: [Party], distance: Distance) -> List<Distance> {
@@ -94,7 +94,7 @@ fn total_owed(
   parts: [Distance],
   takers: [Int],
   level: Distance,
-  heaviest: Stride,
+  heaviest: Step,
 ) -> i128 {
   claim result == exact_total(parties, parts, takers, level, heaviest)
 
@@ -133,7 +133,7 @@ fn falling_due(
   parts: [Distance],
   takers: [Int],
   level: Distance,
-  heaviest: Stride,
+  heaviest: Step,
 ) -> List<NextStep> {
   proved require are_whole_steps(parties, parts) and every at in takers { 0 <= at < parties.size }
   claim every next in result { 0 <= next.at < parties.size }
@@ -156,7 +156,7 @@ fn falling_due(
 
 // How much more than its part a party is due, to the nearest step, once the heaviest party's exact
 // share has reached the level.
-fn Party.owed(self, part: Distance, level: Distance, heaviest: Stride) -> Distance {
+fn Party.owed(self, part: Distance, level: Distance, heaviest: Step) -> Distance {
   claim result == max(@share(level, heaviest) - part, 0)
   claim never panics
 

@@ -3,13 +3,14 @@
 part proofs/reach
 
 import ./blockers { Blocker, Room, explain, explain_total, member_rooms }
-import ./sets/choices { Choices }
-import ./sets/distances { Distance, Distances, is_sum_of_all, is_sum_with_all }
 import ./leeway {
   Direction, can_move, can_reach, can_share, distance_to_extreme, fair_moves_are_reachable,
   fair_totals_are_reachable, is_leeway, leeway, leeway_terms, moved_by, reachable, shares_join,
   stays_in_group,
 }
+import ./sets/choices { Choices }
+import ./sets/distances { Distances, is_sum_of_all, is_sum_with_all }
+import ./sets/numbers { Distance }
 import ./tree { Id, Tree, whole_id }
 
 // The farthest that a slider can go one way, and what keeps it from going farther. There's always

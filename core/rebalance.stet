@@ -3,8 +3,6 @@
 
 part proofs/rebalance
 
-import ./sets/choices { Choices }
-import ./sets/distances { Distance }
 import ./leeway {
   Direction, can_move, can_reach, can_share, can_stay, distance_to_extreme, leeway,
   fair_moves_are_reachable, fair_totals_are_reachable, first_and_rest, gives_at_most_all, is_leeway,
@@ -15,6 +13,8 @@ import ./rules {
   gap, goes_with, is_fair_move, is_fair_share, is_fair_total, is_in_play, is_nearest_move,
   is_nearest_total,
 }
+import ./sets/choices { Choices }
+import ./sets/numbers { Distance }
 import ./setup { Policy }
 import ./tree {
   Amount, Id, Tree, allows, are_siblings, inside_is_under_members, is_inside, is_inside_the_whole,

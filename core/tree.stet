@@ -3,12 +3,11 @@
 
 part splice, proofs/splice, proofs/tree
 
-import ./sets/distances { Stride }
+import ./sets/numbers { Step }
 import ./sets/round/ladder { Ladder }
 import ./setup { Policy, SetupError, Slider }
 
 pub type Amount = Int where it >= 0
-pub type Step = Int where it >= 1
 
 // A slider's position in a Tree's lists. The whole is first, and each group is followed by all that
 // it contains.
@@ -156,7 +155,7 @@ fn ladder_of(nodes: [Node]) -> Ladder? {
   claim is_ladder_of(result, nodes)
   claim never panics
 
-  Ladder.of(nodes.map(node => Stride(node.step)))
+  Ladder.of(nodes.map(node => node.step))
 }
 
 // Adds a slider and all that it contains.

@@ -1,7 +1,8 @@
 // The distances that a move can be chosen from, once other sliders have had their say. Unlike
 // Distances, these are only searched, and never added to each other.
 
-import ./distances { Distance, Distances, Halves }
+import ./distances { Distances }
+import ./numbers { Distance, Halves, is_as_near }
 import ./round/patterns { Overlap }
 import ./runs { Runs }
 
@@ -79,12 +80,6 @@ pub fn Choices.nearest_halves(self, target: Halves) -> Distance? {
   lower = try @nearest(Int(target / 2))
   upper = try @nearest(Int((target + 1) / 2))
   if i128(lower) + upper < target { upper } else { lower }
-}
-
-// The first number is closer to the target than the second, or is as close and no larger.
-pub spec fn is_as_near(a: Int, b: Int, target: Int) -> Bool {
-  (a_gap, b_gap) = (max(a - target, target - a), max(b - target, target - b))
-  a_gap < b_gap or (a_gap == b_gap and a <= b)
 }
 
 // Returns the smallest number that's at least the target, or none if they all fall short of it.

@@ -4,15 +4,10 @@
 // range can't describe them.
 
 import ./divisors { divides }
+import ./numbers { Distance, Step }
 import ./round/ladder { Ladder }
 import ./round/purses { Purses }
 import ./runs { Runs }
-
-pub type Distance = Int where it >= 0
-pub type Stride = Int where it >= 1
-
-// A distance that's counted in half units.
-pub type Halves = i128 where 0 <= it <= 2 * i128(Int.max_value())
 
 // Runs work for any steps, but there can be billions of them if the steps differ greatly in size.
 // So a board whose steps are on a ladder keeps all its sets as purses.
@@ -45,7 +40,7 @@ pub spec fn are_on(sets: [Distances], ladder: Ladder?) -> Bool {
 }
 
 // Returns 0, step, 2 * step and so on, as far as the limit.
-pub fn Distances.multiples(ladder: Ladder?, step: Stride, limit: Distance) -> Distances {
+pub fn Distances.multiples(ladder: Ladder?, step: Step, limit: Distance) -> Distances {
   proved require if ladder is some(steps) { steps.has(step) }
   claim result.is_on(ladder)
   claim every n: Int { result.has(n) == (0 <= n <= limit and divides(step, n)) }
@@ -62,7 +57,7 @@ pub fn Distances.only_zero(ladder: Ladder?) -> Distances {
 }
 
 // Keeps the multiples of the step, as far as the limit.
-pub fn Distances.in_steps_of(self, step: Stride, limit: Distance) -> Distances {
+pub fn Distances.in_steps_of(self, step: Step, limit: Distance) -> Distances {
   proved require if self is :purses(set) { set.ladder.has(step) }
   claim result.goes_with(self)
   claim every n: Int {
@@ -93,7 +88,7 @@ pub fn Distances.farthest(self) -> Distance {
 }
 
 // The largest step that every number is a multiple of, or 1 if there's no number but 0.
-pub fn Distances.grain(self) -> Stride {
+pub fn Distances.grain(self) -> Step {
   claim every n: Int {
     if @has(n) { divides(result, n) }
   }

@@ -3,17 +3,16 @@
 
 part proofs/runs
 
-import ./choices { is_as_near }
-import ./distances { Distance, Stride }
 import ./divisors {
   are_coprime, divides, divides_exactly, divides_multiple, divides_product, divides_sum,
   divides_through, floor_remainder, rounds_down,
 }
+import ./numbers { Distance, Step, is_as_near }
 
 // The numbers from first to last, both included, that are a stride apart.
 type Run { first: Distance, last: Distance } where first <= last
 
-pub type Runs { stride: Stride, runs: List<Run> }
+pub type Runs { stride: Step, runs: List<Run> }
   claim are_whole(@runs, @stride)
 
 pub spec fn Runs.has(self, n: Int) -> Bool { runs_have(@runs, @stride, n) }
@@ -32,14 +31,14 @@ spec fn are_whole(runs: [Run], stride: Int) -> Bool {
 }
 
 // Returns 0, step, 2 * step and so on, as far as the limit.
-pub fn Runs.multiples(step: Stride, limit: Distance) -> Runs {
+pub fn Runs.multiples(step: Step, limit: Distance) -> Runs {
   claim every n: Int { result.has(n) == (0 <= n <= limit and divides(step, n)) }
 
   Runs { stride: step, runs: [Run { first: 0, last: limit - limit % step }] }
 }
 
 // Joins the runs that overlap or continue each other.
-fn Runs.merged(stride: Stride, take runs: List<Run>) -> Runs {
+fn Runs.merged(stride: Step, take runs: List<Run>) -> Runs {
   proved require are_whole(runs, stride)
   claim result.stride == stride
   claim every n: Int { result.has(n) == runs_have(old runs, stride, n) }
@@ -134,7 +133,7 @@ pub fn Runs.farthest(self) -> Distance {
 }
 
 // The largest step that every number is a multiple of, or 1 if there's no number but 0.
-pub fn Runs.grain(self) -> Stride {
+pub fn Runs.grain(self) -> Step {
   claim every n: Int {
     if @has(n) { divides(result, n) }
   }
@@ -246,7 +245,7 @@ fn Runs.shifted(self, offset: Distance, limit: Distance) -> Runs {
 }
 
 // Adds each of 0, step, 2 * step … span to every number, in a set that's already within the limit.
-fn Runs.swept(take self, step: Stride, span: Distance, limit: Distance) -> Runs {
+fn Runs.swept(take self, step: Step, span: Distance, limit: Distance) -> Runs {
   proved require divides(step, span) and every n: Int {
     if @has(n) { n <= limit }
   }

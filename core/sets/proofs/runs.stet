@@ -186,15 +186,15 @@ proof fn sweep_is_done(set: Runs, step: Int, covered: Int, jump: Int, span: Int,
   }
 }
 
-spec fn grown_last(run: Run, stride: Stride, span: Int, limit: Int) -> Int {
+spec fn grown_last(run: Run, stride: Step, span: Int, limit: Int) -> Int {
   run.last + min(span, limit - run.last) / stride * stride
 }
 
-spec fn grown_has(run: Run, stride: Stride, span: Int, limit: Int, n: Int) -> Bool {
+spec fn grown_has(run: Run, stride: Step, span: Int, limit: Int, n: Int) -> Bool {
   run.first <= n <= grown_last(run, stride, span, limit) and divides(stride, n - run.first)
 }
 
-proof fn run_grows(set: Runs, run: Run, step: Stride, span: Distance, limit: Distance) {
+proof fn run_grows(set: Runs, run: Run, step: Step, span: Distance, limit: Distance) {
   spec stride = set.stride
 
   require set.runs.has(run), run.last <= limit, run.last - run.first >= step - stride
@@ -220,7 +220,7 @@ proof fn run_grows(set: Runs, run: Run, step: Stride, span: Distance, limit: Dis
 }
 
 // Where each copy of a run continues the one before, sweeping only makes the runs longer.
-proof fn runs_grow(set: Runs, step: Stride, span: Distance, limit: Distance) {
+proof fn runs_grow(set: Runs, step: Step, span: Distance, limit: Distance) {
   spec stride = set.stride
 
   require every n: Int {
@@ -264,13 +264,7 @@ proof fn runs_grow(set: Runs, step: Stride, span: Distance, limit: Distance) {
   }
 }
 
-proof fn finer_grain(
-  run: Run,
-  stride: Stride,
-  before: Distance,
-  halfway: Distance,
-  after: Distance,
-) {
+proof fn finer_grain(run: Run, stride: Step, before: Distance, halfway: Distance, after: Distance) {
   require halfway == before.gcd(run.first)
   require after == if run.last > run.first { halfway.gcd(stride) } else { halfway }
   claim every n: Int {

@@ -5,15 +5,14 @@
 
 part proofs/patterns
 
-import ../choices { is_as_near }
-import ../distances { Distance, Stride }
 import ../divisors { divides, divides_sum, floor_remainder, remainders_repeat }
+import ../numbers { Distance, Step, is_as_near }
 import ./ladder { Ladder }
 import ./purse { Purse }
 import ./purses { Purses }
 
 // The numbers from the start to the width beyond it, and those a whole number of periods away.
-data Window { period: Stride, start: Distance, width: Distance }
+data Window { period: Step, start: Distance, width: Distance }
 
 // The numbers from low to high, both included, that are in every window.
 type Pattern { low: Distance, high: Distance, windows: List<Window> }

@@ -5,13 +5,13 @@
 
 part proofs/purse
 
-import ../distances { Distance, Stride }
 import ../divisors { divides, divides_through, floor_remainder, remainders_repeat, rounds_down }
+import ../numbers { Distance, Step }
 import ./ladder { Ladder }
 
 // Coins of one size, which are worth the span in all. The purse's finer coins are worth less than
 // one of these. If they weren't, they'd leave no gap, and these would have joined their roll.
-pub data Roll { step: Stride, span: Distance, finer: Distance }
+pub data Roll { step: Step, span: Distance, finer: Distance }
 
 // The finest roll is first.
 pub type Purse { pub readonly rolls: List<Roll>, pub readonly ladder: ProofOnly<Ladder> }
@@ -61,7 +61,7 @@ spec fn is_paid_by_both(a: [Roll], b: [Roll], n: Int) -> Bool {
 fn Purse.empty(ladder: ProofOnly<Ladder>) -> Purse { Purse { rolls: [], ladder } }
 
 // As many coins of one size as fit within the limit.
-pub fn Purse.of(ladder: ProofOnly<Ladder>, step: Stride, limit: Distance) -> Purse {
+pub fn Purse.of(ladder: ProofOnly<Ladder>, step: Step, limit: Distance) -> Purse {
   proved require ladder.has(step)
   claim result.ladder == ladder and result.is_within(step)
   claim every n: Int { result.has(n) == (0 <= n <= limit and divides(step, n)) }
@@ -81,7 +81,7 @@ pub fn Purse.value(self) -> i128 {
 }
 
 // Returns none if it has no coins.
-pub fn Purse.finest_step(self) -> Stride? {
+pub fn Purse.finest_step(self) -> Step? {
   claim if result is some(step) { @ladder.has(step) }
   claim every n: Int {
     if @has(n) { n == 0 or (result is some(step) and divides(step, n)) }
@@ -100,7 +100,7 @@ pub fn Purse.pays(self, n: Distance) -> Bool {
 }
 
 // Adds coins that are worth the span in all, and are no finer than any that it has.
-fn Purse.with_coins(take self, step: Stride, span: Distance) -> Purse {
+fn Purse.with_coins(take self, step: Step, span: Distance) -> Purse {
   proved require @ladder.has(step) and @is_within(step) and divides(step, span)
   claim result.ladder == old @ladder and result.is_within(step)
   claim value_of(result.rolls) <= value_of(old @rolls) + span
@@ -164,7 +164,7 @@ pub fn Purse.plus(self, other: Purse) -> Purse {
 }
 
 // Pays just the multiples of the step, by changing the finer coins for whole steps.
-pub fn Purse.in_steps_of(self, step: Stride) -> Purse {
+pub fn Purse.in_steps_of(self, step: Step) -> Purse {
   proved require @ladder.has(step)
   claim result.ladder == @ladder
   claim every n: Int { result.has(n) == (@has(n) and divides(step, n)) }
@@ -231,7 +231,7 @@ pub fn Purse.cut_at(self, limit: Distance) -> List<Purse> {
   pieces
 }
 
-fn each_with_coins(purses: [Purse], step: Stride, span: Distance) -> List<Purse> {
+fn each_with_coins(purses: [Purse], step: Step, span: Distance) -> List<Purse> {
   proved require divides(step, span)
     and every purse in purses { purse.ladder.has(step) and purse.is_within(step) }
   claim result.size == purses.size and every at, purse in result {
@@ -282,7 +282,7 @@ pub fn Purse.has_remainders_of(self, other: Purse) -> Bool {
 }
 
 // The most that's left over when an amount that it pays is divided by the step.
-fn Purse.largest_remainder(self, step: Stride) -> Distance {
+fn Purse.largest_remainder(self, step: Step) -> Distance {
   proved require @ladder.has(step)
   claim every n: Int {
     if @has(n) { floor_remainder(n, step) <= result }

@@ -3,8 +3,8 @@
 // One purse is enough until a group's limit cuts it into pieces. So the cost depends on how many
 // steps and limits there are, and not on how large they are.
 
-import ../distances { Distance, Stride }
 import ../divisors { divides, divides_through }
+import ../numbers { Distance, Step }
 import ./ladder { Ladder }
 import ./purse { Purse, any_pays }
 
@@ -24,7 +24,7 @@ spec fn are_on(purses: [Purse], ladder: Ladder) -> Bool {
 }
 
 // Returns 0, step, 2 * step and so on, as far as the limit.
-pub fn Purses.multiples(ladder: Ladder, step: Stride, limit: Distance) -> Purses {
+pub fn Purses.multiples(ladder: Ladder, step: Step, limit: Distance) -> Purses {
   proved require ladder.has(step)
   claim result.ladder == ladder
   claim every n: Int { result.has(n) == (0 <= n <= limit and divides(step, n)) }
@@ -34,7 +34,7 @@ pub fn Purses.multiples(ladder: Ladder, step: Stride, limit: Distance) -> Purses
 }
 
 // Keeps the multiples of the step, as far as the limit.
-pub fn Purses.in_steps_of(self, step: Stride, limit: Distance) -> Purses {
+pub fn Purses.in_steps_of(self, step: Step, limit: Distance) -> Purses {
   proved require @ladder.has(step)
   claim result.ladder == @ladder
   claim every n: Int {
@@ -175,7 +175,7 @@ pub fn Purses.farthest(self) -> Distance {
 }
 
 // The largest step that every number is a multiple of, or 1 if there's no number but 0.
-pub fn Purses.grain(self) -> Stride {
+pub fn Purses.grain(self) -> Step {
   claim every n: Int {
     if @has(n) { divides(result, n) }
   }

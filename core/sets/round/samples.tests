@@ -1,7 +1,7 @@
 // Random sets of distances on a ladder.
 
 import random
-import ../distances { Stride }
+import ../numbers { Step }
 import ./ladder { Ladder }
 import ./purses { Purses }
 
@@ -12,7 +12,7 @@ pub const most = 400
 pub data Sample { set: Purses, list: List<Int> }
 
 pub fn ladder_of(sizes: [Int]) -> Ladder {
-  Ladder.of(sizes.map(size => Stride(size))) else panic("the steps are round")
+  Ladder.of(sizes.map(size => Step(size))) else panic("the steps are round")
 }
 
 // What a slider could move, or a group of them that's at most this deep.

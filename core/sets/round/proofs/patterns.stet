@@ -16,7 +16,7 @@ proof fn mirrors(window: Window, total: Distance, start: Distance) {
 }
 
 // A whole number of periods makes no difference to windows whose own periods divide that.
-proof fn repeats(windows: [Window], period: Stride, a: Int, b: Int) {
+proof fn repeats(windows: [Window], period: Step, a: Int, b: Int) {
   require divides(period, a - b), every window in windows { divides(window.period, period) }
   claim is_in_all(windows, a) == is_in_all(windows, b)
 

@@ -50,7 +50,7 @@ proof fn pays_with_last(rolls: [Roll], at: Int) {
 }
 
 // Coins that would leave a gap become a roll of their own.
-proof fn coins_follow(before: [Roll], after: [Roll], step: Stride, span: Distance) {
+proof fn coins_follow(before: [Roll], after: [Roll], step: Step, span: Distance) {
   require are_tidy(before), value_of(before) < step <= span, divides(step, span)
   require every roll in before { divides(roll.step, step) }
   require after == before + [Roll { step, span, finer: value_of(before) }]
@@ -61,7 +61,7 @@ proof fn coins_follow(before: [Roll], after: [Roll], step: Stride, span: Distanc
 }
 
 // Coins that would leave no gap just make the last roll longer.
-proof fn coins_join(before: [Roll], after: [Roll], step: Stride, span: Distance) {
+proof fn coins_join(before: [Roll], after: [Roll], step: Step, span: Distance) {
   require are_tidy(before), before.size > 0, after.size == before.size
 
   spec at = before.size - 1
@@ -120,7 +120,7 @@ proof fn one_more_roll(rolls: [Roll], at: Size, others: [Roll], sum: [Roll]) {
   }
 }
 
-proof fn finer_coins_change(rolls: [Roll], at: Size, step: Stride) {
+proof fn finer_coins_change(rolls: [Roll], at: Size, step: Step) {
   require are_tidy(rolls), at < rolls.size, divides(rolls[at].step, step)
   claim every n: Int {
     if divides(step, n) { rolls_have(rolls[..at + 1], n) == (0 <= n <= rolls[at].span) }
@@ -141,7 +141,7 @@ proof fn pays_all(rolls: [Roll], count: Int) {
   }
 }
 
-proof fn coarser_coins_stay(rolls: [Roll], at: Size, step: Stride, changed: [Roll]) {
+proof fn coarser_coins_stay(rolls: [Roll], at: Size, step: Step, changed: [Roll]) {
   require are_tidy(rolls), at < rolls.size, divides(step, rolls[at].step)
   require every n: Int {
     rolls_have(changed, n) == (rolls_have(rolls[..at], n) and divides(step, n))
@@ -211,7 +211,7 @@ proof fn cuts(rolls: [Roll], at: Size, limit: Distance, room: Int, whole_steps: 
   pays_with_last(rolls, at)
 }
 
-proof fn remainders_are_limited(purse: Purse, count: Size, step: Stride) {
+proof fn remainders_are_limited(purse: Purse, count: Size, step: Step) {
   require count <= purse.rolls.size, purse.ladder.has(step)
   require count == 0 or purse.rolls[count - 1].step < step
   require count == purse.rolls.size or purse.rolls[count].step >= step
