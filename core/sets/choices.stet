@@ -21,7 +21,7 @@ pub fn Choices.among(set: Distances) -> Choices {
 
   match set {
     :runs(runs) => :runs(runs)
-    :purses(purses) => :overlap(Overlap.of(purses, purses))
+    :round(round) => :overlap(Overlap.of(round, round))
   }
 }
 
@@ -32,7 +32,7 @@ pub fn Choices.in_both(a: Distances, b: Distances) -> Choices {
 
   match (a, b) {
     (:runs(ours), :runs(theirs)) => :runs(ours.intersection(theirs))
-    (:purses(ours), :purses(theirs)) => :overlap(Overlap.of(ours, theirs))
+    (:round(ours), :round(theirs)) => :overlap(Overlap.of(ours, theirs))
     else => panic("a board keeps all its sets one way")
   }
 }
@@ -45,7 +45,7 @@ pub fn Choices.parts_of(total: Distance, own: Distances, rest: Distances) -> Cho
 
   match (own, rest) {
     (:runs(ours), :runs(theirs)) => :runs(ours.intersection(theirs.subtracted_from(total)))
-    (:purses(ours), :purses(theirs)) => :overlap(Overlap.parts_of(total, ours, theirs))
+    (:round(ours), :round(theirs)) => :overlap(Overlap.parts_of(total, ours, theirs))
     else => panic("a board keeps all its sets one way")
   }
 }

@@ -6,17 +6,17 @@
 import ./divisors { divides }
 import ./numbers { Distance, Step }
 import ./round/ladder { Ladder }
-import ./round/purses { Purses }
+import ./round/round_set { RoundSet }
 import ./runs { Runs }
 
 // Runs work for any steps, but there can be billions of them if the steps differ greatly in size.
-// So a board whose steps are on a ladder keeps all its sets as purses.
-pub type Distances = runs(Runs) | purses(Purses)
+// So a board whose steps are on a ladder keeps them all as round sets.
+pub type Distances = runs(Runs) | round(RoundSet)
 
 pub spec fn Distances.has(self, n: Int) -> Bool {
   match self {
     :runs(set) => set.has(n)
-    :purses(set) => set.has(n)
+    :round(set) => set.has(n)
   }
 }
 
@@ -24,14 +24,14 @@ pub spec fn Distances.has(self, n: Int) -> Bool {
 pub spec fn Distances.is_on(self, ladder: Ladder?) -> Bool {
   match self {
     :runs(_) => ladder is none
-    :purses(set) => ladder is some(steps) and set.ladder == steps
+    :round(set) => ladder is some(steps) and set.ladder == steps
   }
 }
 
 pub spec fn Distances.goes_with(self, other: Distances) -> Bool {
   match self {
     :runs(_) => other.is_on(none)
-    :purses(set) => other.is_on(set.ladder)
+    :round(set) => other.is_on(set.ladder)
   }
 }
 
@@ -46,7 +46,7 @@ pub fn Distances.multiples(ladder: Ladder?, step: Step, limit: Distance) -> Dist
   claim every n: Int { result.has(n) == (0 <= n <= limit and divides(step, n)) }
 
   steps = ladder else return :runs(Runs.multiples(step, limit))
-  :purses(Purses.multiples(steps, step, limit))
+  :round(RoundSet.multiples(steps, step, limit))
 }
 
 pub fn Distances.only_zero(ladder: Ladder?) -> Distances {
@@ -58,7 +58,7 @@ pub fn Distances.only_zero(ladder: Ladder?) -> Distances {
 
 // Keeps the multiples of the step, as far as the limit.
 pub fn Distances.in_steps_of(self, step: Step, limit: Distance) -> Distances {
-  proved require if self is :purses(set) { set.ladder.has(step) }
+  proved require if self is :round(set) { set.ladder.has(step) }
   claim result.goes_with(self)
   claim every n: Int {
     result.has(n) == (@has(n) and n <= limit and divides(step, n))
@@ -68,7 +68,7 @@ pub fn Distances.in_steps_of(self, step: Step, limit: Distance) -> Distances {
 
   match self {
     :runs(set) => :runs(Runs.multiples(step, limit).intersection(set))
-    :purses(set) => :purses(set.in_steps_of(step, limit))
+    :round(set) => :round(set.in_steps_of(step, limit))
   }
 }
 
@@ -83,7 +83,7 @@ pub fn Distances.farthest(self) -> Distance {
 
   match self {
     :runs(set) => set.farthest()
-    :purses(set) => set.farthest()
+    :round(set) => set.farthest()
   }
 }
 
@@ -97,7 +97,7 @@ pub fn Distances.grain(self) -> Step {
 
   match self {
     :runs(set) => set.grain()
-    :purses(set) => set.grain()
+    :round(set) => set.grain()
   }
 }
 
@@ -107,7 +107,7 @@ pub fn Distances.has_gaps(self) -> Bool {
 
   match self {
     :runs(set) => set.has_gaps()
-    :purses(set) => set.has_gaps()
+    :round(set) => set.has_gaps()
   }
 }
 
@@ -139,7 +139,7 @@ pub fn Distances.plus(self, other: Distances, limit: Distance) -> Distances {
 
   match (self, other) {
     (:runs(ours), :runs(theirs)) => :runs(ours.plus(theirs, limit))
-    (:purses(ours), :purses(theirs)) => :purses(ours.plus(theirs, limit))
+    (:round(ours), :round(theirs)) => :round(ours.plus(theirs, limit))
     else => panic("a board keeps all its sets one way")
   }
 }

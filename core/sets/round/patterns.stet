@@ -9,7 +9,7 @@ import ../divisors { divides, divides_sum, floor_remainder, remainders_repeat }
 import ../numbers { Distance, Step, is_as_near }
 import ./ladder { Ladder }
 import ./purse { Purse }
-import ./purses { Purses }
+import ./round_set { RoundSet }
 
 // The numbers from the start to the width beyond it, and those a whole number of periods away.
 data Window { period: Step, start: Distance, width: Distance }
@@ -57,7 +57,7 @@ spec fn are_nested(windows: [Window]) -> Bool {
   }
 }
 
-pub fn Overlap.of(a: Purses, b: Purses) -> Overlap {
+pub fn Overlap.of(a: RoundSet, b: RoundSet) -> Overlap {
   proved require a.ladder == b.ladder
   claim every n: Int { result.has(n) == (a.has(n) and b.has(n)) }
   claim never panics
@@ -66,7 +66,7 @@ pub fn Overlap.of(a: Purses, b: Purses) -> Overlap {
 }
 
 // The numbers in one set that leave a remainder of the total which is in the other.
-pub fn Overlap.parts_of(total: Distance, own: Purses, rest: Purses) -> Overlap {
+pub fn Overlap.parts_of(total: Distance, own: RoundSet, rest: RoundSet) -> Overlap {
   proved require own.ladder == rest.ladder
   claim every n: Int { result.has(n) == (own.has(n) and rest.has(total - n)) }
   claim never panics
@@ -78,7 +78,7 @@ pub fn Overlap.parts_of(total: Distance, own: Purses, rest: Purses) -> Overlap {
   }
 }
 
-fn patterns_of(set: Purses) -> List<Pattern> {
+fn patterns_of(set: RoundSet) -> List<Pattern> {
   claim are_on(result, set.ladder)
   claim every n: Int { is_in_any(result, n) == set.has(n) }
   claim never panics

@@ -23,7 +23,7 @@ test "searches agree with a plain list" (seed: u64) {
 
 test "sets that take turns, as far as an Int goes, are seen not to meet" {
   (ladder, far) = (ladder_of([1000]), Int.max_value())
-  set = Purses.multiples(ladder, 1, 300).plus(Purses.multiples(ladder, 1000, far), far)
+  set = RoundSet.multiples(ladder, 1, 300).plus(RoundSet.multiples(ladder, 1000, far), far)
   expect Overlap.parts_of(far, set, set).nearest(far / 2) is none
   expect Overlap.parts_of(far - 207, set, set).nearest(far) == far - 507
   expect Overlap.of(set, set).first_from(far - 506) is none

@@ -3,13 +3,13 @@
 import random
 import ../numbers { Step }
 import ./ladder { Ladder }
-import ./purses { Purses }
+import ./round_set { RoundSet }
 
 const steps = [1, 3, 12, 24, 120]
 pub const most = 400
 
 // A set, and the same numbers in a plain list.
-pub data Sample { set: Purses, list: List<Int> }
+pub data Sample { set: RoundSet, list: List<Int> }
 
 pub fn ladder_of(sizes: [Int]) -> Ladder {
   Ladder.of(sizes.map(size => Step(size))) else panic("the steps are round")
@@ -21,7 +21,7 @@ pub fn any_sample(edit rng: random.Rng, depth: Int) -> Sample {
   if depth == 0 or rng.below(4) == 0 {
     limit = min(rng.below(5 * step), most)
     list = List.filled_by(limit / step + 1, n => n * step)
-    return Sample { set: Purses.multiples(ladder_of(steps), step, limit), list }
+    return Sample { set: RoundSet.multiples(ladder_of(steps), step, limit), list }
   }
 
   (a, b) = (any_sample(edit rng, depth - 1), any_sample(edit rng, depth - 1))

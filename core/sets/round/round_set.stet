@@ -10,31 +10,35 @@ import ./purse { Purse, any_pays }
 
 // The purses may pay more than the limit. They're only cut at it when that matters, since most
 // limits just say how far to look.
-pub type Purses {
+pub type RoundSet {
   pub readonly purses: List<Purse>,
   pub readonly limit: Distance,
   pub readonly ladder: ProofOnly<Ladder>,
 }
   claim are_on(@purses, @ladder)
 
-pub spec fn Purses.has(self, n: Int) -> Bool { n <= @limit and any_pays(@purses, n) }
+pub spec fn RoundSet.has(self, n: Int) -> Bool { n <= @limit and any_pays(@purses, n) }
 
 spec fn are_on(purses: [Purse], ladder: Ladder) -> Bool {
   every purse in purses { purse.ladder == ladder }
 }
 
 // Returns 0, step, 2 * step and so on, as far as the limit.
-pub fn Purses.multiples(ladder: Ladder, step: Step, limit: Distance) -> Purses {
+pub fn RoundSet.multiples(ladder: Ladder, step: Step, limit: Distance) -> RoundSet {
   proved require ladder.has(step)
   claim result.ladder == ladder
   claim every n: Int { result.has(n) == (0 <= n <= limit and divides(step, n)) }
   claim never panics
 
-  Purses { purses: [Purse.of(proof_only(ladder), step, limit)], limit, ladder: proof_only(ladder) }
+  RoundSet {
+    purses: [Purse.of(proof_only(ladder), step, limit)],
+    limit,
+    ladder: proof_only(ladder),
+  }
 }
 
 // Keeps the multiples of the step, as far as the limit.
-pub fn Purses.in_steps_of(self, step: Step, limit: Distance) -> Purses {
+pub fn RoundSet.in_steps_of(self, step: Step, limit: Distance) -> RoundSet {
   proved require @ladder.has(step)
   claim result.ladder == @ladder
   claim every n: Int {
@@ -44,7 +48,7 @@ pub fn Purses.in_steps_of(self, step: Step, limit: Distance) -> Purses {
   claim never panics
 
   purses = @purses.map(purse => purse.in_steps_of(step))
-  Purses { purses, limit: min(@limit, limit), ladder: @ladder }
+  RoundSet { purses, limit: min(@limit, limit), ladder: @ladder }
 }
 
 spec fn is_sum(a: [Purse], b: [Purse], n: Int) -> Bool {
@@ -52,7 +56,7 @@ spec fn is_sum(a: [Purse], b: [Purse], n: Int) -> Bool {
 }
 
 // Returns every sum of a number from each set, as far as the limit.
-pub fn Purses.plus(self, other: Purses, limit: Distance) -> Purses {
+pub fn RoundSet.plus(self, other: RoundSet, limit: Distance) -> RoundSet {
   proved require @ladder == other.ladder
   claim result.ladder == @ladder
   claim every n: Int {
@@ -81,11 +85,11 @@ pub fn Purses.plus(self, other: Purses, limit: Distance) -> Purses {
     }
   }
 
-  Purses { purses: without_covered(sums, limit, @ladder), limit, ladder: @ladder }
+  RoundSet { purses: without_covered(sums, limit, @ladder), limit, ladder: @ladder }
 }
 
 // Purses that pay just what's in the set, for anyone who looks no farther than the end.
-fn Purses.as_far_as(self, end: Distance) -> List<Purse> {
+fn RoundSet.as_far_as(self, end: Distance) -> List<Purse> {
   claim are_on(result, @ladder)
   claim every n: Int {
     if n <= end { any_pays(result, n) == @has(n) }
@@ -97,7 +101,7 @@ fn Purses.as_far_as(self, end: Distance) -> List<Purse> {
 }
 
 // Purses that pay just what's in the set.
-fn Purses.pieces(self) -> List<Purse> {
+fn RoundSet.pieces(self) -> List<Purse> {
   claim are_on(result, @ladder) and every piece in result { piece.value() <= @limit }
   claim every n: Int { any_pays(result, n) == @has(n) }
   claim never panics
@@ -164,7 +168,7 @@ fn without_covered(
 }
 
 // The largest number.
-pub fn Purses.farthest(self) -> Distance {
+pub fn RoundSet.farthest(self) -> Distance {
   claim every n: Int {
     if @has(n) { @has(result) and n <= result }
   }
@@ -175,7 +179,7 @@ pub fn Purses.farthest(self) -> Distance {
 }
 
 // The largest step that every number is a multiple of, or 1 if there's no number but 0.
-pub fn Purses.grain(self) -> Step {
+pub fn RoundSet.grain(self) -> Step {
   claim every n: Int {
     if @has(n) { divides(result, n) }
   }
@@ -199,7 +203,7 @@ pub fn Purses.grain(self) -> Step {
 // Think of a number's digits, where each step is a place. A purse that pays a number also pays any
 // with smaller digits. So, as with 299, 349 and 357 on the way to 357, it's enough to try the last
 // number before each step's last multiple.
-pub fn Purses.has_gaps(self) -> Bool {
+pub fn RoundSet.has_gaps(self) -> Bool {
   claim never panics
 
   (grain, farthest) = (@grain(), @farthest())

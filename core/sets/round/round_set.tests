@@ -18,10 +18,10 @@ test "a set holds the same numbers as a plain list" (seed: u64) {
 
 test "groups whose limits cut them in two don't double the purses" {
   (ladder, far) = (ladder_of([1_000_000]), Int.max_value())
-  var sums = Purses.multiples(ladder, 1, 0)
+  var sums = RoundSet.multiples(ladder, 1, 0)
   for at in 0..40 {
-    fine = Purses.multiples(ladder, 1, 100 + at)
-    sums = sums.plus(fine.plus(Purses.multiples(ladder, 1_000_000, far), 1_000_000_050), far)
+    fine = RoundSet.multiples(ladder, 1, 100 + at)
+    sums = sums.plus(fine.plus(RoundSet.multiples(ladder, 1_000_000, far), 1_000_000_050), far)
   }
 
   expect sums.purses.size == 41 and sums.farthest() == 40 * 1_000_000_050
@@ -30,7 +30,8 @@ test "groups whose limits cut them in two don't double the purses" {
 test "hundreds of purses that don't cover each other aren't all compared" {
   quickly(() => {
     (ladder, far) = (ladder_of([1_000_000]), Int.max_value())
-    both = Purses.multiples(ladder, 1, 10).plus(Purses.multiples(ladder, 1_000_000, far), 1_000_005)
+    both =
+      RoundSet.multiples(ladder, 1, 10).plus(RoundSet.multiples(ladder, 1_000_000, far), 1_000_005)
     var sums = both
     for _ in 1..300 { sums = sums.plus(both, far) }
     expect sums.purses.size == 300 + 1
