@@ -96,7 +96,7 @@ pub spec fn is_leeway(
   direction: Direction,
   limit: Int,
 ) -> Bool {
-  set.is_on(tree.ladder) and every n: Int {
+  set.ladder() == tree.ladder and every n: Int {
     set.has(n) == (n <= limit and can_move(tree, id, direction, n))
   }
 }
@@ -108,14 +108,14 @@ pub spec fn is_joint_leeway(
   direction: Direction,
   limit: Distance,
 ) -> Bool {
-  set.is_on(tree.ladder)
+  set.ladder() == tree.ladder
     and every n in 0..=limit { set.has(n) == can_share(tree, ids, direction, n) }
 }
 
 // The distances, up to the limit, that some sliders can move between them, all in one direction.
 pub fn joint_leeway(tree: Tree, ids: [Id], direction: Direction, limit: Distance) -> Distances {
   proved require every id in ids { id < tree.nodes.size }
-  claim result.is_on(tree.ladder)
+  claim result.ladder() == tree.ladder
   claim every n: Int {
     result.has(n) == (n <= limit and can_share(tree, ids, direction, n))
   }

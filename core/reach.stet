@@ -9,7 +9,7 @@ import ./leeway {
   stays_in_group,
 }
 import ./sets/choices { Choices }
-import ./sets/distances { Distances, is_sum_of_all, is_sum_with_all }
+import ./sets/distances { Distances, are_on, is_sum_of_all, is_sum_with_all }
 import ./sets/numbers { Distance }
 import ./tree { Id, Tree, whole_id }
 
@@ -128,11 +128,8 @@ fn sums_without_each(
   base: Distances,
   limit: Distance,
 ) -> List<Distances> {
-  proved require every sets in terms {
-    every set in sets { base.goes_with(set) }
-  }
-
-  claim result.size == terms.size and every sums in result { sums.goes_with(base) }
+  proved require every sets in terms { are_on(sets, base.ladder()) }
+  claim result.size == terms.size and are_on(result, base.ladder())
   claim every at, sums in result { are_sums(sums, base, joined(terms.without(at)), limit) }
   decreases terms.size
 

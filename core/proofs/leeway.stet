@@ -269,7 +269,7 @@ proof fn one_more_sharer(
   sums: Distances,
 ) {
   require ids.size > 0,
-    sums.is_on(tree.ladder),
+    sums.ladder() == tree.ladder,
     is_joint_leeway(rest, tree, ids[1..], direction, limit)
   require every n in 0..=limit {
     is_sum_of_all(terms, n) == can_share(tree, [ids[0]], direction, n)

@@ -21,12 +21,12 @@ pub fn Choices.among(set: Distances) -> Choices {
 
   match set {
     :runs(runs) => :runs(runs)
-    :round(round) => :overlap(Overlap.of(round, round))
+    :round(round) => :overlap(Overlap.all_of(round))
   }
 }
 
 pub fn Choices.in_both(a: Distances, b: Distances) -> Choices {
-  proved require a.goes_with(b)
+  proved require a.ladder() == b.ladder()
   claim every n: Int { result.has(n) == (a.has(n) and b.has(n)) }
   claim never panics
 
@@ -39,7 +39,7 @@ pub fn Choices.in_both(a: Distances, b: Distances) -> Choices {
 
 // The numbers in one set that leave a remainder of the total which is in the other.
 pub fn Choices.parts_of(total: Distance, own: Distances, rest: Distances) -> Choices {
-  proved require own.goes_with(rest)
+  proved require own.ladder() == rest.ladder()
   claim every n: Int { result.has(n) == (own.has(n) and rest.has(total - n)) }
   claim never panics
 

@@ -1,7 +1,14 @@
-// Sets of the distances that sliders can move.
+// Sets of the distances that sliders can move. Read this file first.
 //
 // Sliders with steps of 3 and 5 can give 0, 3, 5, 6, 8, 9 and so on between them, but not 7, so a
 // range can't describe them.
+//
+// This folder knows nothing of boards. It has three layers, and none imports from one above it.
+// 1. This file adds sets together, and choices.stet searches them. A board's code calls these two.
+// 2. They pass each call on to one of two ways to keep a set. runs.stet works for any steps, and
+//    round/ is far quicker for steps that each divide every larger one. In that folder, read
+//    ladder.stet, purse.stet, round_set.stet and then patterns.stet.
+// 3. numbers.stet and divisors.stet have the types and lemmas that all of them share.
 
 import ./divisors { divides }
 import ./numbers { Distance, Step }
@@ -21,28 +28,21 @@ pub spec fn Distances.has(self, n: Int) -> Bool {
 }
 
 // Only sets on the same ladder, or on none, can be combined.
-pub spec fn Distances.is_on(self, ladder: Ladder?) -> Bool {
+pub spec fn Distances.ladder(self) -> Ladder? {
   match self {
-    :runs(_) => ladder is none
-    :round(set) => ladder is some(steps) and set.ladder == steps
-  }
-}
-
-pub spec fn Distances.goes_with(self, other: Distances) -> Bool {
-  match self {
-    :runs(_) => other.is_on(none)
-    :round(set) => other.is_on(set.ladder)
+    :runs(_) => none
+    :round(set) => set.ladder
   }
 }
 
 pub spec fn are_on(sets: [Distances], ladder: Ladder?) -> Bool {
-  every set in sets { set.is_on(ladder) }
+  every set in sets { set.ladder() == ladder }
 }
 
 // Returns 0, step, 2 * step and so on, as far as the limit.
 pub fn Distances.multiples(ladder: Ladder?, step: Step, limit: Distance) -> Distances {
   proved require if ladder is some(steps) { steps.has(step) }
-  claim result.is_on(ladder)
+  claim result.ladder() == ladder
   claim every n: Int { result.has(n) == (0 <= n <= limit and divides(step, n)) }
 
   steps = ladder else return :runs(Runs.multiples(step, limit))
@@ -50,7 +50,7 @@ pub fn Distances.multiples(ladder: Ladder?, step: Step, limit: Distance) -> Dist
 }
 
 pub fn Distances.only_zero(ladder: Ladder?) -> Distances {
-  claim result.is_on(ladder)
+  claim result.ladder() == ladder
   claim every n: Int { result.has(n) == (n == 0) }
 
   Distances.multiples(ladder, 1, 0)
@@ -58,8 +58,8 @@ pub fn Distances.only_zero(ladder: Ladder?) -> Distances {
 
 // Keeps the multiples of the step, as far as the limit.
 pub fn Distances.in_steps_of(self, step: Step, limit: Distance) -> Distances {
-  proved require if self is :round(set) { set.ladder.has(step) }
-  claim result.goes_with(self)
+  proved require if @ladder() is some(steps) { steps.has(step) }
+  claim result.ladder() == @ladder()
   claim every n: Int {
     result.has(n) == (@has(n) and n <= limit and divides(step, n))
   }
@@ -132,8 +132,8 @@ pub spec fn is_sum_with_all(base: Distances, others: [Distances], n: Int) -> Boo
 
 // Returns every sum of a number from each set, as far as the limit.
 pub fn Distances.plus(self, other: Distances, limit: Distance) -> Distances {
-  proved require @goes_with(other)
-  claim result.goes_with(self)
+  proved require other.ladder() == @ladder()
+  claim result.ladder() == @ladder()
   claim every n: Int { result.has(n) == (n <= limit and is_sum(self, other, n)) }
   claim never panics
 
@@ -145,8 +145,8 @@ pub fn Distances.plus(self, other: Distances, limit: Distance) -> Distances {
 }
 
 pub fn Distances.plus_all(self, others: [Distances], limit: Distance) -> Distances {
-  proved require every other in others { @goes_with(other) }
-  claim result.goes_with(self)
+  proved require are_on(others, @ladder())
+  claim result.ladder() == @ladder()
   claim every n in 0..=limit { result.has(n) == is_sum_with_all(self, others, n) }
   claim every n: Int {
     if result.has(n) { n <= limit or @has(n) }

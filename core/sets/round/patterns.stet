@@ -65,6 +65,15 @@ pub fn Overlap.of(a: RoundSet, b: RoundSet) -> Overlap {
   Overlap { ours: patterns_of(a), theirs: patterns_of(b), ladder: a.ladder }
 }
 
+// Only an overlap can be searched, so one set alone is overlapped with every distance.
+pub fn Overlap.all_of(set: RoundSet) -> Overlap {
+  claim every n: Int { result.has(n) == set.has(n) }
+  claim never panics
+
+  every_distance = Pattern { low: 0, high: Int.max_value(), windows: [] }
+  Overlap { ours: patterns_of(set), theirs: [every_distance], ladder: set.ladder }
+}
+
 // The numbers in one set that leave a remainder of the total which is in the other.
 pub fn Overlap.parts_of(total: Distance, own: RoundSet, rest: RoundSet) -> Overlap {
   proved require own.ladder == rest.ladder

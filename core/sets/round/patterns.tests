@@ -12,6 +12,7 @@ test "searches agree with a plain list" (seed: u64) {
   set_time_limit(120s)
   var rng = random.new(seed)
   (a, b) = (any_sample(edit rng, 3), any_sample(edit rng, 3))
+  expect_agreement(Overlap.all_of(a.set), a.list)
   expect_agreement(Overlap.of(a.set, a.set), a.list)
   expect_agreement(Overlap.of(a.set, b.set), a.list.filter(n => b.list.has(n)))
   for _ in 0..4 {
