@@ -1,7 +1,5 @@
 // Unrounded shares of a distance, in proportion to weights. No share exceeds its party's capacity,
 // and any excess goes to the others in the same way.
-//
-// Either all the parties have weight, or none has and they count as equals.
 
 import ./proportion { Party }
 import ./sets/numbers { Distance, Halves }
@@ -30,7 +28,7 @@ pub fn exact_share(parties: [Party], count: Size, distance: Distance) -> Halves 
 
 // The sum of some parties' shares, times the rate's weight so that it's whole.
 spec fn scaled_share(parties: [Party], rate: Rate) -> Int {
-  parties.sum(party => min(party.capacity * rate.weight, max(party.weight, 1) * rate.distance))
+  parties.sum(party => min(party.capacity * rate.weight, party.weight * rate.distance))
 }
 
 // The rate at which the shares add up to the distance, if the parties have room for it.
@@ -69,11 +67,7 @@ fn tally(parties: [Party], rate: Rate) -> Tally {
 
   var full_capacity: i128 = 0, open_weight: i128 = 0
   for party in parties {
-    if is_full(party, rate) {
-      full_capacity += party.capacity
-    } else {
-      open_weight += max(party.weight, 1)
-    }
+    if is_full(party, rate) { full_capacity += party.capacity } else { open_weight += party.weight }
   }
 
   Tally { full_capacity, open_weight }
@@ -85,11 +79,11 @@ fn is_full(party: Party, rate: Rate) -> Bool {
 
   // A product that's too large for an i128 is larger than that of any two Ints.
   room = rate.weight.checked_mul(party.capacity) else return false
-  room <= i128(rate.distance) * max(party.weight, 1)
+  room <= i128(rate.distance) * party.weight
 }
 
 spec fn is_filled(party: Party, rate: Rate) -> Bool {
-  party.capacity * rate.weight <= max(party.weight, 1) * rate.distance
+  party.capacity * rate.weight <= party.weight * rate.distance
 }
 
 spec fn full_capacity_of(parties: [Party], rate: Rate) -> Int {
@@ -97,7 +91,7 @@ spec fn full_capacity_of(parties: [Party], rate: Rate) -> Int {
 }
 
 spec fn open_weight_of(parties: [Party], rate: Rate) -> Int {
-  parties.sum(party => if is_filled(party, rate) { 0 } else { max(party.weight, 1) })
+  parties.sum(party => if is_filled(party, rate) { 0 } else { party.weight })
 }
 
 // A tally that was taken at one rate can only overstate the shares at another.

@@ -1,4 +1,6 @@
-fn party(weight: Distance, capacity: Distance) -> Party { Party { weight, step: 1, capacity } }
+import ./proportion { Weight }
+
+fn party(weight: Weight, capacity: Distance) -> Party { Party { weight, capacity } }
 
 test "a share is rounded up to a half" {
   parties = [party(1, 99), party(2, 99), party(3, 99)]

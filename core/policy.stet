@@ -96,9 +96,9 @@ fn coarsest_first(
   claim result.size == among.size
   claim never panics except ["deep recursion"]
 
+  // Sliders at zero only ever share with each other, and count as equals.
   parties = among.map(sharer => Party {
-    weight: tree.amounts[sharer.id],
-    step: sharer.leeway.grain(),
+    weight: max(tree.amounts[sharer.id], 1),
     capacity: sharer.leeway.farthest(),
   })
 
@@ -112,13 +112,14 @@ fn coarsest_first(
     start = parts.size
     count = first_tier_size(among[start..])
     end = start + count
+    step = among[start].leeway.grain()
 
     // The last tier has to take all that's left, which saves a search.
-    if end == among.size { return parts + apportion(parties[start..], left) }
+    if end == among.size { return parts + apportion(parties[start..], step, left) }
 
     share = exact_share(parties[start..], count, left)
     total = nearest_total(tree, among[start..], count, later[end - 1], direction, left, share)
-    parts.append(apportion(parties[start..end], total))
+    parts.append(apportion(parties[start..end], step, total))
     left -= total
   }
 

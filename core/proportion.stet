@@ -1,60 +1,51 @@
-// Divides a distance in proportion to weights, in whole steps and within each party's capacity.
+// Divides a distance in proportion to weights, in steps of one size and within each party's
+// capacity.
 //
 // This is the Sainte-Laguë method of elections: each step goes to the party that's furthest behind
 // its share. Rounding by largest remainders would be simpler, but there a party's part can shrink
 // as the distance grows, so sliders would twitch backward during a smooth drag.
 
-import ./sets/divisors { divides, divides_exactly, divides_product }
 import ./sets/numbers { Distance, Step }
 
-pub data Party { weight: Distance, step: Step, capacity: Distance } where capacity % step == 0
+pub type Weight = Int where it >= 1
 
-// Returns each party's part. They add up to the distance, unless nobody has a step left that fits.
-pub fn apportion(parties: [Party], distance: Distance) -> List<Distance> {
+// One that takes a part, which can be no larger than its capacity.
+pub data Party { weight: Weight, capacity: Distance }
+
+// Returns each party's part, as a multiple of the step. They add up to the distance, unless no
+// party has room for a step that still fits.
+pub fn apportion(parties: [Party], step: Step, distance: Distance) -> List<Distance> {
   claim result.size == parties.size
   claim never panics
 
-  var parts = by_weight(parties, distance)
-
-  // Those with no weight share equally in whatever the others can't take.
-  weightless =
-    parties.map(party => Party { ..party, weight: if party.weight == 0 { 1 } else { 0 } })
-  rest = by_weight(weightless, distance - total_of(parts))
-  for at, part in rest { parts[at] += part }
-  parts
+  in_steps = parties.map(party => Party { ..party, capacity: party.capacity / step })
+  counts = hand_out(in_steps, distance / step)
+  prove every count in counts { count * step <= distance }
+  counts.map(count => count * step)
 }
 
-// This stands in for `sum`, since the prover can't show that a call of that never overflows.
-fn total_of(parts: [Distance]) -> Distance {
-  proved require parts.sum() <= Int.max_value()
-  claim result == parts.sum()
+// Returns how many of the steps each party gets. From here on, capacities are counted in steps too.
+//
+// Handing them out singly would take as long as there are steps. So each round jumps to the last
+// level at which every part fits, and hands out singly only those that fall due at the next.
+fn hand_out(parties: [Party], steps: Distance) -> List<Distance> {
+  claim result.size == parties.size and result.sum() <= steps
+  claim every count in result { count <= steps }
   claim never panics
 
-  var total = 0
-  for part in parts { total += part }
-  total
-}
+  var parts = List<Distance>.filled(parties.size, 0), left = steps
+  var takers = List.filled_by(parties.size, at => at)
 
-// Handing out single steps would take as long as the distance. So each round jumps to the last
-// level at which every part fits, and hands out only the steps that fall due at the next.
-fn by_weight(parties: [Party], distance: Distance) -> List<Distance> {
-  claim result.size == parties.size and result.sum() <= distance
-  claim never panics
+  // allow(may-not-terminate): each round fills a taker, or hands out the last step.
+  while left > 0 {
+    invariant parts.size == parties.size and parts.sum() + left == steps
+    invariant every at in takers { 0 <= at < parties.size }
 
-  var parts = List<Distance>.filled(parties.size, 0), left = distance
-  var takers = List.filled_by(parties.size, at => at).filter(at => parties[at].weight > 0)
-
-  // allow(may-not-terminate): each round fills a taker, or leaves too little for one's step.
-  loop {
-    invariant are_whole_steps(parties, parts) and parts.sum() + left == distance
-    invariant every at in takers { 0 <= at < parties.size and parties[at].weight > 0 }
-
-    takers = takers.filter(at => parts[at] < parties[at].capacity and parties[at].step <= left)
-    prove every at in takers { 0 <= at < parties.size and parties[at].weight > 0 }
+    takers = takers.filter(at => parts[at] < parties[at].capacity)
+    prove every at in takers { 0 <= at < parties.size }
     heaviest = takers.map(at => parties[at].weight).max() else return parts
 
-    prove heaviest > 0
-    level = last_level_where(distance, tried => {
+    level = last_level_where(steps, tried => {
       total_owed(parties, parts, takers, tried, heaviest) <= left
     })
 
@@ -62,7 +53,7 @@ fn by_weight(parties: [Party], distance: Distance) -> List<Distance> {
     prove exact_total(parties, start, takers, 0, heaviest) == 0
     prove exact_total(parties, start, takers, level, heaviest) <= left
     for place, at in takers {
-      invariant are_whole_steps(parties, parts) and parts.sum() + left == distance
+      invariant parts.size == parties.size and parts.sum() + left == steps
       invariant every each in 0..parts.size { parts[each] >= start[each] }
       invariant exact_total(parties, start, takers[place..], level, heaviest) <= left
 
@@ -75,18 +66,16 @@ fn by_weight(parties: [Party], distance: Distance) -> List<Distance> {
     }
 
     for next in falling_due(parties, parts, takers, level + 1, heaviest) {
-      invariant are_whole_steps(parties, parts) and parts.sum() + left == distance
+      invariant parts.size == parties.size and parts.sum() + left == steps
 
-      step = parties[next.at].step
-      if step > left { continue }
-      parts[next.at] += step
-      left -= step
+      if left == 0 { break }
+      prove parts[next.at] + left <= steps and left > 0
+      parts[next.at] += 1
+      left -= 1
     }
   }
-}
 
-spec fn are_whole_steps(parties: [Party], parts: [Distance]) -> Bool {
-  parts.size == parties.size and every at, party in parties { divides(party.step, parts[at]) }
+  parts
 }
 
 fn total_owed(
@@ -94,7 +83,7 @@ fn total_owed(
   parts: [Distance],
   takers: [Int],
   level: Distance,
-  heaviest: Step,
+  heaviest: Weight,
 ) -> i128 {
   claim result == exact_total(parties, parts, takers, level, heaviest)
 
@@ -125,7 +114,7 @@ spec fn exact_total(
 }
 
 // A party's next step. Its midpoint is doubled, to keep it whole.
-data NextStep { at: Int, twice_midpoint: u64, weight: Distance }
+data NextStep { at: Int, twice_midpoint: u64, weight: Weight }
 
 // The steps that are owed at this level, with that of the party that's furthest behind first.
 fn falling_due(
@@ -133,9 +122,9 @@ fn falling_due(
   parts: [Distance],
   takers: [Int],
   level: Distance,
-  heaviest: Step,
+  heaviest: Weight,
 ) -> List<NextStep> {
-  proved require are_whole_steps(parties, parts) and every at in takers { 0 <= at < parties.size }
+  proved require parts.size == parties.size and every at in takers { 0 <= at < parties.size }
   claim every next in result { 0 <= next.at < parties.size }
   claim never panics
 
@@ -143,11 +132,7 @@ fn falling_due(
   for at in takers {
     party = parties[at]
     if party.owed(parts[at], level, heaviest) == 0 { continue }
-    due.push(NextStep {
-      at,
-      twice_midpoint: 2 * u64(parts[at]) + u64(party.step),
-      weight: party.weight,
-    })
+    due.push(NextStep { at, twice_midpoint: 2 * u64(parts[at]) + 1, weight: party.weight })
   }
 
   due.sort_with(is_further_behind)
@@ -156,26 +141,21 @@ fn falling_due(
 
 // How much more than its part a party is due, to the nearest step, once the heaviest party's exact
 // share has reached the level.
-fn Party.owed(self, part: Distance, level: Distance, heaviest: Step) -> Distance {
+fn Party.owed(self, part: Distance, level: Distance, heaviest: Weight) -> Distance {
   claim result == max(@share(level, heaviest) - part, 0)
   claim never panics
 
   twice_share = 2 * i128(level) * @weight / heaviest
-  steps = (twice_share + @step) / (2 * i128(@step))
-  max(Int(min(steps * @step, @capacity)) - part, 0)
+  max(Int(min((twice_share + 1) / 2, @capacity)) - part, 0)
 }
 
 spec fn Party.share(self, level: Int, heaviest: Int) -> Int {
   opaque
 
   claim result <= @capacity and if level == 0 { result == 0 }
-  claim divides(@step, result)
 
   if heaviest <= 0 { return 0 }
-  steps = (2 * level * @weight / heaviest + @step) / (2 * @step)
-  divides_product(@step, steps)
-  divides_exactly(@step, @capacity)
-  min(steps * @step, @capacity)
+  min((2 * level * @weight / heaviest + 1) / 2, @capacity)
 }
 
 // Compares the midpoints of two parties' next steps, relative to their weights.
