@@ -35,13 +35,25 @@ pub fn member_rooms(tree: Tree, group: Id, direction: Direction) -> Map<Id, Room
   Map.of(tree.nodes[group].members, id => (id, room_of(tree, id, direction)))
 }
 
-fn room_of(tree: Tree, id: Id, direction: Direction) -> Room {
+// The room of the slider that's being asked about.
+pub fn own_room(tree: Tree, id: Id, direction: Direction) -> Room {
+  var room = room_of(tree, id, direction, names_zero: true)
+
+  // A lock is named first, unless a minimum of zero is named too.
+  if tree.nodes[id].is_locked {
+    room.blockers.sort_by(blocker => blocker is not :minimum(_, 0))
+  }
+
+  room
+}
+
+fn room_of(tree: Tree, id: Id, direction: Direction, names_zero: Bool = false) -> Room {
   require id < tree.nodes.size
 
   node = tree.nodes[id]
 
   // Each room is rounded before they're compared, since different sizes may end on the same step.
-  var room = room_to_limit(tree, id, direction).in_steps_of(node)
+  var room = room_to_limit(tree, id, direction, names_zero).in_steps_of(node)
   if not node.members.is_empty() {
     // allow(may-not-terminate): each call goes one level down the tree.
     inside = joint_room(member_rooms(tree, id, direction), except: none)
@@ -51,16 +63,16 @@ fn room_of(tree: Tree, id: Id, direction: Direction) -> Room {
   room.with_lock_of(node)
 }
 
-// The room that a slider's own limit leaves it. A minimum of zero isn't given as a reason,
-// since it goes without saying that an empty slider has nothing to give. A whole with no maximum
-// still can't pass the largest possible amount.
-fn room_to_limit(tree: Tree, id: Id, direction: Direction) -> Room {
+// The room that a slider's own limit leaves it. It goes without saying that an empty neighbor has
+// nothing to give, so a minimum of zero is named only for the slider that's being asked about. A
+// whole with no maximum still can't pass the largest possible amount.
+fn room_to_limit(tree: Tree, id: Id, direction: Direction, names_zero: Bool = false) -> Room {
   node = tree.nodes[id]
   extreme = if id == whole_id { distance_to_extreme(tree, direction) } else { none }
   size = (distance_to_limit(tree, id, direction) else extreme) else return Room { size: none }
   limit = tree.amounts[id] + direction.sign * size
   match direction {
-    :down if limit == 0 => Room { size }
+    :down if limit == 0 and not names_zero => Room { size }
     :down => Room { size, blockers: [:minimum(node.name, limit)] }
     :up => Room { size, blockers: [:maximum(node.name, limit)] }
   }
@@ -119,29 +131,16 @@ pub fn explain(
   others.blockers.push(:total(tree.nodes[group].name, tree.amounts[group]))
   room = tighter(own_room(tree, id, direction), others.in_steps_of(node))
   size = room.size else panic("one side moves down, and nothing goes below zero")
-  if size == farthest { return room.blockers }
-
-  // There's room to go farther, but no steps add up to a distance that's in it.
-  var blockers = Set<Blocker>()
-  add_constraints(tree, id, direction, size, edit blockers)
-  for other in tree.others(id) {
-    add_constraints(tree, other, direction.opposite(), size, edit blockers)
-  }
-
-  blockers.extend(room.blockers)
-  blockers.keys()
+  blame(tree, farthest, size, take room.blockers, () => {
+    [(id, direction)] + tree.others(id).map(other => (other, direction.opposite()))
+  })
 }
 
 // Says why the total can move only so far.
 pub fn explain_total(tree: Tree, direction: Direction, farthest: Distance) -> List<Blocker> {
   room = own_room(tree, whole_id, direction)
   size = room.size else panic("the whole has a limit both ways")
-  if size == farthest { return room.blockers }
-
-  var blockers = Set<Blocker>()
-  add_constraints(tree, whole_id, direction, size, edit blockers)
-  blockers.extend(room.blockers)
-  blockers.keys()
+  blame(tree, farthest, size, take room.blockers, () => [(whole_id, direction)])
 }
 
 // Says why some members of a group can make up only so much of a distance.
@@ -158,31 +157,32 @@ pub fn explain_shortfall(
 
   room = joint_room(Map.of(others, id => (id, room_of(tree, id, direction))), except: none)
   size = min(room.size else distance, distance)
-  var blockers = Set<Blocker>()
-  if size > most {
-    for other in others { add_constraints(tree, other, direction, size, edit blockers) }
-  }
 
-  if size < distance { blockers.extend(room.blockers) }
+  // Limits that leave room for all of the distance aren't to blame.
+  var causes = if size < distance { take room.blockers } else { [] }
   if distance > tree.amounts[group] {
-    blockers.add(:total(tree.nodes[group].name, tree.amounts[group]))
+    causes.push(:total(tree.nodes[group].name, tree.amounts[group]))
   }
 
-  blockers.keys()
+  blame(tree, most, size, causes, () => others.map(other => (other, direction)))
 }
 
-// The room of the slider that's being asked about, whose minimum is named even if it's zero.
-pub fn own_room(tree: Tree, id: Id, direction: Direction) -> Room {
-  node = tree.nodes[id]
-  var room = room_of(tree, id, direction)
-  if direction is :down
-      and node.min == 0
-      and room.size is some(size)
-      and tree.amounts[id] - size < node.step {
-    room.blockers.insert(0, :minimum(node.name, 0))
-  }
+// Says why a move goes only so far in a room of this size. If it fills the room, what makes the
+// room that size is all there is to say. Otherwise there's room, but no steps add up to it, so all
+// that bears on the moving sliders comes first. They're only listed then, as a group may be wide.
+fn blame(
+  tree: Tree,
+  farthest: Distance,
+  size: i128,
+  take causes: List<Blocker>,
+  moving: fn() -> List<(Id, Direction)>,
+) -> List<Blocker> {
+  if size == farthest { return causes }
 
-  room
+  var blockers = Set<Blocker>()
+  for (id, direction) in moving() { add_constraints(tree, id, direction, size, edit blockers) }
+  blockers.extend(causes)
+  blockers.keys()
 }
 
 // Adds every step, lock and limit in a slider that could rule out a move of at most the distance.
