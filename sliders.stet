@@ -9,19 +9,19 @@ import ./core/blockers { explain, joint_room, own_room }
 import ./core/leeway { fair_moves_are_reachable, fair_totals_are_reachable }
 import ./core/limits { limited, stops_short }
 import ./core/members { added, falls_short, removed }
+import ./core/nodes { Id, Node, whole_id }
 import ./core/reach { all_stops, is_end, is_end_of_total, stop_at, stop_of, stop_of_total }
 import ./core/rebalance { moved, resized }
 import ./core/rules {
   can_make_up, has_place, is_free_to_go, is_fair_addition, is_fair_removal, is_nearest_move,
   is_nearest_total, is_shortest_within,
 }
+import ./core/tree { Tree, is_copy_of, nodes_with_limits, only_unlocked_moved, too_many_touches }
+import ./core/description
 import ./core/setup
-import ./core/tree {
-  Id, Node, Tree, is_copy_of, nodes_with_limits, only_unlocked_moved, too_many_touches, whole_id,
-}
 
-pub type Slider = setup.Slider
-pub type Policy = setup.Policy
+pub type Slider = description.Slider
+pub type Policy = description.Policy
 pub type SetupError = setup.SetupError
 pub type MemberError = members.MemberError
 pub type LimitError = limits.LimitError

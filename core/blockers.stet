@@ -1,8 +1,9 @@
 // Explains why a slider or the total can't go any farther, or why an amount can't be made up.
 
 import ./leeway { Direction, distance_to_extreme, distance_to_limit }
+import ./nodes { Id, Node, whole_id }
 import ./sets/numbers { Distance }
-import ./tree { Id, Node, Tree, whole_id }
+import ./tree { Tree }
 
 // Each case holds a slider's name, and then the number that's in the way.
 pub type Blocker =

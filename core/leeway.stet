@@ -2,14 +2,13 @@
 
 part proofs/leeway
 
+import ./nodes { Amount, Id, allows, is_inside, total_of, whole_id }
 import ./rules { can_make_up, is_fair_move, is_fair_share, is_fair_total }
 import ./sets/choices { Choices }
 import ./sets/distances { Distances, are_on, is_sum_of_all, is_sum_with_all }
 import ./sets/divisors { divides }
 import ./sets/numbers { Distance }
-import ./tree {
-  Amount, Id, Tree, allows, is_inside, siblings_are_apart, total_of, total_without, whole_id,
-}
+import ./tree { Tree, siblings_are_apart, total_without }
 
 pub table Direction | sign: Int {
   down              | -1

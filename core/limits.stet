@@ -4,10 +4,11 @@ part proofs/limits
 
 import ./blockers { Blocker, explain, joint_room, own_room }
 import ./leeway { Direction, can_reach, fair_moves_are_reachable, moved_by, reachable }
+import ./nodes { Amount, Id, is_inside, whole_id }
 import ./reach { is_end, stop_at, stop_of }
 import ./rebalance { moved, no_one_outgrows_the_group }
 import ./rules { is_fair_move, is_fair_within, is_shortest_within }
-import ./tree { Amount, Id, Tree, is_inside, nodes_with_limits, only_unlocked_moved, whole_id }
+import ./tree { Tree, nodes_with_limits, only_unlocked_moved }
 
 // A call that fails with one of these has changed nothing.
 pub type LimitError =

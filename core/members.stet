@@ -4,9 +4,13 @@
 part proofs/members
 
 import ./blockers { Blocker, explain_shortfall, joint_room }
+import ./description { Slider }
 import ./leeway {
   Direction, all_can_stay, can_share, fair_shares_are_reachable, joint_leeway,
   others_make_up_the_group,
+}
+import ./nodes {
+  Amount, Id, Node, allows, are_siblings, group_id, is_inside, is_under, total_of, whole_id,
 }
 import ./rebalance { shared_out }
 import ./rules {
@@ -14,12 +18,11 @@ import ./rules {
   is_in_group, is_kept,
 }
 import ./sets/numbers { Distance }
-import ./setup { SetupError, Slider }
+import ./setup { SetupError }
 import ./tree {
-  Amount, Id, Tree, Node, allows, are_siblings, can_join, ends_at, group_id,
-  inside_is_before_the_end, inside_is_under_members, is_balanced_but_for, is_copy_of, is_cut,
-  is_inside, is_joined, is_under, new_id, same_total, sorted_members, too_many_touches, total_of,
-  total_without, whole_id,
+  Tree, can_join, ends_at, inside_is_before_the_end, inside_is_under_members, is_balanced_but_for,
+  is_copy_of, is_cut, is_joined, new_id, same_total, sorted_members, too_many_touches,
+  total_without,
 }
 
 // A call that fails with one of these has changed nothing.

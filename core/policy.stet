@@ -1,16 +1,17 @@
 // Who gives way in a group, and by how much they ideally would.
 
+import ./description { Policy }
 import ./exact_shares { exact_share }
 import ./leeway {
   Direction, can_share, is_joint_leeway, is_leeway, joint_leeway, leeway, leeway_after_each,
   shares_join,
 }
+import ./nodes { Id }
 import ./proportion { Party, apportion }
 import ./sets/choices { Choices }
 import ./sets/distances { Distances }
 import ./sets/numbers { Distance, Halves, is_as_near }
-import ./setup { Policy }
-import ./tree { Id, Tree }
+import ./tree { Tree }
 
 // A slider that takes part of a move.
 pub data Sharer { id: Id, leeway: Distances }

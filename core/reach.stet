@@ -8,10 +8,11 @@ import ./leeway {
   fair_totals_are_reachable, is_leeway, leeway, leeway_terms, moved_by, reachable, shares_join,
   stays_in_group,
 }
+import ./nodes { Id, whole_id }
 import ./sets/choices { Choices }
 import ./sets/distances { Distances, are_on, is_sum_of_all, is_sum_with_all }
 import ./sets/numbers { Distance }
-import ./tree { Id, Tree, whole_id }
+import ./tree { Tree }
 
 // The farthest that a slider can go one way, and what keeps it from going farther. There's always
 // at least one blocker.

@@ -3,11 +3,13 @@
 
 part proofs/rebalance
 
+import ./description { Policy }
 import ./leeway {
   Direction, can_move, can_reach, can_share, can_stay, distance_to_extreme, leeway,
   fair_moves_are_reachable, fair_totals_are_reachable, first_and_rest, gives_at_most_all, is_leeway,
   leeway_after_each, moved_by, order_is_ignored, reachable,
 }
+import ./nodes { Amount, Id, allows, are_siblings, is_inside, is_under, total_of, whole_id }
 import ./policy { Sharer, ids_of, sharers, wishes }
 import ./rules {
   gap, goes_with, is_fair_move, is_fair_share, is_fair_total, is_in_play, is_nearest_move,
@@ -15,10 +17,9 @@ import ./rules {
 }
 import ./sets/choices { Choices }
 import ./sets/numbers { Distance }
-import ./setup { Policy }
 import ./tree {
-  Amount, Id, Tree, allows, are_siblings, inside_is_under_members, is_inside, is_inside_the_whole,
-  is_under, only_unlocked_moved, same_total, sorted_members, total_of, total_without, whole_id,
+  Tree, inside_is_under_members, is_inside_the_whole, only_unlocked_moved, same_total,
+  sorted_members, total_without,
 }
 
 // Moves a slider to the reachable amount that's nearest the target. Of two that are as near, it

@@ -174,9 +174,7 @@ proof fn joining_keeps_the_rules(
   require is_joined(tree, group, place, newcomer, nodes)
   claim is_tree(nodes) and is_in_order(nodes)
   claim is_balanced(nodes, amounts[..place] + newcomer.amounts + amounts[place..])
-  claim every id, node in nodes {
-    every earlier in 0..id { nodes[earlier].name != node.name }
-  }
+  claim has_unique_names(nodes)
 
   count = newcomer.nodes.size
   joining_keeps_the_order(tree, group, place, newcomer, nodes)
@@ -302,9 +300,7 @@ proof fn cutting_keeps_the_rules(
   require can_leave(tree, group, gone, amounts), is_cut(tree, group, gone, end, nodes)
   claim is_tree(nodes) and is_in_order(nodes)
   claim is_balanced(nodes, amounts[..gone] + amounts[end..])
-  claim every id, node in nodes {
-    every earlier in 0..id { nodes[earlier].name != node.name }
-  }
+  claim has_unique_names(nodes)
 
   after = amounts[..gone] + amounts[end..]
   cutting_keeps_the_order(tree, group, gone, end, nodes)

@@ -10,12 +10,6 @@ pub proof fn total_without(ids: [Id], id: Id, amounts: [Amount]) {
   if not ids.is_empty() { total_without(ids[..ids.size - 1], id, amounts) }
 }
 
-pub spec fn are_siblings(nodes: [Node], ids: [Id]) -> Bool {
-  are_distinct(ids)
-    and (every id in ids { id < nodes.size })
-    and every id in ids { nodes[id].group == nodes[ids[0]].group }
-}
-
 pub proof fn inside_is_under_members(tree: Tree, id: Int, group: Id) {
   require group < tree.nodes.size
   claim is_under(tree.nodes, id, tree.nodes[group].members)
