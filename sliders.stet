@@ -6,6 +6,7 @@ pub module
 part laws
 
 import ./core/blockers { explain, joint_room, own_room }
+import ./core/build { is_copy_of }
 import ./core/leeway { fair_moves_are_reachable, fair_totals_are_reachable }
 import ./core/limits { limited, stops_short }
 import ./core/members { added, falls_short, removed }
@@ -16,7 +17,7 @@ import ./core/rules {
   can_make_up, has_place, is_free_to_go, is_fair_addition, is_fair_removal, is_nearest_move,
   is_nearest_total, is_shortest_within,
 }
-import ./core/tree { Tree, is_copy_of, nodes_with_limits, only_unlocked_moved, too_many_touches }
+import ./core/tree { Tree, nodes_with_limits, only_unlocked_moved, too_many_touches }
 import ./core/description
 import ./core/setup
 

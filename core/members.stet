@@ -4,6 +4,7 @@
 part proofs/members
 
 import ./blockers { Blocker, explain_shortfall, joint_room }
+import ./build { is_copy_of }
 import ./description { Slider }
 import ./leeway {
   Direction, all_can_stay, can_share, fair_shares_are_reachable, joint_leeway,
@@ -21,8 +22,7 @@ import ./sets/numbers { Distance }
 import ./setup { SetupError }
 import ./tree {
   Tree, can_join, ends_at, inside_is_before_the_end, inside_is_under_members, is_balanced_but_for,
-  is_copy_of, is_cut, is_joined, new_id, same_total, sorted_members, too_many_touches,
-  total_without,
+  is_cut, is_joined, new_id, same_total, sorted_members, too_many_touches, total_without,
 }
 
 // A call that fails with one of these has changed nothing.

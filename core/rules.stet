@@ -1,11 +1,12 @@
 // What a change may do, in the words of NOTES.md. These are only for claims, and know nothing of
 // how one is worked out.
 
+import ./build { is_copy_of }
 import ./description { Slider }
 import ./nodes {
   Amount, Id, allows, has_same_settings, is_balanced, is_inside, is_under, total_of, whole_id,
 }
-import ./tree { Tree, is_copy_of, nodes_with_limits }
+import ./tree { Tree, nodes_with_limits }
 
 // The amounts are a fair move, and no other takes the held slider nearer the target. Of two that
 // are as near, it's the shorter.

@@ -71,8 +71,12 @@ pub fn Tree.without_member(self, group: Id, id: Id, amounts: [Amount]) -> Tree {
 
 // Adds the offset to each id in a node that's at least the first.
 fn renumbered(node: Node, first: Id, offset: Int) -> Node {
-  proved require 0 <= first + offset and offset <= 1 << 48
-  proved require (node.group else 0) <= 1 << 48 and every id in node.members { id <= 1 << 48 }
+  // No list is longer than this, and an Id has room for the sum of two such numbers.
+  spec most = Size.max_items()
+
+  proved require 0 <= first + offset and offset <= most
+  proved require (node.group else 0) <= most and every id in node.members { id <= most }
+
   claim has_same_settings(node, result) and has_new_group(node, first, offset, result)
   claim are_renumbered(node.members, first, offset, result.members)
   claim never panics

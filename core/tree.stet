@@ -1,5 +1,5 @@
-// The sliders and their amounts. Only this module can make or change a Tree, so its claims hold
-// whatever the rest of the package works out.
+// The sliders, with their amounts, limits and touches. Only this module can make or change a Tree,
+// so its claims hold whatever the rest of the package works out.
 
 part splice, proofs/splice, proofs/tree
 
@@ -10,7 +10,7 @@ import ./nodes {
   total_of, whole_id,
 }
 import ./sets/round/ladder { Ladder }
-import ./setup { SetupError }
+import ./setup { SetupError, checked_nodes }
 
 pub type Tree {
   pub readonly nodes: List<Node>,
@@ -25,41 +25,9 @@ pub type Tree {
   claim is_tree(@nodes) and is_in_order(@nodes) and @touches.size == @nodes.size
   claim has_unique_names(@nodes)
 
-// The node has all that the caller wrote of a slider, and so do its members, in the same order.
-pub spec fn is_copy_of(nodes: [Node], id: Int, slider: Slider) -> Bool {
-  node = nodes.get(id) else return false
-  has_fields_of(node, slider)
-    and node.members.size == slider.members.size
-    and every at, member in slider.members {
-      node.members[at] > id and is_copy_of(nodes, node.members[at], member)
-    }
-}
-
-spec fn has_fields_of(node: Node, slider: Slider) -> Bool {
-  node.name == slider.name
-    and node.origin == slider.amount
-    and node.min == slider.min
-    and node.max == slider.max
-    and node.step == slider.step
-    and node.is_locked == slider.is_locked
-    and node.policy == slider.policy
-}
-
 pub fn Tree.new(whole: Slider) -> Tree fails SetupError {
-  var nodes = List<Node>(), names = Set<Text>()
-  add_nodes(edit nodes, whole, none)
-  for id, node in nodes {
-    invariant every done in 0..id {
-      names.has(nodes[done].name)
-        and every earlier in 0..done { nodes[earlier].name != nodes[done].name }
-    }
-
-    if names.has(node.name) { fail :duplicate_name(node.name) }
-    names.add(node.name)
-  }
-
+  nodes = checked_nodes(whole)
   amounts = nodes.map(node => node.origin)
-  if find_unbalanced(nodes, amounts) is some(id) { fail :wrong_total(nodes[id].name) }
   Tree { ladder: ladder_of(nodes), nodes, amounts, touches: List.filled(nodes.size, 0) }
 }
 
@@ -76,79 +44,6 @@ fn ladder_of(nodes: [Node]) -> Ladder? {
   claim never panics
 
   Ladder.of(nodes.map(node => node.step))
-}
-
-// Adds a slider and all that it contains.
-fn add_nodes(edit nodes: List<Node>, slider: Slider, group: Id?) fails SetupError {
-  proved require if group is some(parent) {
-    is_tree(nodes) and parent < nodes.size
-  } else {
-    nodes.is_empty()
-  }
-
-  proved require is_in_order(nodes)
-    and if group is some(parent) {
-      every later in parent + 1..nodes.size { group_id(nodes, later) >= parent }
-    }
-
-  claim if succeeds {
-    is_tree(nodes) and is_in_order(nodes) and nodes.size > (old nodes).size
-  }
-
-  claim if succeeds {
-    group_id(nodes, (old nodes).size) == (group else -1)
-      and every later in (old nodes).size + 1..nodes.size {
-        group_id(nodes, later) >= (old nodes).size
-      }
-  }
-
-  claim if succeeds { is_copy_of(nodes, (old nodes).size, slider) }
-  claim if succeeds {
-    every at, node in old nodes {
-      identical(node, Node { ..nodes[at], members: node.members })
-        and nodes[at].members
-          == if at == group { node.members + [(old nodes).size] } else { node.members }
-    }
-  }
-
-  Slider { name, amount, step, is_locked, policy, .. } = slider
-  if slider.min < 0 { fail :negative_minimum(name) }
-  if step < 1 { fail :step_below_one(name) }
-  if amount < slider.min or (slider.max is some(most) and amount > most) {
-    fail :outside_limits(name)
-  }
-
-  id = nodes.size
-  nodes.push(Node {
-    name,
-    min: slider.min,
-    max: slider.max,
-    step,
-    origin: amount,
-    is_locked,
-    group,
-    policy,
-  })
-
-  if group is some(parent) { nodes[parent].members.push(id) }
-
-  for at, member in slider.members {
-    invariant is_tree(nodes) and nodes.size > id and has_fields_of(nodes[id], slider)
-    invariant nodes[id].members.size == at
-
-    // The members that have been added are still true copies.
-    invariant every done in 0..at {
-      is_copy_of(nodes, nodes[id].members[done], slider.members[done])
-    }
-
-    spec before = nodes
-    add_nodes(edit nodes, member, id)
-    prove every done in 0..at {
-      is_copy_of(nodes, before[id].members[done], slider.members[done])
-    } by {
-      stays_a_copy(before, nodes, before[id].members[done], slider.members[done])
-    }
-  }
 }
 
 pub fn Tree.find(self, name: Str) -> Id? {

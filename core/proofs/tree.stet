@@ -51,17 +51,3 @@ pub proof fn same_total(ids: [Id], a: [Amount], b: [Amount]) {
   require every id in ids { a.get(id) == b.get(id) }
   claim total_of(ids, a) == total_of(ids, b)
 }
-
-// Adding nodes, or changing earlier ones, doesn't disturb a copy.
-proof fn stays_a_copy(before: [Node], after: [Node], id: Int, slider: Slider) {
-  require is_copy_of(before, id, slider), before.size <= after.size
-  require every at in id..before.size { identical(after[at], before[at]) }
-  claim is_copy_of(after, id, slider)
-  decreases before.size - id
-
-  prove every at, member in slider.members {
-    is_copy_of(after, before[id].members[at], member)
-  } by {
-    stays_a_copy(before, after, before[id].members[at], member)
-  }
-}
