@@ -12,7 +12,7 @@ import ./core/limits { limited, stops_short }
 import ./core/members { added, falls_short, removed }
 import ./core/nodes { Id, Node, whole_id }
 import ./core/reach { all_stops, is_end, is_end_of_total, stop_at, stop_of, stop_of_total }
-import ./core/rebalance { moved, resized }
+import ./core/rebalance { with_slider_moved, with_total_moved }
 import ./core/rules {
   can_make_up, has_place, is_free_to_go, is_fair_addition, is_fair_removal, is_nearest_move,
   is_nearest_total, is_shortest_within,
@@ -173,7 +173,7 @@ pub fn Board.set(edit self, name: Str, target: Int) -> ignorable Int fails Usage
   claim never panics except ["deep recursion", too_many_touches]
 
   id = @id_between_drags(name)
-  @tree = moved(@tree, id, target)
+  @tree = with_slider_moved(@tree, id, target)
   @tree.touch(id)
   @tree.amounts[id]
 }
@@ -206,7 +206,7 @@ pub fn Board.drag_to(edit self, target: Int) -> ignorable Int fails UsageError {
   claim never panics except ["deep recursion"]
 
   drag = @drag else fail :no_drag
-  @tree = moved(drag.start, drag.held, target)
+  @tree = with_slider_moved(drag.start, drag.held, target)
   @tree.amounts[drag.held]
 }
 
@@ -303,7 +303,7 @@ pub fn Board.set_total(edit self, target: Int) -> ignorable Int fails UsageError
   claim never panics except ["deep recursion"]
 
   @refuse_during_drag()
-  @tree = resized(@tree, target)
+  @tree = with_total_moved(@tree, target)
   @tree.amounts[whole_id]
 }
 

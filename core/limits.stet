@@ -6,7 +6,7 @@ import ./blockers { Blocker, explain, joint_room, own_room }
 import ./leeway { Direction, can_reach, fair_moves_are_reachable, moved_by, reachable }
 import ./nodes { Amount, Id, is_inside, whole_id }
 import ./reach { is_end, stop_at, stop_of }
-import ./rebalance { moved, no_one_outgrows_the_group }
+import ./rebalance { no_one_outgrows_the_group, with_slider_moved }
 import ./rules { is_fair_move, is_fair_within, is_shortest_within }
 import ./tree { Tree, nodes_with_limits, only_unlocked_moved }
 
@@ -160,5 +160,5 @@ fn moved_as_far_as(tree: Tree, id: Id, direction: Direction, mark: Int) -> Tree 
 
   target = start + direction.sign * distance
   prove can_reach(tree, id, direction, moved_by(direction, start, target))
-  moved(tree, id, target)
+  with_slider_moved(tree, id, target)
 }

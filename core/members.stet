@@ -13,7 +13,7 @@ import ./leeway {
 import ./nodes {
   Amount, Id, Node, allows, are_siblings, group_id, is_inside, is_under, total_of, whole_id,
 }
-import ./rebalance { shared_out }
+import ./rebalance { amounts_after_making_way }
 import ./rules {
   can_make_up, has_name, has_place, is_free_to_go, is_fair_addition, is_fair_removal, is_fair_share,
   is_in_group, is_kept,
@@ -97,7 +97,7 @@ pub fn added(tree: Tree, group: Id, before: Id?, newcomer: Slider) -> Tree
   if find_taken(tree, branch) is some(id) { fail SetupError.duplicate_name(branch.nodes[id].name) }
 
   place = before else tree.end_of(group)
-  amounts = made_up(tree, group, node.members, place, :down, newcomer.amount)
+  amounts = make_way_or_refuse(tree, group, node.members, place, :down, newcomer.amount)
   proof only_members_moved(tree, group, node.members, -newcomer.amount, amounts)
   var grown = tree.with_member(group, place, branch, amounts)
   grown.touch(place)
@@ -134,7 +134,7 @@ pub fn removed(tree: Tree, id: Id) -> Tree fails MemberError {
   }
 
   proof others_can_receive(tree, group, id)
-  amounts = made_up(tree, group, others, id, :up, tree.amounts[id])
+  amounts = make_way_or_refuse(tree, group, others, id, :up, tree.amounts[id])
   proof only_others_moved(tree, group, id, amounts)
   shrunk = tree.without_member(group, id, amounts)
   proof removal_is_fair(tree, group, id, end, amounts, shrunk)
@@ -151,7 +151,7 @@ fn find_taken(tree: Tree, branch: Tree) -> Id? {
 }
 
 // Every amount, once some of a group's members have moved exactly this far between them.
-fn made_up(
+fn make_way_or_refuse(
   tree: Tree,
   group: Id,
   others: [Id],
@@ -184,5 +184,5 @@ fn made_up(
     fail :no_room(most, explain_shortfall(tree, group, others, direction, distance, most))
   }
 
-  shared_out(tree, group, others, place, direction, distance)
+  amounts_after_making_way(tree, group, others, place, direction, distance)
 }

@@ -1,16 +1,18 @@
 // Moves one slider, and has the others in its group make up the difference exactly. The same
 // sharing serves a change of the total, and a slider that comes or goes.
+//
+// A move first settles how far to go. Then two functions take turns to carry it down the tree:
+// move_with_members moves one slider, and divide_among splits a distance between several.
 
 part proofs/rebalance
 
-import ./description { Policy }
 import ./leeway {
   Direction, can_move, can_reach, can_share, can_stay, distance_to_extreme, leeway,
   fair_moves_are_reachable, fair_totals_are_reachable, first_and_rest, gives_at_most_all, is_leeway,
   leeway_after_each, moved_by, order_is_ignored, reachable,
 }
 import ./nodes { Amount, Id, allows, are_siblings, is_inside, is_under, total_of, whole_id }
-import ./policy { Sharer, ids_of, sharers, wishes }
+import ./policy { ids_of, sharers, wishes }
 import ./rules {
   gap, goes_with, is_fair_move, is_fair_share, is_fair_total, is_in_play, is_nearest_move,
   is_nearest_total,
@@ -24,7 +26,7 @@ import ./tree {
 
 // Moves a slider to the reachable amount that's nearest the target. Of two that are as near, it
 // takes the shorter move.
-pub fn moved(tree: Tree, id: Id, target: Int) -> Tree {
+pub fn with_slider_moved(tree: Tree, id: Id, target: Int) -> Tree {
   require id < tree.nodes.size
   claim is_nearest_move(tree, id, target, result.amounts)
   claim every direction: Direction, to: Int {
@@ -42,26 +44,23 @@ pub fn moved(tree: Tree, id: Id, target: Int) -> Tree {
   if target == start { return tree }
   group = tree.nodes[id].group else return tree
 
-  // No amount is negative, so the nearest to a negative target is the nearest to 0.
-  wanted = (max(target, 0) - start).abs()
-  direction: Direction = if target > start { :up } else { :down }
+  (direction, wanted) = heading(start, target)
   distance =
     reachable(tree, id, direction).nearest(wanted) else panic("a slider can always stay put")
 
   proof no_one_outgrows_the_group(tree, group, id, direction, distance)
   var amounts = copy tree.amounts
-  shift(tree, id, direction, distance, edit amounts)
-  spec shifted = amounts
-  others = sharers(tree, group, tree.others(id), id, direction.opposite(), distance)
-  proof others_are_ready(tree, group, id, ids_of(others), direction, distance, shifted)
-  share(tree, tree.nodes[group].policy, others, direction.opposite(), distance, edit amounts)
-  proof trade_is_fair(tree, group, id, ids_of(others), direction.sign * distance, shifted, amounts)
+  move_with_members(tree, id, direction, distance, edit amounts)
+  spec halfway = amounts
+  proof others_are_ready(tree, group, id, direction, distance, halfway)
+  divide_among(tree, group, tree.others(id), id, direction.opposite(), distance, edit amounts)
+  proof trade_is_fair(tree, group, id, direction.sign * distance, halfway, amounts)
   tree.with_amounts(amounts)
 }
 
 // Moves the whole to the amount nearest the target that its members can make up. Of two that are as
 // near, it takes the shorter move.
-pub fn resized(tree: Tree, target: Int) -> Tree {
+pub fn with_total_moved(tree: Tree, target: Int) -> Tree {
   claim is_nearest_total(tree, target, result.amounts)
   claim every direction: Direction, to: Int {
     if can_move(tree, whole_id, direction, moved_by(direction, tree.amounts[whole_id], to)) {
@@ -73,9 +72,7 @@ pub fn resized(tree: Tree, target: Int) -> Tree {
   claim never panics except ["deep recursion"]
 
   proof fair_totals_are_reachable(tree)
-  start = tree.amounts[whole_id]
-  wanted = (max(target, 0) - start).abs()
-  direction: Direction = if target > start { :up } else { :down }
+  (direction, wanted) = heading(tree.amounts[whole_id], target)
 
   // Staying put is nearer than going more than twice as far, so the search can end there.
   limit = Int(min(2 * i128(wanted), distance_to_extreme(tree, direction)))
@@ -83,14 +80,20 @@ pub fn resized(tree: Tree, target: Int) -> Tree {
     else panic("the whole can always stay put")
 
   var amounts = copy tree.amounts
-  shift(tree, whole_id, direction, distance, edit amounts)
+  move_with_members(tree, whole_id, direction, distance, edit amounts)
   proof total_is_fair(tree, direction.sign * distance, amounts)
   tree.with_new_total(amounts)
 }
 
+// Which way a target lies, and how far. No amount is negative, so the nearest to a negative target
+// is the nearest to 0.
+fn heading(start: Amount, target: Int) -> (Direction, Distance) {
+  if target > start { (:up, target - start) } else { (:down, start - max(target, 0)) }
+}
+
 // Every amount, once some of a group's members have made way for a slider at the place. Their joint
 // leeway has to include the distance.
-pub fn shared_out(
+pub fn amounts_after_making_way(
   tree: Tree,
   group: Id,
   ids: [Id],
@@ -106,14 +109,18 @@ pub fn shared_out(
   claim never panics except ["deep recursion"]
 
   var amounts = copy tree.amounts
-  among = sharers(tree, group, ids, place, direction, distance)
-  proof order_is_ignored(tree, ids, ids_of(among), direction, distance)
-  share(tree, tree.nodes[group].policy, among, direction, distance, edit amounts)
+  divide_among(tree, group, ids, place, direction, distance, edit amounts)
   amounts
 }
 
 // Moves a slider, along with its members, by a distance that's in its leeway.
-fn shift(tree: Tree, id: Id, direction: Direction, distance: Distance, edit amounts: [Amount]) {
+fn move_with_members(
+  tree: Tree,
+  id: Id,
+  direction: Direction,
+  distance: Distance,
+  edit amounts: [Amount],
+) {
   proved require id < tree.nodes.size and is_unmoved(tree, amounts, [id])
   proved require can_move(tree, id, direction, distance)
   proved require direction is :down or tree.amounts[id] + distance <= Int.max_value()
@@ -124,43 +131,49 @@ fn shift(tree: Tree, id: Id, direction: Direction, distance: Distance, edit amou
   if distance == 0 { return }
   amounts[id] += direction.sign * distance
   spec begun = amounts
-  members = sharers(tree, id, tree.nodes[id].members, none, direction, distance)
-  proof members_are_ready(tree, id, ids_of(members), direction, distance, old amounts, begun)
+  members = tree.nodes[id].members
+  proof members_are_ready(tree, id, direction, distance, old amounts, begun)
   if members.is_empty() { return }
 
   // allow(may-not-terminate): each call goes one level down the tree.
-  share(tree, tree.nodes[id].policy, members, direction, distance, edit amounts)
-  proof group_has_moved(tree, id, ids_of(members), direction, distance, old amounts, begun, amounts)
+  divide_among(tree, id, members, none, direction, distance, edit amounts)
+  proof group_has_moved(tree, id, direction, distance, old amounts, begun, amounts)
 }
 
-// Divides a distance among some sliders, whose joint leeway has to include it. Each in turn gets
-// the part nearest its wish that leaves a remainder which the later ones can make up exactly.
-fn share(
+// Divides a distance among some of a group's members, whose joint leeway has to include it. If
+// they're making way for another slider, the place is its id.
+//
+// Each in turn gets the part nearest its wish that leaves a remainder which the later ones can make
+// up exactly. Under the two ordered policies, each wishes for everything, so this search decides.
+// Proportional wishes already add up, so it finds them unchanged. But that's only tested, and it's
+// the search that proves the parts keep the rules, whatever a policy wishes.
+fn divide_among(
   tree: Tree,
-  policy: Policy,
-  among: [Sharer],
+  group: Id,
+  members: [Id],
+  place: Id?,
   direction: Direction,
   distance: Distance,
   edit amounts: [Amount],
 ) {
-  spec ids = ids_of(among)
-  proved require are_siblings(tree.nodes, ids) and is_unmoved(tree, amounts, ids)
-  proved require every sharer in among {
-    is_leeway(sharer.leeway, tree, sharer.id, direction, distance)
-  }
-
-  proved require can_share(tree, ids, direction, distance)
+  proved require group < tree.nodes.size and are_siblings(tree.nodes, members)
+  proved require is_unmoved(tree, amounts, members)
+    and can_share(tree, members, direction, distance)
   proved require direction is :down
-    or every id in ids { tree.amounts[id] + distance <= Int.max_value() }
-  claim is_shared(tree, old amounts, amounts, ids, direction.sign * distance)
+    or every id in members { tree.amounts[id] + distance <= Int.max_value() }
+  claim is_shared(tree, old amounts, amounts, members, direction.sign * distance)
   claim never panics except ["deep recursion"]
 
+  among = sharers(tree, group, members, place, direction, distance)
+  spec ids = ids_of(among)
+  proof order_is_ignored(tree, members, ids, direction, distance)
+  proof same_sliders(tree, members, ids)
   prove every sharer in among { sharer.id < tree.nodes.size and sharer.leeway.has(0) } by {
     can_stay(tree, sharer.id, direction)
   }
 
   later = leeway_after_each(tree, among.map(sharer => sharer.id), direction, distance)
-  wished = wishes(tree, policy, among, direction, distance)
+  wished = wishes(tree, tree.nodes[group].policy, among, direction, distance)
   var left = distance
   for at, sharer in among {
     invariant left <= distance and can_share(tree, ids[at..], direction, left)
@@ -172,7 +185,7 @@ fn share(
     part = possible.nearest(wished[at]) else panic("the distance is in the sliders' joint leeway")
     spec before = amounts
     proof next_is_unmoved(tree, ids, at, old amounts, before, direction.sign * (distance - left))
-    shift(tree, sharer.id, direction, part, edit amounts)
+    move_with_members(tree, sharer.id, direction, part, edit amounts)
     proof next_has_moved(
       tree,
       ids,

@@ -65,23 +65,20 @@ proof fn stays_on_a_step(tree: Tree, id: Id, direction: Direction, distance: Dis
 proof fn members_are_ready(
   tree: Tree,
   id: Id,
-  members: [Id],
   direction: Direction,
   distance: Distance,
   before: [Amount],
   begun: [Amount],
 ) {
   require id < tree.nodes.size, can_move(tree, id, direction, distance), distance > 0
-  require is_permutation(members, tree.nodes[id].members)
+
+  spec members = tree.nodes[id].members
+
   require is_unmoved(tree, before, [id]), begun.size == before.size
   require every other in 0..before.size { other == id or begun[other] == before[other] }
-  claim are_siblings(tree.nodes, members) and is_unmoved(tree, begun, members)
-  claim members.is_empty() == tree.nodes[id].members.is_empty()
-  claim members.is_empty() or can_share(tree, members, direction, distance)
 
-  if not members.is_empty() {
-    order_is_ignored(tree, tree.nodes[id].members, members, direction, distance)
-  }
+  claim are_siblings(tree.nodes, members) and is_unmoved(tree, begun, members)
+  claim members.is_empty() or can_share(tree, members, direction, distance)
 
   prove every other in 0..before.size {
     is_under(tree.nodes, other, members) == (other != id and is_inside(tree.nodes, other, id))
@@ -93,18 +90,21 @@ proof fn members_are_ready(
 proof fn group_has_moved(
   tree: Tree,
   id: Id,
-  members: [Id],
   direction: Direction,
   distance: Distance,
   before: [Amount],
   begun: [Amount],
   after: [Amount],
 ) {
-  require id < tree.nodes.size, can_move(tree, id, direction, distance), not members.is_empty()
-  require is_permutation(members, tree.nodes[id].members)
+  require id < tree.nodes.size, can_move(tree, id, direction, distance)
+
+  spec members = tree.nodes[id].members
+
+  require not members.is_empty()
   require is_shared(tree, begun, after, members, direction.sign * distance)
   require before.size == begun.size, begun[id] == tree.amounts[id] + direction.sign * distance
   require every other in 0..before.size { other == id or begun[other] == before[other] }
+
   claim is_shared(tree, before, after, [id], direction.sign * distance)
 
   stays_on_a_step(tree, id, direction, distance)
@@ -113,6 +113,14 @@ proof fn group_has_moved(
   } by {
     inside_is_under_members(tree, other, id)
   }
+}
+
+// Sorting some sliders changes neither what's under them nor their total.
+proof fn same_sliders(tree: Tree, a: [Id], b: [Id]) {
+  require is_permutation(b, a), are_siblings(tree.nodes, a)
+  claim are_siblings(tree.nodes, b)
+  claim every id: Int { is_under(tree.nodes, id, a) == is_under(tree.nodes, id, b) }
+  claim every amounts: List<Amount> { total_of(a, amounts) == total_of(b, amounts) }
 }
 
 proof fn next_is_apart(tree: Tree, ids: [Id], at: Size) {
@@ -168,9 +176,11 @@ proof fn next_has_moved(
 }
 
 // Whatever is in play is inside either the held slider or one of the others, and never both.
-proof fn two_sides(tree: Tree, group: Id, held: Id, others: [Id]) {
+proof fn two_sides(tree: Tree, group: Id, held: Id) {
   require held < tree.nodes.size, tree.nodes[held].group == group
-  require is_permutation(others, tree.other_ids(held))
+
+  spec others = tree.other_ids(held)
+
   claim are_siblings(tree.nodes, others)
   claim every id in 0..tree.nodes.size {
     is_under(tree.nodes, id, others)
@@ -190,45 +200,48 @@ proof fn others_are_ready(
   tree: Tree,
   group: Id,
   held: Id,
-  others: [Id],
   direction: Direction,
   distance: Distance,
-  shifted: [Amount],
+  halfway: [Amount],
 ) {
   require held < tree.nodes.size, tree.nodes[held].group == group
-  require is_permutation(others, tree.other_ids(held)), can_reach(tree, held, direction, distance)
-  require is_shared(tree, tree.amounts, shifted, [held], direction.sign * distance)
-  claim are_siblings(tree.nodes, others) and is_unmoved(tree, shifted, others)
+
+  spec others = tree.other_ids(held)
+
+  require can_reach(tree, held, direction, distance)
+  require is_shared(tree, tree.amounts, halfway, [held], direction.sign * distance)
+
+  claim are_siblings(tree.nodes, others) and is_unmoved(tree, halfway, others)
   claim can_share(tree, others, direction.opposite(), distance)
 
-  two_sides(tree, group, held, others)
-  order_is_ignored(tree, tree.other_ids(held), others, direction.opposite(), distance)
+  two_sides(tree, group, held)
 }
 
 proof fn trade_is_fair(
   tree: Tree,
   group: Id,
   held: Id,
-  others: [Id],
   change: Int,
-  shifted: [Amount],
+  halfway: [Amount],
   after: [Amount],
 ) {
   require held < tree.nodes.size, tree.nodes[held].group == group
-  require is_permutation(others, tree.other_ids(held))
-  require is_shared(tree, tree.amounts, shifted, [held], change),
-    is_shared(tree, shifted, after, others, -change)
+
+  spec others = tree.other_ids(held)
+
+  require is_shared(tree, tree.amounts, halfway, [held], change),
+    is_shared(tree, halfway, after, others, -change)
+
   claim is_fair_move(tree, held, after) and after[held] == tree.amounts[held] + change
   claim after[whole_id] == tree.amounts[whole_id]
 
-  two_sides(tree, group, held, others)
+  two_sides(tree, group, held)
   prove every id in 0..after.size {
     if is_inside(tree.nodes, id, held) { has_moved_well(tree, after, id, change) }
   } by {
-    stays_well(tree, [held], shifted, after, id, change)
+    stays_well(tree, [held], halfway, after, id, change)
   }
 
-  prove total_of(others, tree.amounts) == total_of(tree.other_ids(held), tree.amounts)
   total_without(tree.nodes[group].members, held, after)
   prove allows(tree.nodes[group], after[group], after)
   prove every id in 0..after.size {
