@@ -1,19 +1,18 @@
 import sliders { Board, Slider }
+import ./checks { expect_ends_are_reached }
 import ./helpers { board_of, group, slider }
 
-fn expect_ends_are_reached(edit board: Board, name: Str) {
-  readings = board.readings()
+// The highest amount in a slider's range, which a drag is checked to reach.
+fn highest_reached(whole: Slider, name: Str) -> Int {
+  readings = Board.new(whole).readings()
   reading = readings.first_where(each => each.name == name) else panic("the name exists")
-  board.begin_drag(name)
-  expect board.drag_to(0) == reading.lowest.amount
-  expect board.drag_to(Int.max_value()) == reading.highest.amount
+  expect_ends_are_reached(whole, reading)
+  reading.highest.amount
 }
 
 test "a thousand sliders in one group" {
-  var board =
-    board_of(List.filled_by(1000, at => slider("{at}", 600, step: at % 5 + 1)), :proportional)
-  expect_ends_are_reached(edit board, "0")
-  expect board.amount("0") == 600_000
+  members = List.filled_by(1000, at => slider("{at}", 600, step: at % 5 + 1))
+  expect highest_reached(group("all", members, :proportional), "0") == 600_000
 }
 
 fn deeply_nested() -> Slider {
@@ -26,9 +25,7 @@ fn deeply_nested() -> Slider {
 }
 
 test "groups two hundred deep" {
-  var board = board_of([deeply_nested(), slider("a", 0)])
-  expect_ends_are_reached(edit board, "a")
-  expect board.amount("a") == 2009
+  expect highest_reached(group("all", [deeply_nested(), slider("a", 0)]), "a") == 2009
 }
 
 test "a thousand sliders join one by one, and leave again" {
@@ -64,7 +61,6 @@ test "groups of prices with no common factor" {
     group("g{prices[0]}", prices.map(price => slider("{price}", price * 10, step: price)))
   })
 
-  var board = board_of(groups + [slider("cash", 0)], :proportional)
-  expect_ends_are_reached(edit board, "cash")
-  expect board.amount("cash") == 143_930
+  whole = group("all", groups + [slider("cash", 0)], :proportional)
+  expect highest_reached(whole, "cash") == 143_930
 }

@@ -2,8 +2,8 @@
 
 import random
 import sliders { Board, LimitError, MemberError, Policy, Slider }
+import ./checks { expect_all_ends_are_reached }
 import ./helpers { group, quickly, slider }
-import ./model { expect_ends_are_reached }
 import ./plain_board { flattened }
 
 const units: List<List<Int>> = [
@@ -65,7 +65,7 @@ fn try_every_call(whole: Slider, change: Int) {
     expect total_after(board, 0) == lowest and total_after(board, Int.max_value()) == highest
   })
 
-  quickly(() => expect_ends_are_reached(whole))
+  quickly(() => expect_all_ends_are_reached(whole))
   for each in flattened(whole) {
     quickly(() => {
       var board = Board.new(whole)
