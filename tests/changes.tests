@@ -6,24 +6,19 @@ import sliders { Board, Slider }
 import ./checks { expect_balanced, expect_sound, with_only }
 import ./game { Game }
 import ./plain_blockers { blockers_of_total }
-import ./plain_board { change_all, flattened, group_of, reachable_totals }
-import ./random_boards { Scale, Sketch, random_steps, roomy_sketches, sketched }
+import ./plain_board { flattened, group_of, reachable_totals }
+import ./random_boards { Recipe, Scale, any_board, any_steps, roomy }
 
 // The names are drawn from a few, so some are taken and some have been freed.
 fn any_newcomer(edit rng: random.Rng) -> Slider {
-  var newcomer = sketched(roomy_sketches(edit rng, [1, 1, 2, 4][rng.below(4)]), 0, 1)
-  first = rng.below(30)
-  change_all(edit newcomer, (edit each) => {
-    each.name = "{first + (each.name.to_int() else panic("sketches are numbered"))}"
-  })
-
-  newcomer
+  (count, first) = ([1, 1, 2, 4][rng.below(4)], rng.below(30))
+  any_board(edit rng, roomy(count), first)
 }
 
 test "the board follows the model through a long run of changes" (seed: u64) {
   set_time_limit(120s)
   var rng = random.new(seed)
-  model = sketched(roomy_sketches(edit rng, 10), 0, 1)
+  model = any_board(edit rng, roomy(10))
   var game = Game.new(model)
   for _ in 0..45 {
     all = flattened(game.model)
@@ -58,8 +53,8 @@ test "the board follows the model through a long run of changes" (seed: u64) {
 test "with steps of up to 40, new limits match the model" (seed: u64) {
   set_time_limit(120s)
   var rng = random.new(seed)
-  sketches = roomy_sketches(edit rng, 7).map(sketch => Sketch { ..sketch, step: rng.below(13) })
-  model = sketched(sketches, 0, 7, random_steps(edit rng, 40))
+  steps = any_steps(edit rng, 40)
+  model = any_board(edit rng, Recipe { count: 7, sizes: :up_to_twelve(7), steps })
   for picked in flattened(model) {
     var game = Game.new(model)
     min = (picked.amount + rng.below(81) - 50).abs()
@@ -72,7 +67,7 @@ test "the total's range and its blockers match the model" (seed: u64) {
   set_time_limit(120s)
   var rng = random.new(seed)
   for _ in 0..10 {
-    var whole = sketched(roomy_sketches(edit rng, 1 + rng.below(9)), 0, 1)
+    var whole = any_board(edit rng, roomy(1 + rng.below(9)))
 
     // The model lists every total, so it needs an end. The next test goes without.
     whole.max = whole.amount + rng.below(60)
@@ -92,9 +87,8 @@ test "the total's range and its blockers match the model" (seed: u64) {
 test "with huge amounts, the total reaches both ends of its range" (seed: u64, scale: Scale) {
   set_time_limit(120s)
   var rng = random.new(seed)
-  step_sizes = random_steps(edit rng, 100)
-  whole =
-    sketched(roomy_sketches(edit rng, 8), 0, if rng.below(2) == 0 { scale } else { 7 }, step_sizes)
+  (steps, unit) = (any_steps(edit rng, 100), if rng.below(2) == 0 { scale } else { 7 })
+  whole = any_board(edit rng, Recipe { ..roomy(8), sizes: :up_to_twelve(unit), steps })
   start = Board.new(whole)
   (lowest, highest) = (start.lowest_total(), start.highest_total())
   expect Board.new(with_only(whole, lowest.blockers)).lowest_total().amount == lowest.amount

@@ -5,6 +5,7 @@ import random
 import sliders { Board, Slider }
 import ./helpers { board_of, group, slider }
 import ./plain_board { allows, distances, flattened }
+import ./random_boards { Recipe, any_board }
 
 const steps = [2, 3, 5, 7, 10, 20, 25, 50]
 
@@ -162,21 +163,16 @@ fn expect_nearest_totals(members: [Slider], board: Board) {
   }
 }
 
-// A slider, or a proportional group of them that's at most this deep.
-fn any_slider(edit rng: random.Rng, name: Str, depth: Int) -> Slider {
-  plain = if depth > 0 and rng.below(4) == 0 {
-    members = List.filled_by(2 + rng.below(3), at => any_slider(edit rng, "{name}.{at}", depth - 1))
-    group(name, members, :proportional)
-  } else {
-    amount = [0, rng.below(15), 100, rng.below(300), rng.below(300)][rng.below(5)]
-    slider(name, amount, step: if rng.below(3) == 0 { 1 } else { any_step(edit rng) })
-  }
-
-  Slider {
-    ..plain,
-    min: if rng.below(6) == 0 { rng.below(plain.amount + 1) } else { 0 },
-    max: if rng.below(6) == 0 { plain.amount + rng.below(60) } else { none },
-    is_locked: rng.below(15) == 0,
+fn proportional_board(count: Int) -> Recipe {
+  Recipe {
+    count,
+    sizes: :everyday,
+    steps,
+    policies: [:proportional],
+    groups: 15,
+    stepped_sliders: 67,
+    stepped_groups: 0,
+    limits: 30,
   }
 }
 
@@ -184,7 +180,8 @@ test "at every depth, those that go first take the total nearest their exact sha
   set_time_limit(120s)
   var rng = random.new(seed)
   for _ in 0..10 {
-    members = List.filled_by(2 + rng.below(5), at => any_slider(edit rng, "{at}", 2))
+    recipe = proportional_board(3 + rng.below(20))
+    members = any_board(edit rng, recipe).members
     var board = board_of(members + [slider("held", 120)], :proportional)
     board.set("held", rng.below(241))
     expect_nearest_totals(members, board)

@@ -2,11 +2,11 @@
 // with the plain models, and the rest are checked for fair moves that reach the ends of each range.
 
 import random
-import sliders { Board, Slider }
+import sliders { Board }
 import ./checks { expect_all_ends_are_reached }
 import ./game { Game }
-import ./plain_board { change_all, flattened, named }
-import ./random_boards { Scale, Sketch, random_steps, roomy_sketches, sketched, steps }
+import ./plain_board { flattened, named }
+import ./random_boards { Recipe, Scale, Sizes, any_board, any_steps, cramped, roomy }
 
 const slider_count = 8
 
@@ -28,12 +28,10 @@ fn play_drag(edit game: Game, name: Str, offsets: [Offset], ending: Ending) {
   expect ending is :let_go or game.model == before
 }
 
-test "amounts and readings match the model after every event" (
-  sketches: [Sketch; slider_count],
-  events: [Event; 5],
-) {
+test "amounts and readings match the model after every event" (seed: u64, events: [Event; 5]) {
   set_time_limit(120s)
-  var game = Game.new(sketched(sketches, 0, 1))
+  var rng = random.new(seed)
+  var game = Game.new(any_board(edit rng, cramped(slider_count)))
   for event in events {
     match event {
       :set(pick, offset) => game.set("{pick}", game.amount("{pick}") + offset)
@@ -45,17 +43,19 @@ test "amounts and readings match the model after every event" (
   }
 }
 
-test "with huge amounts, moves are fair and end where the ranges say" (
-  sketches: [Sketch; slider_count],
-  scale: Scale,
-) {
-  expect_all_ends_are_reached(sketched(sketches, 0, scale))
+test "with huge amounts, moves are fair and end where the ranges say" (seed: u64, scale: Scale) {
+  var rng = random.new(seed)
+  expect_all_ends_are_reached(any_board(edit rng, Recipe {
+    ..cramped(8),
+    sizes: :up_to_twelve(scale),
+  }))
 }
 
+// The run is long and the board has room, so that the order of touches keeps deciding.
 test "each group's policy decides who gives way, through a long run of events" (seed: u64) {
   set_time_limit(120s)
   var rng = random.new(seed)
-  var game = Game.new(sketched(roomy_sketches(edit rng, 14), 0, 1))
+  var game = Game.new(any_board(edit rng, roomy(14)))
   for _ in 0..30 {
     name = "{rng.below(14)}"
     target = game.amount(name) + rng.below(31) - 15
@@ -77,13 +77,13 @@ test "each group's policy decides who gives way, through a long run of events" (
 test "exactly the right blockers are named on roomier boards too" (seed: u64) {
   set_time_limit(120s)
   var rng = random.new(seed)
-  Game.new(sketched(roomy_sketches(edit rng, 12), 0, 1)).expect_true_readings()
+  Game.new(any_board(edit rng, roomy(12))).expect_true_readings()
 }
 
 // This one doesn't use the model of the blockers, so it shares none of that model's beliefs.
-test "without steps, a limit is only blamed if it's reached" (sketches: [Sketch; slider_count]) {
-  var whole = sketched(sketches, 0, 1)
-  change_all(edit whole, (edit slider) => slider.step = 1)
+test "without steps, a limit is only blamed if it's reached" (seed: u64) {
+  var rng = random.new(seed)
+  whole = any_board(edit rng, Recipe { ..cramped(8), steps: [1] })
   var board = Board.new(whole)
   for reading in board.readings() {
     board.begin_drag(reading.name)
@@ -103,26 +103,20 @@ test "without steps, a limit is only blamed if it's reached" (sketches: [Sketch;
 test "with steps of up to 40, moves and readings match the model" (seed: u64) {
   set_time_limit(120s)
   var rng = random.new(seed)
-  sketches = roomy_sketches(edit rng, 7).map(sketch => Sketch { ..sketch, step: rng.below(13) })
-  expect_model_is_matched(edit rng, sketched(sketches, 0, 7, random_steps(edit rng, 40)))
+  steps = any_steps(edit rng, 40)
+  expect_model_is_matched(edit rng, Recipe { count: 7, sizes: :up_to_twelve(7), steps })
 }
 
 test "with steps that each divide the next, moves and readings match the model" (seed: u64) {
   set_time_limit(120s)
   var rng = random.new(seed)
-  sketches = roomy_sketches(edit rng, 9).map(sketch => Sketch {
-    ..sketch,
-    below: if rng.below(2) == 0 { rng.below(13) } else { none },
-    above: if rng.below(2) == 0 { rng.below(13) } else { none },
-    step: rng.below(13),
-  })
-
-  round = [[1, 1, 3, 12], [1, 2, 6, 18], [1, 4, 8, 24]][rng.below(3)]
-  step_sizes = List.filled_by(steps.size, at => round[at % 4])
-  expect_model_is_matched(edit rng, sketched(sketches, 0, 1 + rng.below(7), step_sizes))
+  steps = [[1, 1, 3, 12], [1, 2, 6, 18], [1, 4, 8, 24]][rng.below(3)]
+  sizes = Sizes.up_to_twelve(1 + rng.below(7))
+  expect_model_is_matched(edit rng, Recipe { count: 9, sizes, steps, limits: 50 })
 }
 
-fn expect_model_is_matched(edit rng: random.Rng, whole: Slider) {
+fn expect_model_is_matched(edit rng: random.Rng, recipe: Recipe) {
+  whole = any_board(edit rng, recipe)
   var game = Game.new(whole)
   game.expect_true_readings()
   for slider in flattened(whole) {
@@ -135,10 +129,11 @@ fn expect_model_is_matched(edit rng: random.Rng, whole: Slider) {
 test "with forty sliders and steps of up to 1,000, moves are fair and reach the ends" (seed: u64) {
   set_time_limit(120s)
   var rng = random.new(seed)
-  scale = 1 + rng.below(1000)
-  expect_all_ends_are_reached(
-    sketched(roomy_sketches(edit rng, 40), 0, scale, random_steps(edit rng, 1000))
-  )
+  (scale, steps) = (1 + rng.below(1000), any_steps(edit rng, 1000))
+
+  // With few groups, each of them is wide.
+  recipe = Recipe { ..roomy(40), sizes: :up_to_twelve(scale), steps, groups: 10 }
+  expect_all_ends_are_reached(any_board(edit rng, recipe))
 }
 
 test "with steps of any size, moves are fair and reach the ends" (seed: u64, scale: Scale) {
@@ -146,6 +141,7 @@ test "with steps of any size, moves are fair and reach the ends" (seed: u64, sca
   var rng = random.new(seed)
 
   // No slider holds more than a few hundred of its steps, which keeps the search short.
-  step_sizes = steps.map(_ => scale / 8 + 1 + rng.below(scale))
-  expect_all_ends_are_reached(sketched(roomy_sketches(edit rng, 4), 0, scale, step_sizes))
+  steps = List.filled_by(4, _ => scale / 8 + 1 + rng.below(scale))
+  recipe = Recipe { count: 4, sizes: :up_to_twelve(scale), steps }
+  expect_all_ends_are_reached(any_board(edit rng, recipe))
 }
