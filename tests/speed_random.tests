@@ -1,4 +1,4 @@
-// Random boards in which each step divides every larger one.
+// That every call is quick on random boards in which each step divides every larger one.
 
 import random
 import sliders { Board, LimitError, MemberError, Slider }

@@ -1,4 +1,4 @@
-// Small boards with large steps, each of which divides every larger one.
+// That calls are quick on particular small boards with large round steps, which once took minutes.
 
 import sliders { Board, Slider }
 import ./helpers { amounts, board_of, group, quickly, slider }
