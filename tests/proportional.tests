@@ -53,6 +53,14 @@ test "what a group's steps can't give is spread over all the others" {
   expect amounts(board) == [61, 70, 70, 99, 0, 99]
 }
 
+test "a group whose steps leave gaps goes ahead of a slider with its step" {
+  // The group's share of 3 is halfway between the 1 and the 5 that it can give.
+  gappy = group("g", [slider("fine", 1), slider("coarse", 99, step: 5)])
+  var board = board_of([slider("a", 0), slider("b", 100), gappy], :proportional)
+  board.set("a", 6)
+  expect amounts(board) == [6, 95, 99, 0, 99]
+}
+
 test "one slider doesn't bear the rounding of many groups" {
   // Each group can give 0 or 10, but not its share of 5.
   teams = List.filled_by(10, at => {
