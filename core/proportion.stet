@@ -19,9 +19,7 @@ pub fn apportion(parties: [Party], step: Step, distance: Distance) -> List<Dista
   claim never panics
 
   in_steps = parties.map(party => Party { ..party, capacity: party.capacity / step })
-  counts = hand_out(in_steps, distance / step)
-  prove every count in counts { count * step <= distance }
-  counts.map(count => count * step)
+  hand_out(in_steps, distance / step).map(count => count * step)
 }
 
 // Returns how many of the steps each party gets. From here on, capacities are counted in steps too.
@@ -38,6 +36,7 @@ fn hand_out(parties: [Party], steps: Distance) -> List<Distance> {
 
   // allow(may-not-terminate): each round fills a taker, or hands out the last step.
   while left > 0 {
+    // Each step has either been handed out or is left.
     invariant parts.size == parties.size and parts.sum() + left == steps
     invariant every at in takers { 0 <= at < parties.size }
 

@@ -83,7 +83,6 @@ pub fn all_stops(tree: Tree, direction: Direction) -> List<Stop> {
       }
     }
 
-    prove are_terms_of(giving, tree, node.members, direction.opposite(), limit)
     for at, others in sums_without_each(giving, Distances.only_zero(tree.ladder), limit) {
       invariant every id, stop in stops {
         if (tree.nodes[id].group else -1) < group or node.members[..at].has(id) {

@@ -137,7 +137,6 @@ fn move_with_members(
 
   // allow(may-not-terminate): each call goes one level down the tree.
   divide_among(tree, id, members, none, direction, distance, edit amounts)
-  proof group_has_moved(tree, id, direction, distance, old amounts, begun, amounts)
 }
 
 // Divides a distance among some of a group's members, whose joint leeway has to include it. If

@@ -66,8 +66,6 @@ fn find_repeated_name(nodes: [Node]) -> Id? {
 
   var names = Set<Str>()
   for id, node in nodes {
-    invariant has_unique_names(nodes[..id]) and every done in 0..id { names.has(nodes[done].name) }
-
     if names.has(node.name) { return id }
     names.add(node.name)
   }

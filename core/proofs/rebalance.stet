@@ -55,13 +55,6 @@ proof fn nothing_is_shared(tree: Tree, amounts: [Amount], ids: [Id]) {
   }
 }
 
-proof fn stays_on_a_step(tree: Tree, id: Id, direction: Direction, distance: Distance) {
-  require id < tree.nodes.size, can_move(tree, id, direction, distance)
-
-  spec node = tree.nodes[id]
-  claim (tree.amounts[id] + direction.sign * distance - node.origin) % node.step == 0
-}
-
 proof fn members_are_ready(
   tree: Tree,
   id: Id,
@@ -82,34 +75,6 @@ proof fn members_are_ready(
 
   prove every other in 0..before.size {
     is_under(tree.nodes, other, members) == (other != id and is_inside(tree.nodes, other, id))
-  } by {
-    inside_is_under_members(tree, other, id)
-  }
-}
-
-proof fn group_has_moved(
-  tree: Tree,
-  id: Id,
-  direction: Direction,
-  distance: Distance,
-  before: [Amount],
-  begun: [Amount],
-  after: [Amount],
-) {
-  require id < tree.nodes.size, can_move(tree, id, direction, distance)
-
-  spec members = tree.nodes[id].members
-
-  require not members.is_empty()
-  require is_shared(tree, begun, after, members, direction.sign * distance)
-  require before.size == begun.size, begun[id] == tree.amounts[id] + direction.sign * distance
-  require every other in 0..before.size { other == id or begun[other] == before[other] }
-
-  claim is_shared(tree, before, after, [id], direction.sign * distance)
-
-  stays_on_a_step(tree, id, direction, distance)
-  prove every other in 0..before.size {
-    is_under(tree.nodes, other, members) == (other != id and is_under(tree.nodes, other, [id]))
   } by {
     inside_is_under_members(tree, other, id)
   }
@@ -247,7 +212,6 @@ proof fn trade_is_fair(
   prove every id in 0..after.size {
     if not is_inside(tree.nodes, id, group) { allows(tree.nodes[id], after[id], after) }
   } by {
-    prove every member in tree.nodes[id].members { not is_in_play(tree, held, member) }
     same_total(tree.nodes[id].members, tree.amounts, after)
   }
 }

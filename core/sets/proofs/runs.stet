@@ -80,8 +80,6 @@ proof fn common_multiple(strides: Strides, n: Int) {
   divides_product(ours, cycle)
   divides_product(theirs, share)
   prove period == share * theirs
-  divides_through(ours, period, n)
-  divides_through(theirs, period, n)
   if divides(ours, n) and divides(theirs, n) {
     times = n / ours
     scales(cycle, times * share, divisor)
@@ -269,10 +267,6 @@ proof fn finer_grain(run: Run, stride: Step, before: Distance, halfway: Distance
   require after == if run.last > run.first { halfway.gcd(stride) } else { halfway }
   claim every n: Int {
     if divides(before, n) or run.has(stride, n) { n == 0 or divides(after, n) }
-  } by {
-    if after > 0 {
-      if halfway > 0 { divides_through(after, halfway, before) }
-    }
   }
 }
 

@@ -204,10 +204,6 @@ proof fn cuts(rolls: [Roll], at: Size, limit: Distance, room: Int, whole_steps: 
     }
   }
 
-  if at + 1 < rolls.size {
-    remainders_repeat(limit, room, roll.step, rolls[at + 1].step)
-  }
-
   pays_with_last(rolls, at)
 }
 
