@@ -15,7 +15,7 @@ pub data Party { weight: Weight, capacity: Distance }
 // Returns each party's part, as a multiple of the step. They add up to the distance, unless no
 // party has room for a step that still fits.
 pub fn apportion(parties: [Party], step: Step, distance: Distance) -> List<Distance> {
-  claim result.size == parties.size
+  claim result.size == parties.size and every part in result { part % step == 0 }
   claim never panics
 
   in_steps = parties.map(party => Party { ..party, capacity: party.capacity / step })
